@@ -1,0 +1,15 @@
+# Notes
+
+## Open questions
+- **Does a dead end count as a state?** Here it does. A machine is deterministic, and each state has a transition for every event in the examples. "Smallest" is among such machines.
+- **Which second machine is worth asking about?** A larger one that fits always exists, so only those with as many states as the returned machine count.
+- **Which example "would help most"?** Each rival machine gives a shortest sequence on which it disagrees with the returned one. Of those, it's the one that splits the machines found most evenly, and then the shortest.
+- **How long may the search take?** The problem is NP-hard and the spec gives no limit, so the caller sets the effort. When that runs out, they get the smallest machine found so far.
+
+## What must always hold
+1. The machine accepts every one of my good examples, and rejects every bad one.
+2. If I label a sequence both ways, I'm told which, and nothing is built. Otherwise I get a machine.
+3. No machine that fits my examples has fewer states than the lower bound.
+4. A machine is called smallest only if no smaller one fits.
+5. A suggested sequence tells apart two machines that both fit, and no shorter sequence tells those two apart.
+6. I'm told that there's no other machine of that size only if there is none.
