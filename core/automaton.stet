@@ -1,0 +1,96 @@
+// A deterministic finite automaton, kept as a transition table.
+
+import unicode
+
+// The names of some events, in the order that they happened.
+pub type Sequence = List<Text>
+
+// A row of the table. `next` has the state that each of the machine's events leads to.
+pub data State { is_accepting: Bool, next: List<Size> }
+
+// State 0 is the start.
+pub type Machine {
+  pub readonly events: List<Text>,
+  pub readonly states: List<State>,
+  columns: Map<Text, Size>,
+}
+  claim @states.size >= 1
+  claim every state in @states { is_row(state, @events.size, @states.size) }
+  claim every column, event in @events { @columns.get(event) == column }
+  claim every event, column in @columns { column < @events.size and @events[column] == event }
+
+pub Machine is Equal
+
+pub type InvalidTable = no_states | repeated_event(Text) | bad_row(Size)
+
+InvalidTable is Shown {
+  fn text(self) -> Text {
+    match self {
+      :no_states => "a machine needs a state to start in"
+      :repeated_event(event) => "the event {event} has two columns"
+      :bad_row(state) => "state {state} doesn't lead to one of the states for each event"
+    }
+  }
+}
+
+fn is_row(state: State, event_count: Size, state_count: Size) -> Bool {
+  state.next.size == event_count and state.next.all(target => target < state_count)
+}
+
+// Makes a machine from a table that was saved, or written by hand.
+pub fn Machine.new(take events: List<Text>, take states: List<State>) -> Machine
+    fails InvalidTable {
+  claim if succeeds { result.events == old events and result.states == old states }
+
+  if states.is_empty() { fail :no_states }
+  if states.find_where(state => not is_row(state, events.size, states.size)) is some(state) {
+    fail :bad_row(state)
+  }
+
+  var columns = Map<Text, Size>()
+  for column, event in events {
+    if columns.has(event) { fail :repeated_event(event) }
+    columns[event] = column
+  }
+
+  Machine { events, states, columns }
+}
+
+// An event that has no column leads off the table, to none, and nothing leads back.
+pub fn Machine.step(self, state: Size?, event: Str) -> Size? {
+  claim if result is some(target) { target < @states.size }
+
+  row = try @states.get(try state)
+  row.next[try @columns.get(event)]
+}
+
+// Returns none if the sequence has an event that the machine doesn't know.
+pub fn Machine.state_after(self, sequence: [Text]) -> Size? {
+  var state: Size? = 0
+  for event in sequence { state = @step(state, event) }
+  state
+}
+
+// A sequence with an event that the machine doesn't know is rejected.
+pub fn Machine.accepts(self, sequence: [Text]) -> Bool { @is_accepting(@state_after(sequence)) }
+
+pub fn Machine.is_accepting(self, state: Size?) -> Bool {
+  state is some(at) and @states.get(at) is some(row) and row.is_accepting
+}
+
+pub fn Machine.fits(self, good: [Sequence], bad: [Sequence]) -> Bool {
+  good.all(sequence => @accepts(sequence)) and bad.all(sequence => not @accepts(sequence))
+}
+
+// Shows the transition table, with a row for each state and a column for each event.
+Machine is Shown {
+  fn text(self) -> Text {
+    var rows: List<List<Text>> = [["state", "verdict"] + @events]
+    for number, state in @states {
+      verdict = if state.is_accepting { "accept" } else { "reject" }
+      rows.push(["{number}", verdict] + state.next.map(target => "{target}"))
+    }
+
+    unicode.format_table(rows, []).trim_suffix("\n")
+  }
+}
