@@ -1,0 +1,61 @@
+// Finds sequences that are labeled both ways, which no machine could fit.
+
+import ./automaton { Sequence }
+
+// A sequence that's in both lists, and the first place that it has in each.
+pub data Conflict { sequence: Sequence, good_index: Size, bad_index: Size }
+
+// Lists each such sequence once, in the order of the bad examples.
+pub data LabeledBothWays { conflicts: List<Conflict> }
+
+LabeledBothWays is Shown {
+  fn text(self) -> Text {
+    sequences = @conflicts.map(conflict => "[{conflict.sequence.join(", ")}]")
+    "labeled both good and bad: {sequences.join(", ")}"
+  }
+}
+
+pub fn check_labels(good: [Sequence], bad: [Sequence]) fails LabeledBothWays {
+  claim fails == bad.any(sequence => good.has(sequence))
+
+  conflicts = find_conflicts(good, bad)
+  if not conflicts.is_empty() { fail LabeledBothWays { conflicts } }
+}
+
+fn find_conflicts(good: [Sequence], bad: [Sequence]) -> List<Conflict> {
+  claim every conflict in result { is_real(conflict, good, bad) }
+  claim every sequence in bad {
+    if good.has(sequence) { is_reported(sequence, result) }
+  }
+
+  var unreported = Map<Sequence, Size>()
+  for index, sequence in good {
+    invariant every known, at in unreported { good.get(at) == known }
+    invariant every known in good[..index] { unreported.has(known) }
+
+    if not unreported.has(sequence) { unreported[sequence] = index }
+  }
+
+  var conflicts = List<Conflict>()
+  for bad_index, sequence in bad {
+    invariant every known, at in unreported { good.get(at) == known }
+    invariant every conflict in conflicts { is_real(conflict, good, bad) }
+    invariant every known in good { unreported.has(known) or is_reported(known, conflicts) }
+    invariant every seen in bad[..bad_index] { not unreported.has(seen) }
+
+    if unreported.swap_remove(sequence) is some(good_index) {
+      conflicts.push(Conflict { sequence, good_index, bad_index })
+    }
+  }
+
+  conflicts
+}
+
+spec fn is_real(conflict: Conflict, good: [Sequence], bad: [Sequence]) -> Bool {
+  good.get(conflict.good_index) == conflict.sequence
+    and bad.get(conflict.bad_index) == conflict.sequence
+}
+
+spec fn is_reported(sequence: Sequence, conflicts: [Conflict]) -> Bool {
+  conflicts.any(conflict => conflict.sequence == sequence)
+}
