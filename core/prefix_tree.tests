@@ -1,0 +1,23 @@
+import ./helpers { Examples, Letter, all_spelled, examples_of }
+
+test "examples share the nodes of their common prefix" {
+  tree = PrefixTree.new(all_spelled(["ba", "ab", "ab"]), all_spelled(["aa"]))
+  prefixes = List.filled_by(tree.nodes.size, node => tree.prefix(u32(node)).join(""))
+  expect tree.events == ["a", "b"]
+  expect prefixes == ["", "a", "aa", "ab", "b", "ba"]
+  expect tree.nodes.map(node => node.weight) == [3, 2, 1, 1, 1, 1]
+}
+
+test "the labeled nodes are exactly the examples" (drawn: List<(List<Letter>, Bool)>) {
+  Examples { good, bad } = examples_of(drawn)
+  tree = PrefixTree.new(good, bad)
+  expect tree.nodes.count(node => node.label != :unlabeled) == Set.of(good + bad).size
+  for at, node in tree.nodes {
+    prefix = tree.prefix(u32(at))
+    match node.label {
+      :good => expect good[node.example] == prefix
+      :bad => expect bad[node.example] == prefix
+      :unlabeled => expect not good.has(prefix) and not bad.has(prefix)
+    }
+  }
+}
