@@ -1,0 +1,32 @@
+// A machine with blanks where the examples say nothing.
+
+import ./automaton { Machine, State }
+import ./prefix_tree { Label }
+
+// A target is none if no example takes that transition.
+pub data Row { label: Label, next: List<Size?> }
+
+// Every way of filling in the blanks fits the examples.
+pub data Draft { rows: List<Row> }
+
+// Fills in the blanks cautiously. A state that no example ends in rejects. A transition that no
+// example takes goes to a dead end if there is one, and otherwise stays where it is.
+pub fn Draft.complete(self, events: [Text]) -> Machine {
+  dead_end = @dead_end()
+  states = List.filled_by(@rows.size, state => {
+    row = @rows[state]
+    fallback = dead_end else state
+    State { is_accepting: row.label == :good, next: row.next.map(target => target else fallback) }
+  })
+
+  Machine.new(events, states) catch _ { panic("a draft has a full row for each state") }
+}
+
+fn Draft.dead_end(self) -> Size? {
+  for state, row in @rows {
+    never_leaves = row.next.all(target => target is none or target == state)
+    if row.label != :good and never_leaves { return state }
+  }
+
+  none
+}

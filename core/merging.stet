@@ -1,0 +1,168 @@
+// Merges the nodes of a prefix tree into states, in steps that can be undone.
+//
+// This is the red-blue method. Some nodes have been promoted to states (red), and the rest hang
+// from those in trees. The root of such a tree is on the frontier (blue), and has to be merged into
+// a state or promoted itself. When the frontier is empty, the states are a machine.
+
+import ./drafts { Draft, Row }
+import ./prefix_tree { Label, PrefixTree, clashes }
+
+// A node, and the edge that led to it in the tree. An edge has its node's number, and 0 ends a
+// list.
+data Node {
+  first_edge: u32,
+  weight: u32,  // How often the examples pass through, counting the nodes merged into this one.
+  label: Label,
+  is_state: Bool,
+  event: u32,
+  target: u32,  // This node, until it's merged into a state.
+  next_edge: u32,
+}
+
+pub type Merger {
+  nodes: List<Node>,
+  pub readonly states: List<u32>,
+  undo_log: List<(u32, Node)> = [],
+  pending: List<(u32, u32)> = [],  // Scratch space for `merge`.
+  pub readonly work: Int = 0,      // The nodes and edges that have been visited.
+}
+
+pub type Checkpoint { log_size: Size, state_count: Size }
+
+pub fn Merger.new(tree: PrefixTree) -> Merger {
+  nodes = List.filled_by(tree.nodes.size, at => {
+    node = tree.nodes[at]
+    Node {
+      first_edge: node.first_child,
+      weight: node.weight,
+      label: node.label,
+      is_state: at == 0,
+      event: node.event,
+      target: u32(at),
+      next_edge: node.next_sibling,
+    }
+  })
+
+  Merger { nodes, states: [0] }
+}
+
+pub fn Merger.checkpoint(self) -> Checkpoint {
+  Checkpoint { log_size: @undo_log.size, state_count: @states.size }
+}
+
+pub fn Merger.back_up(edit self, to: Checkpoint) {
+  for (at, node) in reverse @undo_log[to.log_size..] { @nodes[at] = node }
+  @undo_log.truncate(to.log_size)
+  @states.truncate(to.state_count)
+}
+
+inline fn Merger.save(edit self, at: u32) { @undo_log.push((at, @nodes[at])) }
+
+// Returns the frontier node that the most examples pass through, since a wrong choice for that one
+// is the likeliest to show itself at once.
+pub fn Merger.busiest_frontier_node(edit self) -> u32? {
+  var busiest: u32? = none, most: u32 = 0
+  for state in @states {
+    var edge = @nodes[state].first_edge
+    while edge != 0 {
+      node = @nodes[edge]
+      if node.target == edge and not node.is_state and node.weight > most {
+        busiest = edge
+        most = node.weight
+      }
+
+      edge = node.next_edge
+      @work += 1
+    }
+  }
+
+  busiest
+}
+
+pub fn Merger.promote(edit self, node: u32) {
+  @save(node)
+  @nodes[node].is_state = true
+  @states.push(node)
+}
+
+// Merges a frontier node into a state, and then whatever else has to merge for the machine to stay
+// deterministic. Returns the evidence for the merge, which is the number of labels that met their
+// like. Returns none if a good example met a bad one, and then the caller has to back up.
+pub fn Merger.merge(edit self, node: u32, state: u32) -> Size? {
+  @save(node)
+  @nodes[node].target = state
+  @pending.clear()
+  @pending.push((node, state))
+
+  var evidence: Size = 0
+  while @pending.pop() is some((from, into)) {
+    absorbed = @nodes[from]
+    label = @nodes[into].label
+    @work += 1
+    if clashes(absorbed.label, label) { return none }
+
+    @save(into)
+    @nodes[into].weight += absorbed.weight
+    if label == :unlabeled {
+      @nodes[into].label = absorbed.label
+    } else if label == absorbed.label {
+      evidence += 1
+    }
+
+    @hand_over_edges(absorbed.first_edge, into)
+  }
+
+  evidence
+}
+
+// Moves each edge to `into`, which has been saved. If that has an edge for the event already, their
+// targets are queued to merge instead.
+inline fn Merger.hand_over_edges(edit self, first_edge: u32, into: u32) {
+  var edge = first_edge
+  while edge != 0 {
+    moved = @nodes[edge]
+    if @follow(into, moved.event) is some(target) {
+      @pending.push((moved.target, target))
+    } else {
+      @save(edge)
+      @nodes[edge].next_edge = @nodes[into].first_edge
+      @nodes[into].first_edge = edge
+    }
+
+    edge = moved.next_edge
+  }
+}
+
+inline fn Merger.follow(edit self, from: u32, event: u32) -> u32? {
+  var edge = @nodes[from].first_edge
+  while edge != 0 {
+    @work += 1
+    if @nodes[edge].event == event { return @nodes[edge].target }
+    edge = @nodes[edge].next_edge
+  }
+
+  none
+}
+
+// The frontier has to be empty. States are numbered breadth first, so a machine gets the same
+// numbers however it was found.
+pub fn Merger.draft(self, event_count: Size) -> Draft {
+  var numbers = Map<u32, Size>.of_pairs([(0, 0)]), rows = List<Row>()
+  while rows.size < numbers.size {
+    state = @nodes[numbers.key_at(rows.size)]
+    var targets = List<u32?>.filled(event_count, none), edge = state.first_edge
+    while edge != 0 {
+      targets[@nodes[edge].event] = @nodes[edge].target
+      edge = @nodes[edge].next_edge
+    }
+
+    var next = List<Size?>.filled(event_count, none)
+    for event, target in targets {
+      if target is some(node) { next[event] = numbers.get_or_insert(node, numbers.size) }
+    }
+
+    rows.push(Row { label: state.label, next })
+  }
+
+  Draft { rows }
+}

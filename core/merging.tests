@@ -1,0 +1,37 @@
+import sim
+import ./helpers { Examples, Letter, all_spelled, examples_of }
+
+test "a merge is refused if it confuses the two kinds further down, and can be undone" {
+  var merger = Merger.new(PrefixTree.new(all_spelled(["aa", "aaaa"]), all_spelled(["aaa"])))
+  before = merger.nodes
+  start = merger.checkpoint()
+  expect merger.merge(1, 0) is none
+  merger.back_up(start)
+  expect merger.nodes == before
+
+  merger.promote(1)
+  expect merger.busiest_frontier_node() == 2
+  expect merger.merge(2, 0) == 1
+  expect merger.busiest_frontier_node() is none
+  expect merger.draft(1).rows == [Row { label: :good, next: [1] }, Row { label: :bad, next: [0] }]
+}
+
+test "any merges that succeed lead to a machine that fits" (drawn: List<(List<Letter>, Bool)>) {
+  Examples { good, bad } = examples_of(drawn)
+  tree = PrefixTree.new(good, bad)
+  var merger = Merger.new(tree)
+  start = merger.checkpoint()
+  while merger.busiest_frontier_node() is some(node) {
+    checkpoint = merger.checkpoint()
+    if merger.merge(node, merger.states[Sim.below(merger.states.size)]) is none {
+      merger.back_up(checkpoint)
+      merger.promote(node)
+    }
+  }
+
+  machine = merger.draft(tree.events.size).complete(tree.events)
+  expect machine.fits(good, bad) and machine.states.size == merger.states.size
+
+  merger.back_up(start)
+  expect merger.nodes == Merger.new(tree).nodes and merger.states == [0]
+}
