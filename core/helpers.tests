@@ -1,4 +1,4 @@
-import ./automaton { Sequence }
+import ./automaton { Machine, Sequence, State }
 
 // Each letter is an event.
 pub fn spelled(word: Str) -> Sequence { word.char_list().map(letter => "{letter}") }
@@ -20,4 +20,28 @@ pub fn examples_of(drawn: [(List<Letter>, Bool)]) -> Examples {
   var examples = Examples {}
   for (letters, is_good) in drawn { examples.add(letters.map(letter => "{letter}"), is_good) }
   examples
+}
+
+// The plain model of the search: it tries every table of that size, and keeps those that fit.
+pub fn every_fitting_machine(examples: Examples, size: Size) -> List<Machine> {
+  events = Set.of((examples.good + examples.bad).flat_map(sequence => sequence)).keys().sorted()
+  var fitting = List<Machine>()
+  for code in 0..(2 * size.pow(events.size)).pow(size) {
+    var digits = code, states = List<State>()
+    for _ in 0..size {
+      next = List<Size>.filled_by(events.size, _ => pop_digit(edit digits, size))
+      states.push(State { is_accepting: pop_digit(edit digits, 2) == 1, next })
+    }
+
+    machine = Machine.new(events, states)
+    if machine.fits(examples.good, examples.bad) { fitting.push(machine) }
+  }
+
+  fitting
+}
+
+fn pop_digit(edit digits: Int, base: Int) -> Size {
+  digit = digits % base
+  digits /= base
+  digit
 }

@@ -58,26 +58,22 @@ pub fn Merger.back_up(edit self, to: Checkpoint) {
 
 inline fn Merger.save(edit self, at: u32) { @undo_log.push((at, @nodes[at])) }
 
-// Returns the frontier node that the most examples pass through, since a wrong choice for that one
-// is the likeliest to show itself at once.
-pub fn Merger.busiest_frontier_node(edit self) -> u32? {
-  var busiest: u32? = none, most: u32 = 0
+pub fn Merger.frontier(edit self) -> List<u32> {
+  var frontier = List<u32>()
   for state in @states {
     var edge = @nodes[state].first_edge
     while edge != 0 {
       node = @nodes[edge]
-      if node.target == edge and not node.is_state and node.weight > most {
-        busiest = edge
-        most = node.weight
-      }
-
+      if node.target == edge and not node.is_state { frontier.push(edge) }
       edge = node.next_edge
       @work += 1
     }
   }
 
-  busiest
+  frontier
 }
+
+pub fn Merger.weight(self, node: u32) -> Int { @nodes[node].weight }
 
 pub fn Merger.promote(edit self, node: u32) {
   @save(node)

@@ -10,9 +10,9 @@ test "a merge is refused if it confuses the two kinds further down, and can be u
   expect merger.nodes == before
 
   merger.promote(1)
-  expect merger.busiest_frontier_node() == 2
+  expect merger.frontier() == [2]
   expect merger.merge(2, 0) == 1
-  expect merger.busiest_frontier_node() is none
+  expect merger.frontier().is_empty()
   expect merger.draft(1).rows == [Row { label: :good, next: [1] }, Row { label: :bad, next: [0] }]
 }
 
@@ -21,7 +21,7 @@ test "any merges that succeed lead to a machine that fits" (drawn: List<(List<Le
   tree = PrefixTree.new(good, bad)
   var merger = Merger.new(tree)
   start = merger.checkpoint()
-  while merger.busiest_frontier_node() is some(node) {
+  while merger.frontier().first() is some(node) {
     checkpoint = merger.checkpoint()
     if merger.merge(node, merger.states[Sim.below(merger.states.size)]) is none {
       merger.back_up(checkpoint)

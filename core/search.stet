@@ -1,0 +1,110 @@
+// A depth-first search through the ways of merging a prefix tree.
+
+import ./drafts { Draft }
+import ./merging { Checkpoint, Merger }
+import ./prefix_tree { PrefixTree }
+
+type Move = merge_into(u32) | promote
+
+// A frontier node, and the moves that are left to try for it, with the most promising last.
+data Choice { node: u32, checkpoint: Checkpoint, moves: List<Move>, detours: Int }
+
+// A greedy search always decides the busiest frontier node next. It takes at most so many detours
+// on the way to a draft, where a detour is passing over the most promising move that's left.
+//
+// An exhaustive search tries every move. It decides the node with the fewest moves next, which
+// takes longer to find but cuts off hopeless branches much sooner.
+pub type Strategy = greedy(Size) | exhaustive
+
+// `max_work` limits `Search.work`, which counts earlier searches too.
+pub data Plan { strategy: Strategy, max_states: Size, max_work: Int }
+
+pub type Outcome = found(Draft) | exhausted | out_of_effort
+
+pub type Search { merger: Merger, start: Checkpoint, event_count: Size, choices: List<Choice> = [] }
+
+pub fn Search.new(tree: PrefixTree) -> Search {
+  merger = Merger.new(tree)
+  Search { start: merger.checkpoint(), merger, event_count: tree.events.size }
+}
+
+// All the work since the search was made.
+pub fn Search.work(self) -> Int { @merger.work }
+
+// Starts over, and looks for the first draft that the plan allows.
+pub fn Search.first(edit self, plan: Plan) -> Outcome {
+  require plan.max_states >= 1
+
+  @merger.back_up(@start)
+  @choices.clear()
+  if @open_choice(0, plan) { @next(plan) } else { :found(@merger.draft(@event_count)) }
+}
+
+// Looks for another draft, by the plan that `first` was given.
+pub fn Search.next(edit self, plan: Plan) -> Outcome {
+  loop {
+    edit choice = @choices.last() else return :exhausted
+    if plan.strategy is :greedy(max_detours) and choice.detours > max_detours {
+      choice.moves.clear()
+    }
+
+    move = choice.moves.pop() else {
+      _ = @choices.pop()
+      continue
+    }
+
+    if @merger.work > plan.max_work {
+      choice.moves.push(move)
+      return :out_of_effort
+    }
+
+    @merger.back_up(choice.checkpoint)
+    match move {
+      :merge_into(state) => _ = @merger.merge(choice.node, state) else panic("it was tried before")
+      :promote => @merger.promote(choice.node)
+    }
+
+    detours = choice.detours
+    choice.detours += 1
+    if not @open_choice(detours, plan) { return :found(@merger.draft(@event_count)) }
+  }
+}
+
+// Returns false if there's nothing left to choose.
+fn Search.open_choice(edit self, detours: Int, plan: Plan) -> Bool {
+  var frontier = @merger.frontier()
+  var node = frontier.max_by(each => @merger.weight(each)) else return false
+  var merges = @possible_merges(node, @merger.states.size)
+  if plan.strategy is :exhaustive {
+    frontier.sort_by(each => -@merger.weight(each))
+    for other in frontier {
+      // Deciding any node keeps the search complete, so it's safe to stop looking for a better one.
+      if merges.is_empty() or @merger.work > plan.max_work { break }
+      if other == node { continue }
+      fewer = @possible_merges(other, merges.size)
+      if fewer.size < merges.size { (node, merges) = (other, fewer) }
+    }
+  }
+
+  merges.sort_by(merge => merge.evidence)
+  var moves: List<Move> = if @merger.states.size < plan.max_states { [:promote] } else { [] }
+  for merge in merges { moves.push(:merge_into(merge.state)) }
+  @choices.push(Choice { node, checkpoint: @merger.checkpoint(), moves, detours })
+  true
+}
+
+data Merge { state: u32, evidence: Size }
+
+// Stops once it has found `enough`. The oldest state comes last, so that it wins a tie.
+fn Search.possible_merges(edit self, node: u32, enough: Size) -> List<Merge> {
+  checkpoint = @merger.checkpoint()
+  var merges = List<Merge>()
+  for at in reverse 0..@merger.states.size {
+    state = @merger.states[at]
+    if @merger.merge(node, state) is some(evidence) { merges.push(Merge { state, evidence }) }
+    @merger.back_up(checkpoint)
+    if merges.size == enough { break }
+  }
+
+  merges
+}

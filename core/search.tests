@@ -1,0 +1,65 @@
+import ./automaton { Machine }
+import ./helpers { Examples, all_spelled, every_fitting_machine }
+
+fn all_drafts(tree: PrefixTree, strategy: Strategy, max_states: Size) -> List<Draft> {
+  plan = Plan { strategy, max_states, max_work: Int.max_value() }
+  var search = Search.new(tree), found = List<Draft>()
+  var outcome = search.first(plan)
+  while outcome is :found(draft) {
+    found.push(draft)
+    outcome = search.next(plan)
+  }
+
+  expect outcome is :exhausted
+  found
+}
+
+// Whether the machine is the draft with its blanks filled in, under some numbering of its states.
+fn fills_in(machine: Machine, draft: Draft) -> Bool {
+  var numbers: List<Size> = [0]
+  for at, row in draft.rows {
+    state = machine.states[numbers[at]]
+    if row.label != :unlabeled and state.is_accepting != (row.label == :good) { return false }
+    for event, target in row.next {
+      if target is none { continue }
+      numbers.push_unique(state.next[event])
+      if numbers.find(state.next[event]) != target { return false }
+    }
+  }
+
+  true
+}
+
+test "an exhaustive search finds each machine that fits once" (drawn: List<(List<Bool>, Bool)>) {
+  var examples = Examples {}
+  for (bits, is_good) in drawn.first_items(8) {
+    examples.add(bits.first_items(5).map(bit => "{bit}"), is_good)
+  }
+
+  tree = PrefixTree.new(examples.good, examples.bad)
+  for size in 1..=3 {
+    found = all_drafts(tree, :exhaustive, size)
+    for draft in found {
+      expect draft.rows.size <= size
+      expect draft.complete(tree.events).fits(examples.good, examples.bad)
+    }
+
+    for machine in every_fitting_machine(examples, size) {
+      expect found.count(draft => fills_in(machine, draft)) == 1
+    }
+  }
+}
+
+test "a greedy search finds more drafts as it's allowed more detours" {
+  tree = PrefixTree.new(all_spelled(["ab", "ba"]), all_spelled(["aa"]))
+  counts = [0, 1, 2, 99].map(detours => all_drafts(tree, :greedy(detours), 6).size)
+  expect 1 == counts[0] and counts[0] < counts[1] < counts[2] < counts[3]
+  expect counts[3] == all_drafts(tree, :exhaustive, 6).size
+}
+
+test "a search that runs out of effort doesn't say that it's exhausted" {
+  var search = Search.new(PrefixTree.new(all_spelled(["aaa"]), all_spelled(["", "a", "aa"])))
+  expect search.first(Plan { strategy: :exhaustive, max_states: 3, max_work: 0 }) is :out_of_effort
+  expect search.first(Plan { strategy: :exhaustive, max_states: 3, max_work: 999 }) is :exhausted
+  expect search.first(Plan { strategy: :exhaustive, max_states: 4, max_work: 999 }) is :found(_)
+}
