@@ -58,6 +58,7 @@ pub fn Machine.new(take events: List<Text>, take states: List<State>) -> Machine
 
 // An event that has no column leads off the table, to none, and nothing leads back.
 pub fn Machine.step(self, state: Size?, event: Str) -> Size? {
+  claim never panics
   claim if result is some(target) { target < @states.size }
 
   row = try @states.get(try state)
@@ -66,9 +67,22 @@ pub fn Machine.step(self, state: Size?, event: Str) -> Size? {
 
 // Returns none if the sequence has an event that the machine doesn't know.
 pub fn Machine.state_after(self, sequence: [Text]) -> Size? {
+  claim result == @walk(0, sequence)
+
   var state: Size? = 0
-  for event in sequence { state = @step(state, event) }
+  for at, event in sequence {
+    invariant state == @walk(0, sequence[..at])
+
+    state = @step(state, event)
+  }
+
   state
+}
+
+// Where a sequence leads from any state.
+pub spec fn Machine.walk(self, from: Size?, sequence: [Text]) -> Size? {
+  if sequence.size == 0 { return from }
+  @step(@walk(from, sequence[..sequence.size - 1]), sequence[sequence.size - 1])
 }
 
 // A sequence with an event that the machine doesn't know is rejected.

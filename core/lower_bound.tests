@@ -1,0 +1,30 @@
+import ./helpers { Examples, Letter, all_spelled, every_fitting_machine, examples_of, spelled }
+
+fn prefixes_of(good: [Sequence], bad: [Sequence], effort: Size = 100_000) -> List<Sequence> {
+  separate_prefixes(PrefixTree.new(good, bad), good, bad, 99, effort)
+}
+
+test "counting to three takes three states" {
+  good = all_spelled(["", "aaa"])
+  bad = all_spelled(["a", "aa"])
+  expect prefixes_of(good, bad) == all_spelled(["", "a", "aa"])
+  expect prefixes_of(good, bad, effort: 0) == all_spelled([""])
+}
+
+test "a start that's separate from nothing doesn't hide the prefixes that are" {
+  expect prefixes_of(all_spelled(["xac"]), all_spelled(["xbc"])) == all_spelled(["xa", "xb"])
+}
+
+test "only a shared ending separates two prefixes" {
+  expect separates(spelled("ac"), spelled("bbc"), ["b", "b"], ["a"])
+  expect not separates(spelled("ac"), spelled("bd"), ["a"], ["b"])
+  expect not separates(spelled("ac"), spelled("bc"), ["a"], ["x"])
+  expect not separates(["a"], ["b"], ["a", "c"], ["b", "c"])
+}
+
+test "no machine below the bound fits" (drawn: List<(List<Letter>, Bool)>) {
+  examples = examples_of(drawn)
+  bound = prefixes_of(examples.good, examples.bad).size
+  expect bound >= 1
+  for size in 1..min(bound, 3) { expect every_fitting_machine(examples, size).is_empty() }
+}
