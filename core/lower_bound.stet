@@ -1,6 +1,8 @@
 // Finds prefixes that can never merge, since for each two of them there's an ending that makes one
 // a good example and the other a bad one. Each of them needs a state of its own.
 
+part lower_bound_proof
+
 import ./automaton { Machine, Sequence }
 import ./prefix_tree { PrefixTree, clashes }
 
@@ -19,6 +21,7 @@ pub fn separate_prefixes(
   effort: Size,
 ) -> List<Sequence> {
   claim are_separate(result, good, bad)
+  claim is_lower_bound(result.size, good, bad)
 
   var finder = Finder {}
   nodes = finder.separate_nodes(tree, enough, effort)
@@ -40,6 +43,7 @@ pub fn separate_prefixes(
     }
   }
 
+  proof each_needs_a_state(prefixes, good, bad)
   prefixes
 }
 
@@ -68,6 +72,17 @@ spec fn is_separated(a: [Text], b: [Text], good: [Sequence], bad: [Sequence]) ->
 pub spec fn are_separate(prefixes: [Sequence], good: [Sequence], bad: [Sequence]) -> Bool {
   every i in 0..prefixes.size {
     every j in 0..i { is_separated(prefixes[i], prefixes[j], good, bad) }
+  }
+}
+
+// A machine with no column for some event could reject with that, and save its dead end.
+pub spec fn is_solution(machine: Machine, good: [Sequence], bad: [Sequence]) -> Bool {
+  machine.fits(good, bad) and every sequence in bad { machine.walk(0, sequence) is not none }
+}
+
+pub spec fn is_lower_bound(size: Int, good: [Sequence], bad: [Sequence]) -> Bool {
+  every machine: Machine {
+    if is_solution(machine, good, bad) { machine.states.size >= size }
   }
 }
 

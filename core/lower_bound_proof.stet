@@ -1,0 +1,90 @@
+// Why separate prefixes are a lower bound: a machine that fits leads each one to a different state.
+
+part of lower_bound
+
+proof fn each_needs_a_state(prefixes: [Sequence], good: [Sequence], bad: [Sequence]) {
+  require are_separate(prefixes, good, bad)
+  claim is_lower_bound(prefixes.size, good, bad)
+
+  prove every machine: Machine {
+    if is_solution(machine, good, bad) { machine.states.size >= prefixes.size }
+  } by {
+    has_enough_states(machine, prefixes, good, bad)
+  }
+}
+
+proof fn has_enough_states(
+  machine: Machine,
+  prefixes: [Sequence],
+  good: [Sequence],
+  bad: [Sequence],
+) {
+  require are_separate(prefixes, good, bad), is_solution(machine, good, bad)
+  claim machine.states.size >= prefixes.size
+
+  if prefixes.size <= 1 { return }
+  prove every i in 0..prefixes.size {
+    every j in 0..i { lead_apart(machine, prefixes[i], prefixes[j]) }
+  } by {
+    separated_lead_apart(machine, prefixes[i], prefixes[j], good, bad)
+  }
+
+  prove lead_apart(machine, prefixes[1], prefixes[0])
+  prove every i in 1..prefixes.size { lead_apart(machine, prefixes[i], prefixes[0]) }
+  pigeonhole_in_range(prefixes, prefix => machine.walk(0, prefix) else -1, 0, machine.states.size)
+}
+
+spec fn lead_apart(machine: Machine, a: [Text], b: [Text]) -> Bool {
+  machine.walk(0, a) is some(first)
+    and machine.walk(0, b) is some(second)
+    and first != second
+    and first < machine.states.size
+    and second < machine.states.size
+}
+
+proof fn separated_lead_apart(
+  machine: Machine,
+  a: [Text],
+  b: [Text],
+  good: [Sequence],
+  bad: [Sequence],
+) {
+  require is_separated(a, b, good, bad), is_solution(machine, good, bad)
+  claim lead_apart(machine, a, b)
+
+  prove every accepted in good {
+    every rejected in bad {
+      if separates(accepted, rejected, a, b) { lead_apart(machine, a, b) }
+    }
+  } by {
+    if share_ending(accepted, a, rejected, b) {
+      ending_leads_apart(machine, accepted, a, rejected, b)
+    } else {
+      ending_leads_apart(machine, accepted, b, rejected, a)
+    }
+  }
+}
+
+proof fn ending_leads_apart(
+  machine: Machine,
+  accepted: [Text],
+  a: [Text],
+  rejected: [Text],
+  b: [Text],
+) {
+  require share_ending(accepted, a, rejected, b), machine.walk(0, rejected) is not none
+  require machine.is_accepting(machine.walk(0, accepted))
+  require not machine.is_accepting(machine.walk(0, rejected))
+  claim lead_apart(machine, a, b)
+
+  walk_in_two(machine, accepted, a.size)
+  walk_in_two(machine, rejected, b.size)
+}
+
+proof fn walk_in_two(machine: Machine, sequence: [Text], cut: Int) {
+  require 0 <= cut <= sequence.size
+  claim machine.walk(0, sequence) == machine.walk(machine.walk(0, sequence[..cut]), sequence[cut..])
+  claim if machine.walk(0, sequence[..cut]) is none { machine.walk(0, sequence) is none }
+
+  if cut < sequence.size { walk_in_two(machine, sequence[..sequence.size - 1], cut) }
+}
