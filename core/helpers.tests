@@ -1,3 +1,4 @@
+import random
 import ./automaton { Machine, Sequence, State }
 
 // Each letter is an event.
@@ -44,4 +45,24 @@ fn pop_digit(edit digits: Int, base: Int) -> Size {
   digit = digits % base
   digits /= base
   digit
+}
+
+pub fn random_machine(edit rng: random.Rng, events: [Text], size: Size) -> Machine {
+  states = List.filled_by(size, _ => {
+    next = List<Size>.filled_by(events.size, _ => rng.below(size))
+    State { is_accepting: rng.chance(0.5), next }
+  })
+
+  Machine.new(events, states)
+}
+
+// The shortest come first.
+pub fn every_sequence(events: [Text], max_length: Size) -> List<Sequence> {
+  var sequences: List<Sequence> = [[]], at = 0
+  while at < sequences.size and sequences[at].size < max_length {
+    for event in events { sequences.push(sequences[at] + [event]) }
+    at += 1
+  }
+
+  sequences
 }

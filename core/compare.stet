@@ -1,0 +1,106 @@
+// Compares two machines by running them side by side.
+
+part compare_proof
+
+import ./automaton { Machine, Sequence }
+
+// A state of each machine.
+data Pair { left: Size?, right: Size? }
+
+// A pair, and the last step of a shortest sequence that leads to it.
+data Visit { pair: Pair, length: Size, parent: Size, event: Size }
+
+// Returns a shortest sequence that one machine accepts and the other rejects, or none if they
+// accept exactly the same sequences.
+pub fn shortest_disagreement(a: Machine, b: Machine) -> Sequence? {
+  claim if result is some(found) { a.accepts(found) != b.accepts(found) }
+  claim every other: Sequence {
+    if a.accepts(other) != b.accepts(other) { result is some(found) and found.size <= other.size }
+  }
+
+  events = events_of_either(a, b)
+  start = Pair { left: 0, right: 0 }
+  var queue: List<Visit> = [Visit { pair: start, length: 0, parent: 0, event: 0 }]
+  var places = Map<Pair, Size>(), at: Size = 0
+  places[start] = 0
+  while at < queue.size {
+    invariant at <= queue.size and is_tree(a, b, events, queue) and is_index(places, queue)
+    invariant places.get(start) == 0
+    invariant is_by_length(queue)
+    invariant if at < queue.size {
+      every later in queue { later.length <= queue[at].length + 1 }
+    }
+
+    invariant every i in 0..at { is_done(a, b, events, queue, places, i) }
+
+    visit = queue[at]
+    if disagree(a, b, visit.pair) {
+      prove every other: Sequence {
+        if other.size < visit.length { not disagree(a, b, pair_after(a, b, other)) }
+      } by {
+        is_reached(a, b, events, queue, places, at, other)
+      }
+
+      return path_to(a, b, events, queue, at)
+    }
+
+    for event in 0..events.size {
+      invariant at < queue.size and queue[at] == visit
+      invariant is_tree(a, b, events, queue) and is_index(places, queue)
+      invariant places.get(start) == 0
+      invariant is_by_length(queue)
+      invariant every later in queue { later.length <= visit.length + 1 }
+      invariant every i in 0..at { is_done(a, b, events, queue, places, i) }
+      invariant every e in 0..event {
+        is_queued(queue, places, step_both(a, b, visit.pair, events[e]), visit.length + 1)
+      }
+
+      pair = step_both(a, b, visit.pair, events[event])
+      if not places.has(pair) {
+        places[pair] = queue.size
+        queue.push(Visit { pair, length: visit.length + 1, parent: at, event })
+      }
+    }
+
+    at += 1
+  }
+
+  prove every other: Sequence { not disagree(a, b, pair_after(a, b, other)) } by {
+    is_reached(a, b, events, queue, places, at, other)
+  }
+
+  none
+}
+
+fn events_of_either(a: Machine, b: Machine) -> List<Text> {
+  claim every event in a.events { result.has(event) }
+  claim every event in b.events { result.has(event) }
+
+  Set.of(a.events + b.events).keys()
+}
+
+fn step_both(a: Machine, b: Machine, pair: Pair, event: Str) -> Pair {
+  Pair { left: a.step(pair.left, event), right: b.step(pair.right, event) }
+}
+
+fn disagree(a: Machine, b: Machine, pair: Pair) -> Bool {
+  a.is_accepting(pair.left) != b.is_accepting(pair.right)
+}
+
+fn path_to(a: Machine, b: Machine, events: [Text], queue: [Visit], end: Size) -> Sequence {
+  proved require end < queue.size and is_tree(a, b, events, queue)
+  claim pair_after(a, b, result) == queue[end].pair and result.size == queue[end].length
+
+  var backward = List<Text>(), at = end
+  while at != 0 {
+    invariant at < queue.size
+    invariant path(events, queue, at) + backward.reversed() == path(events, queue, end)
+    decreases at
+
+    backward.push(events[queue[at].event])
+    at = queue[at].parent
+  }
+
+  proof path_arrives(a, b, events, queue, end)
+  backward.reversed()
+}

@@ -1,0 +1,29 @@
+import random
+import ./automaton { State }
+import ./helpers { every_sequence, random_machine }
+
+fn multiples_of(period: Size) -> Machine {
+  states = List.filled_by(period, at => State { is_accepting: at == 0, next: [(at + 1) % period] })
+  Machine.new(["tick"], states)
+}
+
+test "a disagreement is found however deep it is" {
+  expect shortest_disagreement(multiples_of(5001), multiples_of(5000))?.size == 5000
+  expect shortest_disagreement(multiples_of(5000), multiples_of(5000)) is none
+}
+
+test "an event that only one machine knows can be the disagreement" {
+  anything = Machine.new(["tock", "tick"], [State { is_accepting: true, next: [0, 0] }])
+  expect shortest_disagreement(multiples_of(1), anything) == ["tock"]
+}
+
+// With the state that's off the table, these have seven states between them, so if they differ at
+// all, they differ within five events.
+test "it agrees with trying every sequence" (seed: u64, has_extra_event: Bool) {
+  var rng = random.new(seed)
+  a = random_machine(edit rng, ["a", "b"], 3)
+  b = random_machine(edit rng, if has_extra_event { ["c", "b", "a"] } else { ["b", "a"] }, 3)
+  sequences = every_sequence(b.events, 5)
+  first = sequences.first_where(sequence => a.accepts(sequence) != b.accepts(sequence))
+  expect shortest_disagreement(a, b)?.size == first?.size
+}
