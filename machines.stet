@@ -3,8 +3,94 @@
 pub module
 
 import ./core/automaton
+import ./core/compare
+import ./core/examples
+import ./core/lower_bound { is_lower_bound }
+import ./core/prefix_tree { PrefixTree }
+import ./core/search { Search }
+import ./core/shrinking
 
 pub type Sequence = automaton.Sequence
 pub type Machine = automaton.Machine
 pub type State = automaton.State
 pub type InvalidTable = automaton.InvalidTable
+pub type Conflict = examples.Conflict
+pub type LabeledBothWays = examples.LabeledBothWays
+
+// Effort counts steps through the tree, so a result is the same on any computer. This much takes a
+// second or two, if it's all needed.
+pub const default_effort = 200_000_000
+
+// Why a machine is the smallest that fits. It's unknown if the effort ran out first.
+pub type Minimality = meets_bound | smaller_ruled_out | unknown
+
+pub type Learned {
+  pub readonly machine: Machine,
+  pub readonly minimality: Minimality,
+  // Prefixes of the examples that can never share a state. Their number is the lower bound.
+  pub readonly separate_prefixes: List<Sequence>,
+  // The lower bound, raised past each size that the search ruled out.
+  pub readonly fewest_possible: Size,
+}
+
+pub fn Learned.lower_bound(self) -> Size { @separate_prefixes.size }
+
+pub fn Learned.is_smallest(self) -> Bool { @minimality != :unknown }
+
+// Returns the smallest machine that it can find with that much effort. The order of the examples
+// doesn't matter, and nor do repeats.
+pub fn learn(good: [Sequence], bad: [Sequence], effort: Size = default_effort) -> Learned
+    fails LabeledBothWays {
+  claim fails == good.any(sequence => bad.has(sequence))
+  claim if succeeds {
+    every sequence in good { result.machine.accepts(sequence) }
+  }
+
+  claim if succeeds {
+    every sequence in bad { not result.machine.accepts(sequence) }
+  }
+
+  claim if succeeds { is_lower_bound(result.lower_bound(), good, bad) }
+  claim if succeeds and result.minimality is :meets_bound {
+    is_lower_bound(result.machine.states.size, good, bad)
+  }
+
+  claim if succeeds and result.minimality is :smaller_ruled_out {
+    result.machine.states.size == result.fewest_possible
+  }
+
+  examples.check_labels(good, bad)
+  tree = PrefixTree.new(good, bad)
+  var search = Search.new(tree)
+  first = shrinking.first_draft(edit search)
+
+  // The bound is seldom tight unless it's found quickly, so it gets a small share.
+  bound_effort = effort / 10
+  prefixes = lower_bound.separate_prefixes(tree, good, bad, first.rows.size, bound_effort)
+  findings = shrinking.shrink(edit search, first, prefixes.size, effort - bound_effort)
+
+  machine = findings.drafts[0].complete(tree.events)
+  if not machine.fits(good, bad) { panic("the machine doesn't fit the examples") }
+  Learned {
+    minimality: minimality_of(machine.states.size, prefixes.size, findings.fewest_possible),
+    machine,
+    separate_prefixes: prefixes,
+    fewest_possible: findings.fewest_possible,
+  }
+}
+
+fn minimality_of(size: Size, bound: Size, fewest_possible: Size) -> Minimality {
+  if size == bound {
+    :meets_bound
+  } else if size == fewest_possible {
+    :smaller_ruled_out
+  } else {
+    :unknown
+  }
+}
+
+// Returns a shortest sequence that one machine accepts and the other rejects, or none if they
+// accept exactly the same sequences.
+pub fn shortest_disagreement(a: Machine, b: Machine) -> Sequence? {
+  compare.shortest_disagreement(a, b)
+}

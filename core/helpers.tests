@@ -66,3 +66,24 @@ pub fn every_sequence(events: [Text], max_length: Size) -> List<Sequence> {
 
   sequences
 }
+
+// Short sequences of two events, for which it's quick to try every machine.
+pub fn tiny_examples(seed: u64) -> Examples {
+  var rng = random.new(seed), examples = Examples {}
+  for _ in 0..rng.below(14) {
+    examples.add(random_sequence(edit rng, ["a", "b"], rng.below(6)), rng.chance(0.5))
+  }
+
+  examples
+}
+
+pub fn random_sequence(edit rng: random.Rng, events: [Text], length: Size) -> Sequence {
+  List.filled_by(length, _ => events[rng.below(events.size)])
+}
+
+pub fn labeled_by(machine: Machine, sequences: [Sequence]) -> Examples {
+  Examples {
+    good: sequences.filter(sequence => machine.accepts(sequence)),
+    bad: sequences.filter(sequence => not machine.accepts(sequence)),
+  }
+}

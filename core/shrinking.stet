@@ -1,0 +1,83 @@
+// Spends the caller's effort on finding the smallest drafts, and on ruling out smaller ones.
+
+import ./drafts { Draft }
+import ./search { Plan, Search }
+
+// This many drafts of one size are enough to choose a suggestion from.
+const enough_drafts = 16
+
+pub type Findings {
+  // Different drafts, all of the smallest size that was found.
+  pub readonly drafts: List<Draft>,
+  // Every smaller size is below the lower bound, or was searched to the end.
+  pub readonly fewest_possible: Size,
+  // Whether the drafts' own size was searched to the end too.
+  pub readonly has_every_draft: Bool = false,
+}
+
+// One greedy pass. It isn't limited by the effort, so that there's always a machine to return.
+pub fn first_draft(edit search: Search) -> Draft {
+  plan = Plan { strategy: :greedy(0), max_states: Size.largest(), max_work: Int.max_value() }
+  :found(draft) = search.first(plan) else panic("a node that can't merge can always be promoted")
+  draft
+}
+
+// An exhaustive search gets half of the effort. If that isn't enough, greedy searches get the rest,
+// since they can still find a small machine where nothing can be ruled out.
+pub fn shrink(edit search: Search, take first: Draft, lower_bound: Size, effort: Size) -> Findings {
+  var findings = Findings { drafts: [first], fewest_possible: lower_bound }
+  start = search.work()
+  findings.search_each_size(edit search, start + effort / 2)
+  findings.search_with_detours(edit search, start + effort)
+  findings
+}
+
+fn Findings.search_each_size(edit self, edit search: Search, max_work: Int) {
+  var plan = Plan { strategy: :exhaustive, max_states: @fewest_possible, max_work }
+  var outcome = search.first(plan)
+  while outcome is :exhausted {
+    if plan.max_states >= @size() { panic("a size was ruled out that has a draft") }
+    plan.max_states += 1
+    outcome = search.first(plan)
+  }
+
+  @fewest_possible = plan.max_states
+  while outcome is :found(draft) {
+    @offer(draft)
+    if @is_finished() { return }
+    outcome = search.next(plan)
+  }
+
+  @has_every_draft = outcome is :exhausted
+}
+
+fn Findings.search_with_detours(edit self, edit search: Search, max_work: Int) {
+  var detours: Size = 1
+  while not @is_finished() and search.work() < max_work {
+    plan = Plan { strategy: :greedy(detours), max_states: @wanted_size(), max_work }
+    var outcome = search.first(plan)
+    while outcome is :found(draft) {
+      @offer(draft)
+      if @wanted_size() < plan.max_states { break }
+      outcome = search.next(plan)
+    }
+
+    if outcome is :exhausted { detours += 1 }
+  }
+}
+
+fn Findings.size(self) -> Size { @drafts[0].rows.size }
+
+// The most states that another draft can have and still be of use.
+fn Findings.wanted_size(self) -> Size {
+  if @drafts.size < enough_drafts { @size() } else { @size() - 1 }
+}
+
+fn Findings.is_finished(self) -> Bool { @has_every_draft or @wanted_size() < @fewest_possible }
+
+fn Findings.offer(edit self, draft: Draft) {
+  require draft.rows.size <= @size()
+
+  if draft.rows.size < @size() { @drafts.clear() }
+  @drafts.push_unique(draft)
+}

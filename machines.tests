@@ -1,0 +1,89 @@
+import random
+import ./core/helpers {
+  Examples, Letter, all_spelled, every_fitting_machine, every_sequence, examples_of, labeled_by,
+  random_machine, random_sequence, tiny_examples,
+}
+
+test "it learns to count to three, and that meets the bound" {
+  learned = learn(all_spelled(["", "aaa"]), all_spelled(["a", "aa"]))
+  expect learned.machine.states.map(state => state.next[0]) == [1, 2, 0]
+  expect learned.minimality == :meets_bound and learned.lower_bound() == 3
+}
+
+test "above the bound, a machine is smallest only once the smaller sizes are ruled out" {
+  good = all_spelled(["aaaaaa"])
+  bad = all_spelled(["aaaaaaaaaaaa"])
+  learned = learn(good, bad)
+  expect learned.lower_bound() == 2 and learned.machine.states.size == 4
+  expect learned.minimality == :smaller_ruled_out and learned.is_smallest()
+
+  hurried = learn(good, bad, effort: 0)
+  expect hurried.machine.states.size == 4 and not hurried.is_smallest()
+}
+
+test "a sequence that's labeled both ways is reported" {
+  _ = learn([["a"], ["a", "b"]], [["a", "b"]]) catch e {
+    expect e.conflicts == [Conflict { sequence: ["a", "b"], good_index: 1, bad_index: 0 }]
+    return
+  }
+
+  panic("a machine was built")
+}
+
+test "one state is enough when a kind of example is missing" {
+  some_words = all_spelled(["", "ab", "b"])
+  for learned in [learn([], []), learn(some_words, []), learn([], some_words)] {
+    expect learned.machine.states.size == 1 and learned.minimality == :meets_bound
+  }
+}
+
+test "whatever the effort, no machine fits in a size that was ruled out" (seed: u64) {
+  examples = tiny_examples(seed)
+  best = learn(examples.good, examples.bad)
+  size = best.machine.states.size
+  expect best.is_smallest()
+  if size > 1 {
+    expect every_fitting_machine(examples, min(size - 1, 3)).is_empty()
+  }
+
+  for effort in 0..3000 by 100 {
+    learned = learn(examples.good, examples.bad, effort)
+    expect learned.lower_bound() <= learned.fewest_possible <= size <= learned.machine.states.size
+    expect learned.is_smallest() == (learned.machine.states.size == learned.fewest_possible)
+  }
+}
+
+test "order and repeats don't matter" (drawn: List<(List<Letter>, Bool)>, effort: u16) {
+  Examples { good, bad } = examples_of(drawn)
+  expect learn(good, bad, effort) == learn(good.reversed() + good, bad.reversed(), effort)
+}
+
+test "it recovers a hidden machine from all the short sequences" (seed: u64) {
+  var rng = random.new(seed)
+  hidden = random_machine(edit rng, ["a", "b"], 5)
+  Examples { good, bad } = labeled_by(hidden, every_sequence(hidden.events, 8))
+  learned = learn(good, bad)
+  expect learned.is_smallest() and shortest_disagreement(learned.machine, hidden) is none
+}
+
+fn sparse_examples(seed: u64, size: Size, count: Size) -> Examples {
+  var rng = random.new(seed)
+  hidden = random_machine(edit rng, ["a", "b"], size)
+  labeled_by(
+    hidden,
+    List.filled_by(count, _ => random_sequence(edit rng, hidden.events, rng.below(12))),
+  )
+}
+
+test "it needs no more states than the machine that labeled the examples" (seed: u64) {
+  Examples { good, bad } = sparse_examples(seed, 7, 60)
+  learned = learn(good, bad)
+  expect learned.is_smallest() and learned.machine.states.size <= 7
+}
+
+test "effort shrinks the machine even where it can't show that it's smallest" {
+  Examples { good, bad } = sparse_examples(1, 40, 200)
+  learned = learn(good, bad, effort: 1_000_000)
+  expect not learned.is_smallest()
+  expect learned.machine.states.size < learn(good, bad, effort: 0).machine.states.size
+}
