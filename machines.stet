@@ -9,6 +9,7 @@ import ./core/lower_bound { is_lower_bound }
 import ./core/prefix_tree { PrefixTree }
 import ./core/search { Search }
 import ./core/shrinking
+import ./core/suggesting
 
 pub type Sequence = automaton.Sequence
 pub type Machine = automaton.Machine
@@ -16,6 +17,7 @@ pub type State = automaton.State
 pub type InvalidTable = automaton.InvalidTable
 pub type Conflict = examples.Conflict
 pub type LabeledBothWays = examples.LabeledBothWays
+pub type Suggestion = suggesting.Suggestion
 
 // Effort counts steps through the tree, so a result is the same on any computer. This much takes a
 // second or two, if it's all needed.
@@ -24,6 +26,10 @@ pub const default_effort = 200_000_000
 // Why a machine is the smallest that fits. It's unknown if the effort ran out first.
 pub type Minimality = meets_bound | smaller_ruled_out | unknown
 
+// What to do next. `only_fit` means that the machine is smallest, and no other of its size fits.
+// `none_found` means that the effort ran out before another was found or ruled out.
+pub type Advice = ask(Suggestion) | only_fit | none_found
+
 pub type Learned {
   pub readonly machine: Machine,
   pub readonly minimality: Minimality,
@@ -31,6 +37,7 @@ pub type Learned {
   pub readonly separate_prefixes: List<Sequence>,
   // The lower bound, raised past each size that the search ruled out.
   pub readonly fewest_possible: Size,
+  pub readonly advice: Advice,
 }
 
 pub fn Learned.lower_bound(self) -> Size { @separate_prefixes.size }
@@ -59,6 +66,11 @@ pub fn learn(good: [Sequence], bad: [Sequence], effort: Size = default_effort) -
     result.machine.states.size == result.fewest_possible
   }
 
+  claim if succeeds and result.advice is :ask(suggestion) {
+    suggestion.rival.fits(good, bad)
+      and compare.is_shortest_disagreement(suggestion.sequence, result.machine, suggestion.rival)
+  }
+
   examples.check_labels(good, bad)
   tree = PrefixTree.new(good, bad)
   var search = Search.new(tree)
@@ -71,7 +83,15 @@ pub fn learn(good: [Sequence], bad: [Sequence], effort: Size = default_effort) -
 
   machine = findings.drafts[0].complete(tree.events)
   if not machine.fits(good, bad) { panic("the machine doesn't fit the examples") }
+
+  suggestion = suggesting.suggest(machine, findings.drafts, good, bad)
+  advice: Advice = match suggestion {
+    some(found) => :ask(found)
+    none => if findings.has_every_draft { :only_fit } else { :none_found }
+  }
+
   Learned {
+    advice,
     minimality: minimality_of(machine.states.size, prefixes.size, findings.fewest_possible),
     machine,
     separate_prefixes: prefixes,

@@ -87,3 +87,52 @@ test "effort shrinks the machine even where it can't show that it's smallest" {
   expect not learned.is_smallest()
   expect learned.machine.states.size < learn(good, bad, effort: 0).machine.states.size
 }
+
+test "with no examples, it asks about the empty sequence" {
+  expect learn([], []).advice is :ask(suggestion) and suggestion.sequence.is_empty()
+}
+
+test "it asks about a transition that no example takes" {
+  learned = learn([[], ["open", "close"]], [["open"], ["close"], ["open", "open"]])
+  expect learned.machine.states.size == 2 and learned.advice is :only_fit
+
+  // Either event leads to the rejecting state, and "close" sorts first. No example opens there.
+  unsure = learn([[], ["open", "close"]], [["open"], ["close"]])
+  expect unsure.advice is :ask(suggestion) and suggestion.sequence == ["close", "open"]
+}
+
+test "a machine is the only fit just when trying every table finds no other" (seed: u64) {
+  examples = tiny_examples(seed)
+  best = learn(examples.good, examples.bad)
+  size = best.machine.states.size
+  if size > 3 { return }  // There would be a million tables to try.
+
+  // Two machines of this size that differ at all differ within four events.
+  sequences = every_sequence(best.machine.events, 4)
+  has_rival = every_fitting_machine(examples, size).any(other => {
+    sequences.any(sequence => other.accepts(sequence) != best.machine.accepts(sequence))
+  })
+
+  expect if has_rival { best.advice is :ask(_) } else { best.advice is :only_fit }
+  for effort in 0..3000 by 100 {
+    learned = learn(examples.good, examples.bad, effort)
+    match learned.advice {
+      :ask(suggestion) => expect suggestion.rival.states.size == learned.machine.states.size
+      :only_fit => expect learned.is_smallest() and not has_rival
+      :none_found => {}
+    }
+  }
+}
+
+test "answering the suggestions leaves one machine" (seed: u64) {
+  var rng = random.new(seed)
+  hidden = random_machine(edit rng, ["a", "b"], 4)
+  var known =
+    labeled_by(hidden, List.filled_by(8, _ => random_sequence(edit rng, hidden.events, 5)))
+  for _ in 0..60 {
+    :ask(suggestion) = learn(known.good, known.bad).advice else break
+    known.add(suggestion.sequence, hidden.accepts(suggestion.sequence))
+  }
+
+  expect learn(known.good, known.bad).advice is :only_fit
+}

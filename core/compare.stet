@@ -10,12 +10,18 @@ data Pair { left: Size?, right: Size? }
 // A pair, and the last step of a shortest sequence that leads to it.
 data Visit { pair: Pair, length: Size, parent: Size, event: Size }
 
+pub spec fn is_shortest_disagreement(sequence: [Text], a: Machine, b: Machine) -> Bool {
+  a.accepts(sequence) != b.accepts(sequence) and every other: Sequence {
+    if other.size < sequence.size { a.accepts(other) == b.accepts(other) }
+  }
+}
+
 // Returns a shortest sequence that one machine accepts and the other rejects, or none if they
 // accept exactly the same sequences.
 pub fn shortest_disagreement(a: Machine, b: Machine) -> Sequence? {
-  claim if result is some(found) { a.accepts(found) != b.accepts(found) }
-  claim every other: Sequence {
-    if a.accepts(other) != b.accepts(other) { result is some(found) and found.size <= other.size }
+  claim if result is some(found) { is_shortest_disagreement(found, a, b) }
+  claim if result is none {
+    every other: Sequence { a.accepts(other) == b.accepts(other) }
   }
 
   events = events_of_either(a, b)

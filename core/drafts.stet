@@ -11,12 +11,16 @@ pub data Draft { rows: List<Row> }
 
 // Fills in the blanks cautiously. A state that no example ends in rejects. A transition that no
 // example takes goes to a dead end if there is one, and otherwise stays where it is.
-pub fn Draft.complete(self, events: [Text]) -> Machine {
+//
+// The other variants fill them in other ways. Variant 1 differs from the cautious one in every
+// blank that has more than one way to be filled.
+pub fn Draft.complete(self, events: [Text], variant: Size = 0) -> Machine {
   dead_end = @dead_end()
   states = List.filled_by(@rows.size, state => {
     row = @rows[state]
-    fallback = dead_end else state
-    State { is_accepting: row.label == :good, next: row.next.map(target => target else fallback) }
+    fallback = ((dead_end else state) + variant) % @rows.size
+    is_accepting = if row.label == :unlabeled { variant % 2 == 1 } else { row.label == :good }
+    State { is_accepting, next: row.next.map(target => target else fallback) }
   })
 
   Machine.new(events, states) catch _ { panic("a draft has a full row for each state") }

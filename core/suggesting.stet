@@ -1,0 +1,68 @@
+// Chooses the example that would help most.
+
+import ./automaton { Machine, Sequence }
+import ./compare { is_shortest_disagreement, shortest_disagreement }
+import ./drafts { Draft }
+
+// How many ways to try of filling in each draft's blanks.
+const variant_count = 8
+
+// A sequence whose label would rule out either the learned machine or its rival, which fits the
+// examples too. No shorter sequence tells those two apart.
+pub data Suggestion {
+  sequence: Sequence,
+  rival: Machine,
+  // How the sequence splits all the machines that were found, the learned one included.
+  accepted_by: Size,
+  rejected_by: Size,
+}
+
+// Returns none if the drafts give no machine that differs from this one.
+pub fn suggest(
+  machine: Machine,
+  drafts: [Draft],
+  good: [Sequence],
+  bad: [Sequence],
+) -> Suggestion? {
+  claim if result is some(found) {
+    found.rival.fits(good, bad) and is_shortest_disagreement(found.sequence, machine, found.rival)
+  }
+
+  suggestion = try best_split(machine, completions(drafts, machine.events))
+  if not suggestion.rival.fits(good, bad) { panic("the rival doesn't fit the examples") }
+  suggestion
+}
+
+fn completions(drafts: [Draft], events: [Text]) -> List<Machine> {
+  var machines = List<Machine>()
+  for variant in 0..variant_count {
+    for draft in drafts { machines.push_unique(draft.complete(events, variant)) }
+  }
+
+  machines
+}
+
+fn best_split(machine: Machine, candidates: [Machine]) -> Suggestion? {
+  claim if result is some(found) {
+    is_shortest_disagreement(found.sequence, machine, found.rival)
+  }
+
+  var best: Suggestion? = none
+  for rival in candidates {
+    invariant if best is some(found) {
+      is_shortest_disagreement(found.sequence, machine, found.rival)
+    }
+
+    sequence = shortest_disagreement(machine, rival) else continue
+    accepted_by = candidates.count(candidate => candidate.accepts(sequence))
+    rejected_by = candidates.size - accepted_by
+    suggestion = Suggestion { sequence, rival, accepted_by, rejected_by }
+    if best is some(leader) and leader.rank() >= suggestion.rank() { continue }
+    best = suggestion
+  }
+
+  best
+}
+
+// The more machines that either label is sure to rule out the better, and then the shorter.
+fn Suggestion.rank(self) -> (Int, Int) { (min(@accepted_by, @rejected_by), -@sequence.size) }
