@@ -75,11 +75,12 @@ fn Search.open_choice(edit self, detours: Int, plan: Plan) -> Bool {
   var frontier = @merger.frontier()
   var node = frontier.max_by(each => @merger.weight(each)) else return false
   var merges = @possible_merges(node, @merger.states.size)
+  var moves: List<Move> = if @merger.states.size < plan.max_states { [:promote] } else { [] }
   if plan.strategy is :exhaustive {
     frontier.sort_by(each => -@merger.weight(each))
     for other in frontier {
       // Deciding any node keeps the search complete, so it's safe to stop looking for a better one.
-      if merges.is_empty() or @merger.work > plan.max_work { break }
+      if moves.size + merges.size <= 1 or @merger.work > plan.max_work { break }
       if other == node { continue }
       fewer = @possible_merges(other, merges.size)
       if fewer.size < merges.size { (node, merges) = (other, fewer) }
@@ -87,7 +88,6 @@ fn Search.open_choice(edit self, detours: Int, plan: Plan) -> Bool {
   }
 
   merges.sort_by(merge => merge.evidence)
-  var moves: List<Move> = if @merger.states.size < plan.max_states { [:promote] } else { [] }
   for merge in merges { moves.push(:merge_into(merge.state)) }
   @choices.push(Choice { node, checkpoint: @merger.checkpoint(), moves, detours })
   true
