@@ -1,0 +1,44 @@
+// Learns from large inputs of several shapes.
+
+import machines { Learned, Machine, Sequence, State }
+import random
+
+fn hidden_machine(size: Size, event_count: Size) -> Machine {
+  var rng = random.new(1)
+  states = List.filled_by(size, at => {
+    State { is_accepting: at % 2 == 0, next: List.filled_by(event_count, _ => rng.below(size)) }
+  })
+
+  Machine.new(List.filled_by(event_count, number => "event {number}"), states)
+}
+
+fn learn_from(hidden: Machine, count: Size, max_length: Size) -> Learned {
+  var rng = random.new(2), good = List<Sequence>(), bad = List<Sequence>()
+  events = hidden.events
+  for _ in 0..count {
+    sequence: Sequence =
+      List.filled_by(rng.between(0, max_length), _ => events[rng.below(events.size)])
+    if hidden.accepts(sequence) { good.push(sequence) } else { bad.push(sequence) }
+  }
+
+  machines.learn(good, bad)
+}
+
+fn main() {
+  hidden = hidden_machine(20, 10)
+  many = learn_from(hidden, 200_000, 10)
+  if not many.is_smallest() or machines.shortest_disagreement(many.machine, hidden) is not none {
+    panic("many examples should give back the hidden machine")
+  }
+
+  ticks = List<Text>.filled(1_000_000, "tick")
+  long = machines.learn([ticks], [ticks + ["tick"]])
+  if long.machine.states.size != 2 { panic("two states tell an even run from an odd one") }
+
+  wide = learn_from(hidden_machine(5, 1000), 10_000, 10)
+  if wide.machine.events.size != 1000 { panic("each event should have a column") }
+
+  // So large a machine labels the examples as if at random, and the effort has to end the search.
+  noise = learn_from(hidden_machine(100_000, 2), 20_000, 30)
+  if noise.is_smallest() { panic("no search could have ruled out the smaller sizes") }
+}
