@@ -49,6 +49,7 @@ pub fn Learned.is_smallest(self) -> Bool { @minimality != :unknown }
 pub fn learn(good: [Sequence], bad: [Sequence], effort: Size = default_effort) -> Learned
     fails LabeledBothWays {
   claim fails == good.any(sequence => bad.has(sequence))
+  claim if fails LabeledBothWays(report) { examples.are_the_conflicts(report.conflicts, good, bad) }
   claim if succeeds {
     every sequence in good { result.machine.accepts(sequence) }
   }
@@ -112,5 +113,10 @@ fn minimality_of(size: Size, bound: Size, fewest_possible: Size) -> Minimality {
 // Returns a shortest sequence that one machine accepts and the other rejects, or none if they
 // accept exactly the same sequences.
 pub fn shortest_disagreement(a: Machine, b: Machine) -> Sequence? {
+  claim if result is some(found) { compare.is_shortest_disagreement(found, a, b) }
+  claim if result is none {
+    every other: Sequence { a.accepts(other) == b.accepts(other) }
+  }
+
   compare.shortest_disagreement(a, b)
 }

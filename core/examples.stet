@@ -23,10 +23,7 @@ pub fn check_labels(good: [Sequence], bad: [Sequence]) fails LabeledBothWays {
 }
 
 fn find_conflicts(good: [Sequence], bad: [Sequence]) -> List<Conflict> {
-  claim every conflict in result { is_real(conflict, good, bad) }
-  claim every sequence in bad {
-    if good.has(sequence) { is_reported(sequence, result) }
-  }
+  claim are_the_conflicts(result, good, bad)
 
   var unreported = Map<Sequence, Size>()
   for index, sequence in good {
@@ -49,6 +46,12 @@ fn find_conflicts(good: [Sequence], bad: [Sequence]) -> List<Conflict> {
   }
 
   conflicts
+}
+
+pub spec fn are_the_conflicts(conflicts: [Conflict], good: [Sequence], bad: [Sequence]) -> Bool {
+  conflicts.all(conflict => is_real(conflict, good, bad)) and every sequence in bad {
+    if good.has(sequence) { is_reported(sequence, conflicts) }
+  }
 }
 
 spec fn is_real(conflict: Conflict, good: [Sequence], bad: [Sequence]) -> Bool {
