@@ -13,3 +13,12 @@
 4. A machine is called smallest only if no smaller one fits.
 5. A suggested sequence tells apart two machines that both fit, and no shorter sequence tells those two apart.
 6. I'm told that there's no other machine of that size only if there is none.
+
+## Other rules
+- An event is any text, compared exactly. The empty sequence is an example like any other.
+- The result depends only on the sets of examples and the effort, and not on their order or repeats.
+- A learned machine's events are sorted, and its states are numbered breadth first.
+- A state that no example ends in rejects. A transition that no example takes goes to a dead end if the machine has one, and otherwise stays where it is.
+- Conflicts are listed once each, in the order of the bad examples, with their first index in each list.
+- A suggestion is chosen among at most 128 machines: 16 ways of merging, with 8 ways of filling in the blanks of each.
+- `Machine.new` refuses a table with no states, a repeated event, or a row that doesn't lead to a state for each event.

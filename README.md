@@ -1,2 +1,73 @@
 # machines
-Searches for a small finite automaton that accepts your good example sequences and rejects the bad ones, and suggests the example that would help most.
+Searches for a small finite automaton that accepts your good example sequences and rejects the bad ones, and suggests the example that would help most. It arranges the examples in a tree of shared prefixes and merges states, backing up whenever a merge would confuse the two kinds.
+
+Add it with `stet add PATH/TO/THIS/FOLDER local/machines`.
+
+```stet
+import local/machines { Sequence }
+
+fn main() {
+  good: List<Sequence> = [[], ["open", "close"], ["open", "read", "close"]]
+  bad: List<Sequence> = [["open"], ["read"], ["open", "open", "close"], ["read", "close"]]
+
+  learned = machines.learn(good, bad)
+  Console.print("{learned.machine}")
+  Console.print("smallest: {learned.is_smallest()}")
+  if learned.advice is :ask(suggestion) {
+    Console.print("label this next: {suggestion.sequence.join(" ")}")
+  }
+}
+```
+```text
+state  verdict  close  open  read
+0      accept   0      1     2
+1      reject   0      2     1
+2      reject   1      2     2
+smallest: true
+label this next: close
+```
+State 0 is the start. Each state has a transition for every event in the examples, so a dead end counts as a state. The machine is only as right as the examples make it, so add the suggested sequence to one of the lists and learn again. demo/main.stet does that until one machine is left.
+
+## What you get
+`learn(good, bad)` fails with `LabeledBothWays` if a sequence is in both lists. Its `conflicts` has each such sequence, and its index in each list. Otherwise it returns these:
+
+| Name | What it is |
+|-|-|
+| `machine` | The transition table. `states[s].next[e]` is where `events[e]` leads from state `s`, and `states[s].is_accepting` is that state's verdict. |
+| `minimality` | `:meets_bound` or `:smaller_ruled_out`, and then `is_smallest()` is true. It's `:unknown` if the effort ran out first. |
+| `separate_prefixes` | Prefixes that can never share a state. `lower_bound()` is their number. |
+| `fewest_possible` | The lower bound, raised past each size that the search ruled out. |
+| `advice` | `:ask(suggestion)` if it found a different machine of the same size that fits, `:only_fit` if there is none, and `:none_found` if the effort ran out first. |
+
+A suggestion has the other machine as `rival`, and a shortest `sequence` on which the two disagree. `accepted_by` and `rejected_by` say how that sequence splits all the machines that were found.
+
+`machine.accepts(sequence)` rejects a sequence with an event that it has never seen, and `machine.state_after(sequence)` returns none for one. `Machine.new(events, states)` makes a machine from a saved or handwritten table, and `shortest_disagreement(a, b)` compares any two.
+
+## Effort
+Finding the smallest machine is NP-hard, so `learn(good, bad, effort: n)` limits the search to about `n` steps. The default takes a second or two at most. One greedy pass always runs on top of that, so that there's a machine to return. It's slow only if the examples follow no small rule, or have thousands of different events.
+
+| Examples | Result | Time |
+|-|-|-|
+| 200, from a machine with 2 events | 13 states, the smallest | 0.3 s |
+| 200,000, from a machine with 20 states and 10 events | 20 states, the smallest | 0.6 s |
+| 20,000, from that machine | 372 states, not called smallest | 1.3 s |
+| 100,000, labeled as if at random | 9,514 states, not called smallest | 27 s |
+
+## What's proved
+- `learn` fails exactly when a sequence is labeled both ways. It reports every such sequence, and no other.
+- `shortest_disagreement` returns a sequence on which the machines disagree, and they agree on every shorter one. It returns none only if they always agree. A suggested sequence is such a shortest one for the machine and its rival.
+- No machine that fits, and knows every event in the examples, has fewer states than `lower_bound()`. So one that `:meets_bound` is the smallest. This rests on a check, made on every call, that the examples tell each two of the prefixes apart.
+
+**Checked on every call:** the machine and its rival accept every good example and reject every bad one. It's proved that neither is returned without that check. A check that failed would panic.
+
+**Only tested:** that the search misses no machine, which `:smaller_ruled_out`, `fewest_possible` and `:only_fit` rely on. It's compared with trying every table of up to three states, and has to match larger hidden machines. That a rival has the machine's size, which rival is chosen, and that `learn` ends without a panic are only tested too.
+
+## Where things are
+| File | What it has |
+|-|-|
+| machines.stet | All that a caller imports |
+| core/automaton.stet, compare.stet | The transition table, and the shortest disagreement |
+| core/examples.stet, prefix_tree.stet | Conflicting labels, and the tree |
+| core/merging.stet, drafts.stet, search.stet | Merges that can be undone, the machines that they lead to, and the search through them |
+| core/lower_bound.stet | Prefixes that can never merge |
+| core/shrinking.stet, suggesting.stet | How the effort is spent, and which example is suggested |
