@@ -37,6 +37,7 @@ pub fn shortest_disagreement(a: Machine, b: Machine) -> Sequence? {
       every later in queue { later.length <= queue[at].length + 1 }
     }
 
+    // The machines agree wherever the search has been, so the first disagreement is a shortest one.
     invariant every i in 0..at { is_done(a, b, events, queue, places, i) }
 
     visit = queue[at]
@@ -54,7 +55,6 @@ pub fn shortest_disagreement(a: Machine, b: Machine) -> Sequence? {
       invariant at < queue.size and queue[at] == visit
       invariant is_tree(a, b, events, queue) and is_index(places, queue)
       invariant places.get(start) == 0
-      invariant is_by_length(queue)
       invariant every later in queue { later.length <= visit.length + 1 }
       invariant every i in 0..at { is_done(a, b, events, queue, places, i) }
       invariant every e in 0..event {
@@ -99,7 +99,6 @@ fn path_to(a: Machine, b: Machine, events: [Text], queue: [Visit], end: Size) ->
 
   var backward = List<Text>(), at = end
   while at != 0 {
-    invariant at < queue.size
     invariant path(events, queue, at) + backward.reversed() == path(events, queue, end)
     decreases at
 

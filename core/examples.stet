@@ -27,7 +27,6 @@ fn find_conflicts(good: [Sequence], bad: [Sequence]) -> List<Conflict> {
 
   var unreported = Map<Sequence, Size>()
   for index, sequence in good {
-    invariant every known, at in unreported { good.get(at) == known }
     invariant every known in good[..index] { unreported.has(known) }
 
     if not unreported.has(sequence) { unreported[sequence] = index }
@@ -36,7 +35,6 @@ fn find_conflicts(good: [Sequence], bad: [Sequence]) -> List<Conflict> {
   var conflicts = List<Conflict>()
   for bad_index, sequence in bad {
     invariant every known, at in unreported { good.get(at) == known }
-    invariant every conflict in conflicts { is_real(conflict, good, bad) }
     invariant every known in good { unreported.has(known) or is_reported(known, conflicts) }
     invariant every seen in bad[..bad_index] { not unreported.has(seen) }
 

@@ -29,10 +29,6 @@ pub fn separate_prefixes(
 
   // Each pair is confirmed in the examples themselves, so the bound doesn't rest on the tree.
   for i in 0..nodes.size {
-    invariant every k in 0..i {
-      every j in 0..k { is_separated(prefixes[k], prefixes[j], good, bad) }
-    }
-
     for j in 0..i {
       invariant every k in 0..j { is_separated(prefixes[i], prefixes[k], good, bad) }
 

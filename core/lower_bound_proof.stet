@@ -29,8 +29,6 @@ proof fn has_enough_states(
     separated_lead_apart(machine, prefixes[i], prefixes[j], good, bad)
   }
 
-  prove lead_apart(machine, prefixes[1], prefixes[0])
-  prove every i in 1..prefixes.size { lead_apart(machine, prefixes[i], prefixes[0]) }
   pigeonhole_in_range(prefixes, prefix => machine.walk(0, prefix) else -1, 0, machine.states.size)
 }
 

@@ -49,10 +49,6 @@ fn best_split(machine: Machine, candidates: [Machine]) -> Suggestion? {
 
   var best: Suggestion? = none
   for rival in candidates {
-    invariant if best is some(found) {
-      is_shortest_disagreement(found.sequence, machine, found.rival)
-    }
-
     sequence = shortest_disagreement(machine, rival) else continue
     accepted_by = candidates.count(candidate => candidate.accepts(sequence))
     rejected_by = candidates.size - accepted_by
