@@ -44,7 +44,7 @@ A suggestion has the other machine as `rival`, and a shortest `sequence` on whic
 `machine.accepts(sequence)` rejects a sequence with an event that it has never seen, and `machine.state_after(sequence)` returns none for one. `Machine.new(events, states)` makes a machine from a saved or handwritten table, and `shortest_disagreement(a, b)` compares any two.
 
 ## Effort
-Finding the smallest machine is NP-hard, so `learn(good, bad, effort: n)` limits the search to about `n` steps. The default takes a second or two at most. One greedy pass always runs on top of that, so that there's a machine to return. It's slow only if the examples follow no small rule, or have thousands of different events.
+Finding the smallest machine is NP-hard, so `learn(good, bad, effort: n)` limits the search to about `n` steps. The default takes a second or two, if it's all needed. One greedy pass always runs on top of that, so that there's a machine to return. It's slow only if the examples follow no small rule, or have thousands of different events.
 
 | Examples | Result | Time |
 |-|-|-|
