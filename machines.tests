@@ -1,8 +1,9 @@
 import random
 import ./core/helpers {
   Examples, Letter, all_spelled, every_fitting_machine, every_sequence, examples_of, labeled_by,
-  random_machine, random_sequence, tiny_examples,
+  noisy_examples, random_machine, random_sequence, tiny_examples,
 }
+import ./core/plain_search { every_draft }
 
 test "it learns to count to three, and that meets the bound" {
   learned = learn(all_spelled(["", "aaa"]), all_spelled(["a", "aa"]))
@@ -122,6 +123,40 @@ test "a machine is the only fit just when trying every table finds no other" (se
       :none_found => {}
     }
   }
+}
+
+fn expect_the_plain_answer(examples: Examples) {
+  best = learn(examples.good, examples.bad)
+  size = best.machine.states.size
+  expect best.is_smallest() and every_draft(examples, size - 1).is_empty()
+
+  is_only_fit = every_draft(examples, size) is [only]
+    and only.rows.all(row => row.label != :unlabeled and not row.next.has(none))
+  expect if is_only_fit { best.advice is :only_fit } else { best.advice is :ask(_) }
+
+  for effort in [0, 1000, 3000, 10_000, 30_000] {
+    learned = learn(examples.good, examples.bad, effort)
+    expect learned.fewest_possible <= size <= learned.machine.states.size
+    expect not learned.is_smallest() or learned.machine.states.size == size
+    expect learned.advice is not :only_fit or (is_only_fit and learned.machine == best.machine)
+  }
+}
+
+// These need up to a dozen states.
+test "the smallest size and the only fit are those that a plain search finds" (seed: u64) {
+  expect_the_plain_answer(noisy_examples(seed, 35 + Size(seed % 26), 6))
+}
+
+// A missed machine seldom changes the answer, so these were picked from 40,000 seeds. A search that
+// tried only five merges for each node got them wrong.
+test "a rival or a smaller machine is found, even if it takes an unlikely merge" {
+  has_rival = noisy_examples(16_931, 40, 9)
+  expect learn(has_rival.good, has_rival.bad).advice is :ask(_)
+  expect_the_plain_answer(has_rival)
+
+  needs_seven = noisy_examples(23_816, 35, 9)
+  expect learn(needs_seven.good, needs_seven.bad).machine.states.size == 7
+  expect_the_plain_answer(needs_seven)
 }
 
 test "answering the suggestions leaves one machine" (seed: u64) {

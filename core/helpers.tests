@@ -17,6 +17,10 @@ pub fn Examples.add(edit self, sequence: Sequence, is_good: Bool) {
   if not is_good and not @good.has(sequence) { @bad.push(sequence) }
 }
 
+pub fn Examples.events(self) -> List<Text> {
+  Set.of((@good + @bad).flat_map(sequence => sequence)).keys().sorted()
+}
+
 pub fn examples_of(drawn: [(List<Letter>, Bool)]) -> Examples {
   var examples = Examples {}
   for (letters, is_good) in drawn { examples.add(letters.map(letter => "{letter}"), is_good) }
@@ -25,7 +29,7 @@ pub fn examples_of(drawn: [(List<Letter>, Bool)]) -> Examples {
 
 // The plain model of the search: it tries every table of that size, and keeps those that fit.
 pub fn every_fitting_machine(examples: Examples, size: Size) -> List<Machine> {
-  events = Set.of((examples.good + examples.bad).flat_map(sequence => sequence)).keys().sorted()
+  events = examples.events()
   var fitting = List<Machine>()
   for code in 0..(2 * size.pow(events.size)).pow(size) {
     var digits = code, states = List<State>()
@@ -72,6 +76,16 @@ pub fn tiny_examples(seed: u64) -> Examples {
   var rng = random.new(seed), examples = Examples {}
   for _ in 0..rng.below(14) {
     examples.add(random_sequence(edit rng, ["a", "b"], rng.below(6)), rng.chance(0.5))
+  }
+
+  examples
+}
+
+// Labels that follow no rule, so that few examples need many states.
+pub fn noisy_examples(seed: u64, count: Size, max_length: Size) -> Examples {
+  var rng = random.new(seed), examples = Examples {}
+  for _ in 0..count {
+    examples.add(random_sequence(edit rng, ["a", "b"], rng.below(max_length + 1)), rng.chance(0.5))
   }
 
   examples

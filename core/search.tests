@@ -1,5 +1,6 @@
 import ./automaton { Machine }
-import ./helpers { Examples, all_spelled, every_fitting_machine }
+import ./helpers { Examples, all_spelled, every_fitting_machine, noisy_examples }
+import ./plain_search { every_draft }
 
 fn all_drafts(tree: PrefixTree, strategy: Strategy, max_states: Size) -> List<Draft> {
   plan = Plan { strategy, max_states, max_work: Int.max_value() }
@@ -48,6 +49,28 @@ test "an exhaustive search finds each machine that fits once" (drawn: List<(List
       expect found.count(draft => fills_in(machine, draft)) == 1
     }
   }
+}
+
+// Returns how many there are.
+fn expect_the_plain_drafts(examples: Examples, max_states: Size) -> Size {
+  found = all_drafts(PrefixTree.new(examples.good, examples.bad), :exhaustive, max_states)
+  plain = every_draft(examples, max_states)
+  expect found.size == plain.size and Set.of(found) == Set.of(plain)
+  found.size
+}
+
+// These need up to a dozen states.
+test "an exhaustive search finds the same drafts as a plain one" (seed: u64) {
+  examples = noisy_examples(seed, Size(seed % 61), 6)
+  var size: Size = 1
+  while expect_the_plain_drafts(examples, size) == 0 { size += 1 }
+}
+
+test "a node is tried in every state, however many it can merge into" {
+  // Counting to 39 takes 40 states, and "b" may lead to any of them.
+  good = all_spelled(["a".repeat(39), "bc"])
+  bad = List.filled_by(39, length => List<Text>.filled(length, "a"))
+  expect expect_the_plain_drafts(Examples { good, bad }, 40) == 40
 }
 
 test "a greedy search finds more drafts as it's allowed more detours" {
