@@ -35,3 +35,11 @@ test "any merges that succeed lead to a machine that fits" (drawn: List<(List<Le
   merger.back_up(start)
   expect merger.nodes == Merger.new(tree).nodes and merger.states == [0]
 }
+
+test "evidence counts the labels that meet, and weight the examples that pass through" {
+  var merger = Merger.new(PrefixTree.new(all_spelled(["ac", "bc", "bcd"]), all_spelled(["a", "b"])))
+  (a, ac, b) = (u32(1), u32(2), u32(3))
+  merger.promote(a)
+  expect merger.merge(b, a) == 2
+  expect merger.weight(a) == 5 and merger.weight(ac) == 3
+}

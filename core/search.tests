@@ -1,6 +1,7 @@
 import ./automaton { Machine }
 import ./helpers { Examples, all_spelled, every_fitting_machine, noisy_examples }
 import ./plain_search { every_draft }
+import ./shrinking { first_draft }
 
 fn all_drafts(tree: PrefixTree, strategy: Strategy, max_states: Size) -> List<Draft> {
   plan = Plan { strategy, max_states, max_work: Int.max_value() }
@@ -71,6 +72,42 @@ test "a node is tried in every state, however many it can merge into" {
   good = all_spelled(["a".repeat(39), "bc"])
   bad = List.filled_by(39, length => List<Text>.filled(length, "a"))
   expect expect_the_plain_drafts(Examples { good, bad }, 40) == 40
+}
+
+test "a greedy search tries the merge with the most evidence first, and a new state last" {
+  // "a" needs a state of its own. "b" can share the start's, but has more in common with "a".
+  tree = PrefixTree.new(all_spelled(["a", "ac", "ad", "bc"]), all_spelled([""]))
+  targets = all_drafts(tree, :greedy(1), 9).map(draft => draft.rows[0].next[1])
+  expect targets.first() == 1 and targets.last() == 0
+}
+
+// The greedy pass as it's described, with no stack of choices.
+fn plain_greedy_draft(tree: PrefixTree) -> Draft {
+  var merger = Merger.new(tree)
+  loop {
+    frontier = merger.frontier()
+    node = frontier.max_by(each => merger.weight(each)) else return merger.draft(tree.events.size)
+    var best: Merger? = none, most_evidence = -1
+    for state in merger.states {
+      var merged = copy merger
+      if merged.merge(node, state) is some(evidence) and evidence > most_evidence {
+        best = merged
+        most_evidence = evidence
+      }
+    }
+
+    if best is some(merged) { merger = copy merged } else { merger.promote(node) }
+  }
+}
+
+test "a greedy pass merges the busiest node into the oldest of the best states" (seed: u64) {
+  Examples { good, bad } = noisy_examples(seed, 40, 8)
+  tree = PrefixTree.new(good, bad)
+  plain = plain_greedy_draft(tree)
+  expect all_drafts(tree, :greedy(0), tree.nodes.size) == [plain]
+
+  var search = Search.new(tree)
+  expect first_draft(edit search) == plain
 }
 
 test "a greedy search finds more drafts as it's allowed more detours" {
