@@ -159,6 +159,46 @@ test "a rival or a smaller machine is found, even if it takes an unlikely merge"
   expect_the_plain_answer(needs_seven)
 }
 
+test "a suggestion is chosen among 16 ways of merging, with 8 ways of filling in each" {
+  // Counting to 19 takes 20 states. "b" may lead to any of them, and most moves are left blank.
+  good = all_spelled(["a".repeat(19), "bc"])
+  bad = List.filled_by(19, length => List<Text>.filled(length, "a"))
+  expect every_draft(Examples { good, bad }, 20).size == 20
+  expect learn(good, bad).advice is :ask(suggestion)
+    and suggestion.accepted_by + suggestion.rejected_by == 128
+}
+
+// How many of the machines either label is sure to rule out.
+fn ruled_out_by(sequence: Sequence, candidates: [Machine]) -> Int {
+  accepted_by = candidates.count(candidate => candidate.accepts(sequence))
+  min(accepted_by, candidates.size - accepted_by)
+}
+
+test "with up to 16 ways of merging, no rival's sequence splits them all better" (seed: u64) {
+  examples = noisy_examples(seed, Size(seed % 30), 5)
+  learned = learn(examples.good, examples.bad)
+  :ask(suggestion) = learned.advice else return
+  drafts = every_draft(examples, learned.machine.states.size)
+  if drafts.size > 16 { return }  // Which of them are used is up to the search.
+
+  var candidates = List<Machine>()
+  for draft in drafts {
+    for variant in 0..8 {
+      candidates.push_unique(draft.complete(examples.events(), variant))
+    }
+  }
+
+  chosen = suggestion.sequence
+  expect candidates.has(suggestion.rival)
+  expect suggestion.accepted_by == candidates.count(candidate => candidate.accepts(chosen))
+  expect suggestion.rejected_by == candidates.count(candidate => not candidate.accepts(chosen))
+  for rival in candidates {
+    other = shortest_disagreement(learned.machine, rival) else continue
+    gain = ruled_out_by(other, candidates) - ruled_out_by(chosen, candidates)
+    expect gain < 0 or (gain == 0 and other.size >= chosen.size)
+  }
+}
+
 test "answering the suggestions leaves one machine" (seed: u64) {
   var rng = random.new(seed)
   hidden = random_machine(edit rng, ["a", "b"], 4)

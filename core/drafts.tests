@@ -11,3 +11,16 @@ test "with no dead end, a blank transition stays put, and a blank verdict reject
   expect Draft { rows }.complete(["a", "b"]).states
     == [State { is_accepting: true, next: [1, 0] }, State { is_accepting: false, next: [1, 0] }]
 }
+
+test "each variant fills the blanks in another way, and leaves the rest alone" {
+  rows: List<Row> = [
+    Row { label: :good, next: [1, none] },
+    Row { label: :unlabeled, next: [2, 0] },
+    Row { label: :bad, next: [2, 2] },
+  ]
+
+  variants = [0, 1, 2].map(variant => Draft { rows }.complete(["a", "b"], variant).states)
+  expect variants.map(states => states[0].next) == [[1, 2], [1, 0], [1, 1]]
+  expect variants.map(states => states[1].is_accepting) == [false, true, false]
+  expect variants.all(states => states[0].is_accepting and not states[2].is_accepting)
+}
