@@ -37,10 +37,21 @@ fn is_row(state: State, event_count: Size, state_count: Size) -> Bool {
   state.next.size == event_count and state.next.all(target => target < state_count)
 }
 
+spec fn is_table(events: [Text], states: [State]) -> Bool {
+  states.size >= 1
+    and every j in 0..events.size {
+      every i in 0..j { events[i] != events[j] }
+    }
+    and every state in states {
+      state.next.size == events.size and every target in state.next { target < states.size }
+    }
+}
+
 // Makes a machine from a table that was saved, or written by hand.
 pub fn Machine.new(take events: List<Text>, take states: List<State>) -> Machine
     fails InvalidTable {
   claim if succeeds { result.events == old events and result.states == old states }
+  claim succeeds == is_table(old events, old states)
 
   if states.is_empty() { fail :no_states }
   if states.find_where(state => not is_row(state, events.size, states.size)) is some(state) {
@@ -49,6 +60,8 @@ pub fn Machine.new(take events: List<Text>, take states: List<State>) -> Machine
 
   var columns = Map<Text, Size>()
   for column, event in events {
+    invariant every name, at in columns { at < column and events[at] == name }
+
     if columns.has(event) { fail :repeated_event(event) }
     columns[event] = column
   }
@@ -59,10 +72,20 @@ pub fn Machine.new(take events: List<Text>, take states: List<State>) -> Machine
 // An event that has no column leads off the table, to none, and nothing leads back.
 pub fn Machine.step(self, state: Size?, event: Str) -> Size? {
   claim never panics
+  claim result == @target(state, event)
   claim if result is some(target) { target < @states.size }
 
   row = try @states.get(try state)
   row.next[try @columns.get(event)]
+}
+
+// What the public table says, without the index of its columns.
+pub spec fn Machine.target(self, state: Size?, event: Str) -> Size? {
+  claim if result is some(target) { target < @states.size }
+  claim (result is not none) == (state is some(at) and at < @states.size and @events.has(event))
+
+  row = try @states.get(try state)
+  row.next.get(try @events.find_where(name => name == event))
 }
 
 // Returns none if the sequence has an event that the machine doesn't know.
@@ -81,18 +104,28 @@ pub fn Machine.state_after(self, sequence: [Text]) -> Size? {
 
 // Where a sequence leads from any state.
 pub spec fn Machine.walk(self, from: Size?, sequence: [Text]) -> Size? {
+  claim if sequence.size > 0 and result is some(end) { end < @states.size }
+
   if sequence.size == 0 { return from }
-  @step(@walk(from, sequence[..sequence.size - 1]), sequence[sequence.size - 1])
+  @target(@walk(from, sequence[..sequence.size - 1]), sequence[sequence.size - 1])
 }
 
 // A sequence with an event that the machine doesn't know is rejected.
-pub fn Machine.accepts(self, sequence: [Text]) -> Bool { @is_accepting(@state_after(sequence)) }
+pub fn Machine.accepts(self, sequence: [Text]) -> Bool {
+  claim result == (@walk(0, sequence) is some(end) and @states[end].is_accepting)
+
+  @is_accepting(@state_after(sequence))
+}
 
 pub fn Machine.is_accepting(self, state: Size?) -> Bool {
   state is some(at) and @states.get(at) is some(row) and row.is_accepting
 }
 
 pub fn Machine.fits(self, good: [Sequence], bad: [Sequence]) -> Bool {
+  claim result
+    == (every sequence in good { @accepts(sequence) }
+      and not any sequence in bad { @accepts(sequence) })
+
   good.all(sequence => @accepts(sequence)) and bad.all(sequence => not @accepts(sequence))
 }
 

@@ -34,6 +34,12 @@ test "a broken table is refused" {
   expect Machine.new(["a", "b"], [stay, State { ..stay, next: [0, 2] }]) fails :bad_row(1)
 }
 
+test "a refusal says what's wrong with the table" {
+  expect "{InvalidTable.no_states}" == "a machine needs a state to start in"
+  expect "{InvalidTable.repeated_event("a")}" == "the event a has two columns"
+  expect "{InvalidTable.bad_row(1)}" == "state 1 doesn't lead to one of the states for each event"
+}
+
 test "a machine prints as its transition table" {
   expect "{door()}" == """
     state  verdict  open  close
