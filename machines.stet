@@ -5,10 +5,11 @@ pub module
 import ./core/automaton
 import ./core/compare
 import ./core/examples
-import ./core/lower_bound { is_lower_bound }
+import ./core/lower_bound
 import ./core/prefix_tree { PrefixTree }
 import ./core/search { Search }
 import ./core/shrinking
+import ./core/solutions { is_lower_bound }
 import ./core/suggesting
 
 pub type Sequence = automaton.Sequence

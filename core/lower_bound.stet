@@ -5,6 +5,7 @@ part lower_bound_proof
 
 import ./automaton { Machine, Sequence }
 import ./prefix_tree { PrefixTree, clashes }
+import ./solutions { is_lower_bound, is_solution }
 
 // The largest such set is NP-hard to find, so one is grown greedily from each of this many nodes.
 const seed_count = 64
@@ -68,17 +69,6 @@ spec fn is_separated(a: [Text], b: [Text], good: [Sequence], bad: [Sequence]) ->
 pub spec fn are_separate(prefixes: [Sequence], good: [Sequence], bad: [Sequence]) -> Bool {
   every i in 0..prefixes.size {
     every j in 0..i { is_separated(prefixes[i], prefixes[j], good, bad) }
-  }
-}
-
-// A machine with no column for some event could reject with that, and save its dead end.
-pub spec fn is_solution(machine: Machine, good: [Sequence], bad: [Sequence]) -> Bool {
-  machine.fits(good, bad) and every sequence in bad { machine.walk(0, sequence) is not none }
-}
-
-pub spec fn is_lower_bound(size: Int, good: [Sequence], bad: [Sequence]) -> Bool {
-  every machine: Machine {
-    if is_solution(machine, good, bad) { machine.states.size >= size }
   }
 }
 

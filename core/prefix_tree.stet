@@ -1,6 +1,9 @@
 // The examples as a tree of shared prefixes.
 
-import ./automaton { Sequence }
+part prefix_tree_proof
+
+import ./automaton { Machine, Sequence }
+import ./solutions { are_the_events, is_made_of, is_solution, occurs_in }
 
 pub type Label = unlabeled | good | bad
 
@@ -19,48 +22,162 @@ pub data Node {
 }
 
 // Events and nodes are numbered in sorted order, so the order of the examples can't sway a search.
-pub type PrefixTree { pub readonly events: List<Text>, pub readonly nodes: List<Node> }
+pub type PrefixTree {
+  pub readonly events: List<Text>,
+  pub readonly nodes: List<Node>,
+  prefixes: ProofOnly<List<Sequence>>,
+}
+
+// The state that a machine is in after a node's prefix.
+pub spec fn PrefixTree.state_of(self, machine: Machine, node: Int) -> Size? {
+  opaque
+
+  machine.walk(0, @prefixes.get(node) else [])
+}
+
+// The state that it's in one event earlier.
+pub spec fn PrefixTree.source_of(self, machine: Machine, node: Int) -> Size? {
+  opaque
+
+  @state_of(machine, (try @nodes.get(node)).parent)
+}
+
+// Whether the machine has a state for each node, whose transitions and verdict are the node's.
+pub spec fn PrefixTree.is_solved_by(self, machine: Machine) -> Bool {
+  @state_of(machine, 0) == 0
+    and every node: u32 {
+      @state_of(machine, node) is some(state) and state < machine.states.size
+    }
+    and every at, node in @nodes { @is_right_at(machine, at, node) }
+}
+
+pub spec fn PrefixTree.is_right_at(self, machine: Machine, at: Int, node: Node) -> Bool {
+  (at == 0 or @arrives_by(machine, at, node.event))
+    and (node.first_child == 0 or @source_of(machine, node.first_child) == @state_of(machine, at))
+    and (node.next_sibling == 0
+      or @source_of(machine, node.next_sibling) == @source_of(machine, at))
+    and gives_label(machine, @state_of(machine, at), node.label)
+}
+
+pub spec fn PrefixTree.arrives_by(self, machine: Machine, node: Int, event: Int) -> Bool {
+  @events.get(event) is some(name)
+    and machine.target(@source_of(machine, node), name) == @state_of(machine, node)
+}
+
+pub spec fn gives_label(machine: Machine, state: Size?, label: Label) -> Bool {
+  label == :unlabeled or machine.is_accepting(state) == (label == :good)
+}
 
 data Example { events: List<u32>, label: Label, index: u32 }
 
 // No sequence may be in both lists.
 pub fn PrefixTree.new(good: [Sequence], bad: [Sequence]) -> PrefixTree {
-  var names = Set<Text>()
-  for sequence in good { names.extend(sequence) }
-  for sequence in bad { names.extend(sequence) }
-  events = names.keys().sorted()
+  claim are_the_events(result.events, good, bad)
+  claim every machine: Machine {
+    if is_solution(machine, good, bad) { result.is_solved_by(machine) }
+  }
 
+  events = sorted_events(good, bad)
   var numbers = Map<Text, u32>()
-  for number, event in events { numbers[event] = u32(number) }
-  var examples = numbered(good, :good, numbers) + numbered(bad, :bad, numbers)
-  examples.sort_with((a, b) => a.events < b.events)
+  for number, event in events {
+    invariant every name, at in numbers { events.get(at) == name }
 
-  var tree = PrefixTree { events, nodes: [Node {}] }
-  for example in examples { tree.add(example) }
+    numbers[event] = u32(number)
+  }
+
+  var examples = numbered(good, :good, numbers) + numbered(bad, :bad, numbers)
+  prove every example in examples { example.is_from(good, bad, events) }
+  examples.sort_with((a, b) => a.events < b.events)
+  prove every example in examples { example.is_from(good, bad, events) }
+
+  var tree = PrefixTree { events, nodes: [Node {}], prefixes: proof_only([[]]) }
+  for example in examples {
+    invariant tree.is_drawn_from(good, bad)
+
+    tree.add(example, proof_only(good), proof_only(bad))
+  }
 
   // A node comes after its parent, so this sums each subtree before it's needed.
   for at in reverse 1..tree.nodes.size {
+    invariant tree.is_drawn_from(good, bad)
+
     node = tree.nodes[at]
     tree.nodes[node.parent].weight += node.weight
+  }
+
+  prove every machine: Machine {
+    if is_solution(machine, good, bad) { tree.is_solved_by(machine) }
+  } by {
+    solves_the_tree(machine, tree, good, bad)
   }
 
   tree
 }
 
+fn sorted_events(good: [Sequence], bad: [Sequence]) -> List<Text> {
+  claim are_the_events(result, good, bad)
+
+  var names = Set<Text>()
+  for at, sequence in good {
+    invariant every name in names { occurs_in(name, good) }
+    invariant every seen in good[..at] {
+      every name in seen { names.has(name) }
+    }
+
+    names.extend(sequence)
+  }
+
+  for at, sequence in bad {
+    invariant every name in names { occurs_in(name, good) or occurs_in(name, bad) }
+    invariant every seen in good {
+      every name in seen { names.has(name) }
+    }
+
+    invariant every seen in bad[..at] {
+      every name in seen { names.has(name) }
+    }
+
+    names.extend(sequence)
+  }
+
+  names.keys().sorted()
+}
+
 fn numbered(sequences: [Sequence], label: Label, numbers: Map<Text, u32>) -> List<Example> {
+  claim result.size == sequences.size
+  claim every index, example in result {
+    example.label == label
+      and example.index == index
+      and example.events.size == sequences[index].size
+      and every i, number in example.events { numbers.get(sequences[index][i]) == number }
+  }
+
   List.filled_by(sequences.size, index => {
     Example { events: sequences[index].map(event => numbers[event]), label, index: u32(index) }
   })
 }
 
 // Examples arrive in sorted order, so only a node's newest child can continue one.
-fn PrefixTree.add(edit self, example: Example) {
+fn PrefixTree.add(
+  edit self,
+  example: Example,
+  good: ProofOnly<List<Sequence>>,
+  bad: ProofOnly<List<Sequence>>,
+) {
+  proved require @is_drawn_from(good, bad), example.is_from(good, bad, @events)
+  claim @is_drawn_from(good, bad)
+
+  spec sequence = example.sequence(good, bad)
   var at: u32 = 0
-  for event in example.events {
+  for length, event in example.events {
+    invariant @is_drawn_from(good, bad)
+    invariant at < @nodes.size and @prefixes[at] == sequence[..length]
+
     newest = @nodes[at].first_child
     if newest == 0 or @nodes[newest].event != event {
       @nodes[at].first_child = u32(@nodes.size)
       @nodes.push(Node { parent: at, event, next_sibling: newest })
+      @prefixes = proof_only(@prefixes + [sequence[..=length]])
     }
 
     at = @nodes[at].first_child

@@ -1,0 +1,77 @@
+// Why every solution solves the tree: each node has its prefix, and each label is an example's.
+
+part of prefix_tree
+
+spec fn PrefixTree.is_drawn_from(self, good: [Sequence], bad: [Sequence]) -> Bool {
+  @prefixes.size == @nodes.size
+    and @nodes.size >= 1
+    and @prefixes[0].size == 0
+    and @prefixes.all(prefix => is_made_of(prefix, @events))
+    and every at, node in @nodes {
+      (at == 0 or @extends_parent(at))
+        and (node.first_child == 0 or @has_parent(node.first_child, at))
+        and (node.next_sibling == 0 or @has_parent(node.next_sibling, node.parent))
+        and is_labeled(@prefixes[at], node.label, good, bad)
+    }
+}
+
+spec fn PrefixTree.extends_parent(self, at: Int) -> Bool {
+  @nodes.get(at) is some(node)
+    and @events.get(node.event) is some(event)
+    and @prefixes.get(node.parent) is some(before)
+    and @prefixes.get(at) is some(prefix)
+    and prefix == before + [event]
+}
+
+spec fn PrefixTree.has_parent(self, at: Int, parent: Int) -> Bool {
+  @nodes.get(at) is some(node) and node.parent == parent
+}
+
+spec fn is_labeled(sequence: [Text], label: Label, good: [Sequence], bad: [Sequence]) -> Bool {
+  match label {
+    :unlabeled => true
+    :good => any example in good { example == sequence }
+    :bad => any example in bad { example == sequence }
+  }
+}
+
+spec fn Example.sequence(self, good: [Sequence], bad: [Sequence]) -> [Text] {
+  (if @label == :good { good.get(@index) } else { bad.get(@index) }) else []
+}
+
+spec fn Example.is_from(self, good: [Sequence], bad: [Sequence], events: [Text]) -> Bool {
+  sequence = @sequence(good, bad)
+  is_labeled(sequence, @label, good, bad)
+    and @events.size == sequence.size
+    and every i, number in @events { events.get(number) == sequence[i] }
+}
+
+proof fn solves_the_tree(machine: Machine, tree: PrefixTree, good: [Sequence], bad: [Sequence]) {
+  require tree.is_drawn_from(good, bad), are_the_events(tree.events, good, bad)
+  require is_solution(machine, good, bad)
+  claim tree.is_solved_by(machine)
+
+  prove every sequence in good { is_made_of(sequence, machine.events) } by {
+    stays_on_table(machine, sequence)
+  }
+
+  prove every sequence in bad { is_made_of(sequence, machine.events) } by {
+    stays_on_table(machine, sequence)
+  }
+
+  prove is_made_of(tree.events, machine.events)
+  prove every node: u32 {
+    tree.state_of(machine, node) is some(state) and state < machine.states.size
+  } by {
+    stays_on_table(machine, tree.prefixes.get(node) else [])
+  }
+
+  prove every at, node in tree.nodes { tree.is_right_at(machine, at, node) }
+}
+
+proof fn stays_on_table(machine: Machine, sequence: [Text]) {
+  claim (machine.walk(0, sequence) is not none) == is_made_of(sequence, machine.events)
+  claim if machine.walk(0, sequence) is some(state) { state < machine.states.size }
+
+  if sequence.size > 0 { stays_on_table(machine, sequence[..sequence.size - 1]) }
+}

@@ -1,0 +1,29 @@
+// What it means for a machine to solve the examples, and for there to be no smaller one.
+
+import ./automaton { Machine, Sequence }
+
+// A machine with no column for some event could reject with that, and save its dead end.
+pub spec fn is_solution(machine: Machine, good: [Sequence], bad: [Sequence]) -> Bool {
+  machine.fits(good, bad) and every sequence in bad { machine.walk(0, sequence) is not none }
+}
+
+pub spec fn is_lower_bound(size: Int, good: [Sequence], bad: [Sequence]) -> Bool {
+  every machine: Machine {
+    if is_solution(machine, good, bad) { machine.states.size >= size }
+  }
+}
+
+// Whether these are the events that occur in the examples, and no others.
+pub spec fn are_the_events(events: [Text], good: [Sequence], bad: [Sequence]) -> Bool {
+  good.all(sequence => is_made_of(sequence, events))
+    and bad.all(sequence => is_made_of(sequence, events))
+    and every event in events { occurs_in(event, good) or occurs_in(event, bad) }
+}
+
+pub spec fn is_made_of(sequence: [Text], events: [Text]) -> Bool {
+  every event in sequence { events.has(event) }
+}
+
+pub spec fn occurs_in(event: Text, sequences: [Sequence]) -> Bool {
+  any sequence in sequences { sequence.has(event) }
+}
