@@ -4,6 +4,8 @@
 // from those in trees. The root of such a tree is on the frontier (blue), and has to be merged into
 // a state or promoted itself. When the frontier is empty, the states are a machine.
 
+part merging_proof
+
 import ./drafts { Draft, Row }
 import ./prefix_tree { Label, PrefixTree, clashes }
 
@@ -25,9 +27,37 @@ pub type Merger {
   undo_log: List<(u32, Node)> = [],
   pending: List<(u32, u32)> = [],  // Scratch space for `merge`.
   pub readonly work: Int = 0,      // The nodes and edges that have been visited.
+  tree: ProofOnly<PrefixTree>,
 }
 
-pub type Checkpoint { log_size: Size, state_count: Size }
+pub type Checkpoint {
+  log_size: Size,
+  state_count: Size,
+  pub readonly snapshot: ProofOnly<Snapshot>,
+}
+  claim @log_size == @snapshot.undo_log.size and @state_count == @snapshot.states.size
+
+// All that backing up has to restore.
+pub spec type Snapshot {
+  pub readonly tree: PrefixTree,
+  pub readonly states: List<u32>,
+  nodes: List<Node>,
+  undo_log: List<(u32, Node)>,
+}
+
+pub spec fn Merger.snapshot(self) -> Snapshot {
+  Snapshot { tree: @tree, states: @states, nodes: @nodes, undo_log: @undo_log }
+}
+
+// Whether it can be backed up to the earlier one.
+pub spec fn Snapshot.follows(self, earlier: Snapshot) -> Bool {
+  opaque
+
+  identical(@tree, earlier.tree)
+    and earlier.states.is_prefix_of(@states)
+    and earlier.undo_log.is_prefix_of(@undo_log)
+    and rewound(@nodes, @undo_log, earlier.undo_log.size) == earlier.nodes
+}
 
 pub fn Merger.new(tree: PrefixTree) -> Merger {
   nodes = List.filled_by(tree.nodes.size, at => {
@@ -43,15 +73,29 @@ pub fn Merger.new(tree: PrefixTree) -> Merger {
     }
   })
 
-  Merger { nodes, states: [0] }
+  Merger { nodes, states: [0], tree: proof_only(tree) }
 }
 
 pub fn Merger.checkpoint(self) -> Checkpoint {
-  Checkpoint { log_size: @undo_log.size, state_count: @states.size }
+  claim identical(result.snapshot, @snapshot())
+
+  Checkpoint {
+    log_size: @undo_log.size,
+    state_count: @states.size,
+    snapshot: proof_only(@snapshot()),
+  }
 }
 
 pub fn Merger.back_up(edit self, to: Checkpoint) {
-  for (at, node) in reverse @undo_log[to.log_size..] { @nodes[at] = node }
+  proved require @snapshot().follows(to.snapshot)
+  claim identical(@snapshot(), to.snapshot)
+
+  for left, (at, node) in reverse @undo_log[to.log_size..] {
+    invariant rewound(@nodes, @undo_log[..to.log_size + left], to.log_size) == to.snapshot.nodes
+
+    @nodes[at] = node
+  }
+
   @undo_log.truncate(to.log_size)
   @states.truncate(to.state_count)
 }
@@ -76,6 +120,8 @@ pub fn Merger.frontier(edit self) -> List<u32> {
 pub fn Merger.weight(self, node: u32) -> Int { @nodes[node].weight }
 
 pub fn Merger.promote(edit self, node: u32) {
+  claim @snapshot().follows((old self).snapshot())
+
   @save(node)
   @nodes[node].is_state = true
   @states.push(node)
@@ -85,6 +131,8 @@ pub fn Merger.promote(edit self, node: u32) {
 // deterministic. Returns the evidence for the merge, which is the number of labels that met their
 // like. Returns none if a good example met a bad one, and then the caller has to back up.
 pub fn Merger.merge(edit self, node: u32, state: u32) -> Size? {
+  claim @snapshot().follows((old self).snapshot())
+
   @save(node)
   @nodes[node].target = state
   @pending.clear()
@@ -92,6 +140,9 @@ pub fn Merger.merge(edit self, node: u32, state: u32) -> Size? {
 
   var evidence: Size = 0
   while @pending.pop() is some((from, into)) {
+    invariant (old @undo_log).is_prefix_of(@undo_log)
+    invariant rewound(@nodes, @undo_log, old @undo_log.size) == old @nodes
+
     absorbed = @nodes[from]
     label = @nodes[into].label
     @work += 1
@@ -105,7 +156,8 @@ pub fn Merger.merge(edit self, node: u32, state: u32) -> Size? {
       evidence += 1
     }
 
-    @hand_over_edges(absorbed.first_edge, into)
+    prove rewound(@nodes, @undo_log, old @undo_log.size) == old @nodes
+    @hand_over_edges(absorbed.first_edge, into, proof_only(old @undo_log.size))
   }
 
   evidence
@@ -113,16 +165,26 @@ pub fn Merger.merge(edit self, node: u32, state: u32) -> Size? {
 
 // Moves each edge to `into`, which has been saved. If that has an edge for the event already, their
 // targets are queued to merge instead.
-inline fn Merger.hand_over_edges(edit self, first_edge: u32, into: u32) {
+inline fn Merger.hand_over_edges(edit self, first_edge: u32, into: u32, log_size: ProofOnly<Int>) {
+  proved require 0 <= log_size < @undo_log.size and @undo_log[@undo_log.size - 1].0 == into
+  claim (old @undo_log).is_prefix_of(@undo_log)
+  claim rewound(@nodes, @undo_log, log_size) == rewound(old @nodes, old @undo_log, log_size)
+
   var edge = first_edge
   while edge != 0 {
+    invariant (old @undo_log).is_prefix_of(@undo_log)
+    invariant rewound(@nodes, @undo_log, log_size) == rewound(old @nodes, old @undo_log, log_size)
+
     moved = @nodes[edge]
     if @follow(into, moved.event) is some(target) {
       @pending.push((moved.target, target))
     } else {
       @save(edge)
       @nodes[edge].next_edge = @nodes[into].first_edge
+      spec before = @nodes
+      prove rewound(@nodes, @undo_log, log_size) == rewound(old @nodes, old @undo_log, log_size)
       @nodes[into].first_edge = edge
+      proof saved_is_restored(before, @undo_log, log_size, old @undo_log.size - 1, @nodes[into])
     }
 
     edge = moved.next_edge

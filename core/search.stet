@@ -22,6 +22,17 @@ pub data Plan { strategy: Strategy, max_states: Size, max_work: Int }
 pub type Outcome = found(Draft) | exhausted | out_of_effort
 
 pub type Search { merger: Merger, start: Checkpoint, event_count: Size, choices: List<Choice> = [] }
+  // It can always back up to the start or to any choice, and from there to any earlier one.
+  claim @merger.snapshot().follows(@start.snapshot)
+  claim every choice in @choices {
+    @merger.snapshot().follows(choice.checkpoint.snapshot)
+      and choice.checkpoint.snapshot.follows(@start.snapshot)
+  }
+  claim every j in 0..@choices.size {
+    every i in 0..j {
+      @choices[j].checkpoint.snapshot.follows(@choices[i].checkpoint.snapshot)
+    }
+  }
 
 pub fn Search.new(tree: PrefixTree) -> Search {
   merger = Merger.new(tree)
@@ -97,9 +108,13 @@ data Merge { state: u32, evidence: Size }
 
 // Stops once it has found `enough`. The oldest state comes last, so that it wins a tie.
 fn Search.possible_merges(edit self, node: u32, enough: Size) -> List<Merge> {
+  claim identical(@merger.snapshot(), old @merger.snapshot())
+
   checkpoint = @merger.checkpoint()
   var merges = List<Merge>()
   for at in reverse 0..@merger.states.size {
+    invariant identical(@merger.snapshot(), checkpoint.snapshot)
+
     state = @merger.states[at]
     if @merger.merge(node, state) is some(evidence) { merges.push(Merge { state, evidence }) }
     @merger.back_up(checkpoint)
