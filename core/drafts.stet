@@ -1,13 +1,48 @@
 // A machine with blanks where the examples say nothing.
 
 import ./automaton { Machine, State }
-import ./prefix_tree { Label }
+import ./prefix_tree { Label, gives_label }
 
 // A target is none if no example takes that transition.
 pub data Row { label: Label, next: List<Size?> }
 
 // Every way of filling in the blanks fits the examples.
 pub data Draft { rows: List<Row> }
+
+// The state of a machine that each row of a draft stands for.
+pub spec data Pairing { states: List<Size?> }
+
+// Whether the machine does all that the draft says, whatever it does in the blanks.
+pub spec fn Draft.describes(self, machine: Machine, events: [Text]) -> Bool {
+  opaque
+
+  any pairing: Pairing { @is_paired(machine, events, pairing) }
+}
+
+pub spec fn Draft.is_paired(self, machine: Machine, events: [Text], pairing: Pairing) -> Bool {
+  pairing.states.size == @rows.size
+    and @rows.size >= 1
+    and pairing.states[0] == 0
+    and every at, row in @rows { row.is_paired(machine, events, pairing.states, at) }
+}
+
+pub spec fn Row.is_paired(
+  self,
+  machine: Machine,
+  events: [Text],
+  states: [Size?],
+  at: Int,
+) -> Bool {
+  0 <= at < states.size
+    and gives_label(machine, states[at], @label)
+    and every event, next in @next {
+      if next is some(target) {
+        target < states.size
+          and event < events.size
+          and machine.target(states[at], events[event]) == states[target]
+      }
+    }
+}
 
 // Fills in the blanks cautiously. A state that no example ends in rejects. A transition that no
 // example takes goes to a dead end if there is one, and otherwise stays where it is.

@@ -6,8 +6,9 @@
 
 part merging_proof
 
-import ./drafts { Draft, Row }
-import ./prefix_tree { Label, PrefixTree, clashes }
+import ./automaton { Machine }
+import ./drafts { Draft, Pairing, Row }
+import ./prefix_tree { Label, PrefixTree, clashes, gives_label }
 
 // A node, and the edge that led to it in the tree. An edge has its node's number, and 0 ends a
 // list.
@@ -59,7 +60,22 @@ pub spec fn Snapshot.follows(self, earlier: Snapshot) -> Bool {
     and rewound(@nodes, @undo_log, earlier.undo_log.size) == earlier.nodes
 }
 
+// Whether the machine has made the same choices so far. It puts merged nodes in one state, and
+// promoted nodes in different ones.
+pub spec fn Snapshot.allows(self, machine: Machine) -> Bool {
+  opaque
+
+  @tree.is_solved_by(machine) and are_right(@nodes, @tree, machine) and every j in 0..@states.size {
+    every i in 0..j { not @tree.joins(machine, @states[i], @states[j]) }
+  }
+}
+
 pub fn Merger.new(tree: PrefixTree) -> Merger {
+  claim identical(result.snapshot().tree, tree)
+  claim every machine: Machine {
+    if tree.is_solved_by(machine) { result.snapshot().allows(machine) }
+  }
+
   nodes = List.filled_by(tree.nodes.size, at => {
     node = tree.nodes[at]
     Node {
@@ -121,6 +137,12 @@ pub fn Merger.weight(self, node: u32) -> Int { @nodes[node].weight }
 
 pub fn Merger.promote(edit self, node: u32) {
   claim @snapshot().follows((old self).snapshot())
+  claim every machine: Machine {
+    if (old self).snapshot().allows(machine)
+        and every state in old @states { not @tree.joins(machine, node, state) } {
+      @snapshot().allows(machine)
+    }
+  }
 
   @save(node)
   @nodes[node].is_state = true
@@ -132,6 +154,11 @@ pub fn Merger.promote(edit self, node: u32) {
 // like. Returns none if a good example met a bad one, and then the caller has to back up.
 pub fn Merger.merge(edit self, node: u32, state: u32) -> Size? {
   claim @snapshot().follows((old self).snapshot())
+  claim every machine: Machine {
+    if (old self).snapshot().allows(machine) and @tree.joins(machine, node, state) {
+      result is not none and @snapshot().allows(machine)
+    }
+  }
 
   @save(node)
   @nodes[node].target = state
@@ -142,6 +169,11 @@ pub fn Merger.merge(edit self, node: u32, state: u32) -> Size? {
   while @pending.pop() is some((from, into)) {
     invariant (old @undo_log).is_prefix_of(@undo_log)
     invariant rewound(@nodes, @undo_log, old @undo_log.size) == old @nodes
+    invariant every machine: Machine {
+      if (old self).snapshot().allows(machine) and @tree.joins(machine, node, state) {
+        @is_on_course(machine)
+      }
+    }
 
     absorbed = @nodes[from]
     label = @nodes[into].label
@@ -169,11 +201,21 @@ inline fn Merger.hand_over_edges(edit self, first_edge: u32, into: u32, log_size
   proved require 0 <= log_size < @undo_log.size and @undo_log[@undo_log.size - 1].0 == into
   claim (old @undo_log).is_prefix_of(@undo_log)
   claim rewound(@nodes, @undo_log, log_size) == rewound(old @nodes, old @undo_log, log_size)
+  claim every machine: Machine {
+    if (old self).is_on_course(machine) and leaves(first_edge, into, @tree, machine) {
+      @is_on_course(machine)
+    }
+  }
 
   var edge = first_edge
   while edge != 0 {
     invariant (old @undo_log).is_prefix_of(@undo_log)
     invariant rewound(@nodes, @undo_log, log_size) == rewound(old @nodes, old @undo_log, log_size)
+    invariant every machine: Machine {
+      if (old self).is_on_course(machine) and leaves(first_edge, into, @tree, machine) {
+        @is_on_course(machine) and leaves(edge, into, @tree, machine)
+      }
+    }
 
     moved = @nodes[edge]
     if @follow(into, moved.event) is some(target) {
@@ -192,8 +234,18 @@ inline fn Merger.hand_over_edges(edit self, first_edge: u32, into: u32, log_size
 }
 
 inline fn Merger.follow(edit self, from: u32, event: u32) -> u32? {
+  claim every machine: Machine {
+    if are_right(@nodes, @tree, machine) and result is some(target) {
+      leads(from, event, target, @tree, machine)
+    }
+  }
+
   var edge = @nodes[from].first_edge
   while edge != 0 {
+    invariant every machine: Machine {
+      if are_right(@nodes, @tree, machine) { leaves(edge, from, @tree, machine) }
+    }
+
     @work += 1
     if @nodes[edge].event == event { return @nodes[edge].target }
     edge = @nodes[edge].next_edge
@@ -205,22 +257,58 @@ inline fn Merger.follow(edit self, from: u32, event: u32) -> u32? {
 // The frontier has to be empty. States are numbered breadth first, so a machine gets the same
 // numbers however it was found.
 pub fn Merger.draft(self, event_count: Size) -> Draft {
+  claim every machine: Machine {
+    if @snapshot().allows(machine) { result.describes(machine, @tree.events) }
+  }
+
   var numbers = Map<u32, Size>.of_pairs([(0, 0)]), rows = List<Row>()
   while rows.size < numbers.size {
+    invariant is_numbering(numbers) and rows.size <= numbers.size
+    invariant every machine: Machine {
+      if @snapshot().allows(machine) {
+        every at, row in rows { is_right_row(row, at, numbers.keys(), @tree, machine) }
+      }
+    }
+
+    spec from = numbers.keys()[rows.size]
     state = @nodes[numbers.key_at(rows.size)]
     var targets = List<u32?>.filled(event_count, none), edge = state.first_edge
     while edge != 0 {
+      invariant targets.size == event_count
+      invariant every machine: Machine {
+        if @snapshot().allows(machine) {
+          leaves(edge, from, @tree, machine) and every event, target in targets {
+            if target is some(node) { leads(from, event, node, @tree, machine) }
+          }
+        }
+      }
+
       targets[@nodes[edge].event] = @nodes[edge].target
       edge = @nodes[edge].next_edge
     }
 
     var next = List<Size?>.filled(event_count, none)
+    spec known = numbers.keys()
     for event, target in targets {
+      invariant is_numbering(numbers) and known.is_prefix_of(numbers.keys())
+      invariant next.size == targets.size and every column, cell in next {
+        if cell is some(number) {
+          number < numbers.size and targets[column] == numbers.keys()[number]
+        }
+      }
+
       if target is some(node) { next[event] = numbers.get_or_insert(node, numbers.size) }
     }
 
     rows.push(Row { label: state.label, next })
   }
 
-  Draft { rows }
+  draft = Draft { rows }
+  prove every machine: Machine {
+    if @snapshot().allows(machine) { draft.describes(machine, @tree.events) }
+  } by {
+    right_rows_describe(draft, numbers.keys(), @tree, machine)
+  }
+
+  draft
 }

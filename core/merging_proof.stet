@@ -1,4 +1,4 @@
-// Why backing up restores a checkpoint exactly.
+// Why backing up restores a checkpoint exactly, and why a merge that a solution makes succeeds.
 
 part of merging
 
@@ -65,4 +65,62 @@ pub proof fn follows_in_turn(last: Snapshot, middle: Snapshot, first: Snapshot) 
   claim last.follows(first)
 
   rewinds_in_two(last.nodes, last.undo_log, middle.undo_log.size, first.undo_log.size)
+}
+
+// Edges move from list to list, but only between nodes that the machine puts in one state. So each
+// node can be judged alone, with no need to know which list it's in.
+spec fn are_right(nodes: [Node], tree: PrefixTree, machine: Machine) -> Bool {
+  every at, node in nodes { is_right(at, node, tree, machine) }
+}
+
+spec fn is_right(at: Int, node: Node, tree: PrefixTree, machine: Machine) -> Bool {
+  (at == 0 or tree.arrives_by(machine, at, node.event))
+    and tree.joins(machine, node.target, at)
+    and leaves(node.first_edge, at, tree, machine)
+    and (node.next_edge == 0
+      or tree.source_of(machine, node.next_edge) == tree.source_of(machine, at))
+    and gives_label(machine, tree.state_of(machine, at), node.label)
+}
+
+// Whether the edge starts from that node's state, if it isn't the end of a list.
+spec fn leaves(edge: Int, node: Int, tree: PrefixTree, machine: Machine) -> Bool {
+  edge == 0 or tree.source_of(machine, edge) == tree.state_of(machine, node)
+}
+
+spec fn leads(from: Int, event: Int, to: Int, tree: PrefixTree, machine: Machine) -> Bool {
+  tree.events.get(event) is some(name)
+    and machine.target(tree.state_of(machine, from), name) == tree.state_of(machine, to)
+}
+
+// Partway through a merge, the machine also joins each pair that's still to merge.
+spec fn Merger.is_on_course(self, machine: Machine) -> Bool {
+  are_right(@nodes, @tree, machine)
+    and every pair in @pending { @tree.joins(machine, pair.0, pair.1) }
+}
+
+// The root is first, and each node's number is its position.
+spec fn is_numbering(numbers: Map<u32, Size>) -> Bool {
+  numbers.size >= 1
+    and numbers.keys()[0] == 0
+    and every node, number in numbers { number < numbers.size and numbers.keys()[number] == node }
+}
+
+// `order` has the node that each row was made from.
+spec fn is_right_row(row: Row, at: Int, order: [u32], tree: PrefixTree, machine: Machine) -> Bool {
+  0 <= at < order.size
+    and gives_label(machine, tree.state_of(machine, order[at]), row.label)
+    and every event, next in row.next {
+      if next is some(target) {
+        target < order.size and leads(order[at], event, order[target], tree, machine)
+      }
+    }
+}
+
+proof fn right_rows_describe(draft: Draft, order: [u32], tree: PrefixTree, machine: Machine) {
+  require draft.rows.size == order.size, order.size >= 1, order[0] == 0, tree.is_solved_by(machine)
+  require every at, row in draft.rows { is_right_row(row, at, order, tree, machine) }
+  claim draft.describes(machine, tree.events)
+
+  pairing = Pairing { states: order.map(node => tree.state_of(machine, node)) }
+  prove draft.is_paired(machine, tree.events, pairing)
 }

@@ -42,6 +42,10 @@ pub spec fn PrefixTree.source_of(self, machine: Machine, node: Int) -> Size? {
   @state_of(machine, (try @nodes.get(node)).parent)
 }
 
+pub spec fn PrefixTree.joins(self, machine: Machine, a: Int, b: Int) -> Bool {
+  @state_of(machine, a) == @state_of(machine, b)
+}
+
 // Whether the machine has a state for each node, whose transitions and verdict are the node's.
 pub spec fn PrefixTree.is_solved_by(self, machine: Machine) -> Bool {
   @state_of(machine, 0) == 0
