@@ -124,3 +124,17 @@ proof fn right_rows_describe(draft: Draft, order: [u32], tree: PrefixTree, machi
   pairing = Pairing { states: order.map(node => tree.state_of(machine, node)) }
   prove draft.is_paired(machine, tree.events, pairing)
 }
+
+// A machine that puts a node in none of the promoted nodes' states has a state to spare.
+pub proof fn has_room(snapshot: Snapshot, node: u32, machine: Machine) {
+  require snapshot.allows(machine)
+  require every state in snapshot.states { not snapshot.tree.joins(machine, node, state) }
+  claim snapshot.states.size < machine.states.size
+
+  pigeonhole_in_range(
+    snapshot.states + [node],
+    each => snapshot.tree.state_of(machine, each) else -1,
+    0,
+    machine.states.size,
+  )
+}

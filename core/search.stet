@@ -1,7 +1,10 @@
 // A depth-first search through the ways of merging a prefix tree.
 
+part search_proof
+
+import ./automaton { Machine }
 import ./drafts { Draft }
-import ./merging { Checkpoint, Merger }
+import ./merging { Checkpoint, Merger, Snapshot, has_room }
 import ./prefix_tree { PrefixTree }
 
 type Move = merge_into(u32) | promote
@@ -19,9 +22,17 @@ pub type Strategy = greedy(Size) | exhaustive
 // `max_work` limits `Search.work`, which counts earlier searches too.
 pub data Plan { strategy: Strategy, max_states: Size, max_work: Int }
 
+// Whether a search by this plan has to come across the machine, if it's a solution.
+pub spec fn Plan.covers(self, machine: Machine) -> Bool {
+  @strategy is :exhaustive and machine.states.size <= @max_states
+}
+
 pub type Outcome = found(Draft) | exhausted | out_of_effort
 
 pub type Search { merger: Merger, start: Checkpoint, event_count: Size, choices: List<Choice> = [] }
+  claim every machine: Machine {
+    if @start.snapshot.tree.is_solved_by(machine) { @start.snapshot.allows(machine) }
+  }
   // It can always back up to the start or to any choice, and from there to any earlier one.
   claim @merger.snapshot().follows(@start.snapshot)
   claim every choice in @choices {
@@ -34,7 +45,25 @@ pub type Search { merger: Merger, start: Checkpoint, event_count: Size, choices:
     }
   }
 
+pub spec fn Search.tree(self) -> PrefixTree { @start.snapshot.tree }
+
+// Whether a move that's still to be tried leads to the machine.
+pub spec fn Search.is_ahead(self, machine: Machine) -> Bool {
+  any choice in @choices { choice.leads_to(machine) }
+}
+
+// The machine was just found, or else it's still ahead.
+pub spec fn Search.has_not_missed(self, machine: Machine, outcome: Outcome) -> Bool {
+  match outcome {
+    :found(draft) => draft.describes(machine, @tree().events) or @is_ahead(machine)
+    :out_of_effort => @is_ahead(machine)
+    :exhausted => false
+  }
+}
+
 pub fn Search.new(tree: PrefixTree) -> Search {
+  claim identical(result.tree(), tree)
+
   merger = Merger.new(tree)
   Search { start: merger.checkpoint(), merger, event_count: tree.events.size }
 }
@@ -45,6 +74,9 @@ pub fn Search.work(self) -> Int { @merger.work }
 // Starts over, and looks for the first draft that the plan allows.
 pub fn Search.first(edit self, plan: Plan) -> Outcome {
   require plan.max_states >= 1
+  claim every machine: Machine {
+    if plan.covers(machine) and @tree().is_solved_by(machine) { @has_not_missed(machine, result) }
+  }
 
   @merger.back_up(@start)
   @choices.clear()
@@ -53,7 +85,15 @@ pub fn Search.first(edit self, plan: Plan) -> Outcome {
 
 // Looks for another draft, by the plan that `first` was given.
 pub fn Search.next(edit self, plan: Plan) -> Outcome {
+  claim every machine: Machine {
+    if plan.covers(machine) and (old self).is_ahead(machine) { @has_not_missed(machine, result) }
+  }
+
   loop {
+    invariant every machine: Machine {
+      if plan.covers(machine) and (old self).is_ahead(machine) { @is_ahead(machine) }
+    }
+
     edit choice = @choices.last() else return :exhausted
     if plan.strategy is :greedy(max_detours) and choice.detours > max_detours {
       choice.moves.clear()
@@ -83,6 +123,16 @@ pub fn Search.next(edit self, plan: Plan) -> Outcome {
 
 // Returns false if there's nothing left to choose.
 fn Search.open_choice(edit self, detours: Int, plan: Plan) -> Bool {
+  claim identical(@merger.snapshot(), old @merger.snapshot())
+  claim every machine: Machine {
+    if (old self).is_ahead(machine) { @is_ahead(machine) }
+  }
+
+  claim every machine: Machine {
+    if result and plan.covers(machine) and @merger.snapshot().allows(machine) { @is_ahead(machine) }
+  }
+
+  spec snapshot = @merger.snapshot()
   var frontier = @merger.frontier()
   var node = frontier.max_by(each => @merger.weight(each)) else return false
   var merges = @possible_merges(node, @merger.states.size)
@@ -90,6 +140,9 @@ fn Search.open_choice(edit self, detours: Int, plan: Plan) -> Bool {
   if plan.strategy is :exhaustive {
     frontier.sort_by(each => -@merger.weight(each))
     for other in frontier {
+      invariant identical(@merger.snapshot(), snapshot)
+      invariant are_all_merges(merges, node, snapshot.states, snapshot)
+
       // Deciding any node keeps the search complete, so it's safe to stop looking for a better one.
       if moves.size + merges.size <= 1 or @merger.work > plan.max_work { break }
       if other == node { continue }
@@ -99,8 +152,22 @@ fn Search.open_choice(edit self, detours: Int, plan: Plan) -> Bool {
   }
 
   merges.sort_by(merge => merge.evidence)
-  for merge in merges { moves.push(:merge_into(merge.state)) }
-  @choices.push(Choice { node, checkpoint: @merger.checkpoint(), moves, detours })
+  prove are_all_merges(merges, node, snapshot.states, snapshot)
+  for at, merge in merges {
+    invariant snapshot.states.size >= plan.max_states or moves.has(:promote)
+    invariant every done in merges[..at] { moves.has(:merge_into(done.state)) }
+
+    moves.push(:merge_into(merge.state))
+  }
+
+  choice = Choice { node, checkpoint: @merger.checkpoint(), moves, detours }
+  prove every machine: Machine {
+    if plan.covers(machine) and snapshot.allows(machine) { choice.leads_to(machine) }
+  } by {
+    some_move_suits(choice, merges, plan.max_states, machine)
+  }
+
+  @choices.push(choice)
   true
 }
 
@@ -109,11 +176,16 @@ data Merge { state: u32, evidence: Size }
 // Stops once it has found `enough`. The oldest state comes last, so that it wins a tie.
 fn Search.possible_merges(edit self, node: u32, enough: Size) -> List<Merge> {
   claim identical(@merger.snapshot(), old @merger.snapshot())
+  claim if result.size < enough or enough == @merger.states.size {
+    are_all_merges(result, node, @merger.states, @merger.snapshot())
+  }
 
   checkpoint = @merger.checkpoint()
   var merges = List<Merge>()
   for at in reverse 0..@merger.states.size {
     invariant identical(@merger.snapshot(), checkpoint.snapshot)
+    invariant merges.size <= @merger.states.size - at
+    invariant are_all_merges(merges, node, @merger.states[at..], checkpoint.snapshot)
 
     state = @merger.states[at]
     if @merger.merge(node, state) is some(evidence) { merges.push(Merge { state, evidence }) }
