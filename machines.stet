@@ -9,7 +9,7 @@ import ./core/lower_bound
 import ./core/prefix_tree { PrefixTree }
 import ./core/search { Search }
 import ./core/shrinking
-import ./core/solutions { is_lower_bound }
+import ./core/solutions { are_the_events, is_lower_bound, is_solution, stays_on_table }
 import ./core/suggesting
 
 pub type Sequence = automaton.Sequence
@@ -59,13 +59,24 @@ pub fn learn(good: [Sequence], bad: [Sequence], effort: Size = default_effort) -
     every sequence in bad { not result.machine.accepts(sequence) }
   }
 
+  claim if succeeds { are_the_events(result.machine.events, good, bad) }
+  claim if succeeds { is_solution(result.machine, good, bad) }
+  claim if succeeds {
+    lower_bound.are_separate(result.separate_prefixes, good, bad)
+  }
+
   claim if succeeds { is_lower_bound(result.lower_bound(), good, bad) }
-  claim if succeeds and result.minimality is :meets_bound {
+  claim if succeeds { is_lower_bound(result.fewest_possible, good, bad) }
+  claim if succeeds and result.is_smallest() {
     is_lower_bound(result.machine.states.size, good, bad)
   }
 
-  claim if succeeds and result.minimality is :smaller_ruled_out {
-    result.machine.states.size == result.fewest_possible
+  claim if succeeds {
+    (result.minimality is :meets_bound) == (result.machine.states.size == result.lower_bound())
+  }
+
+  claim if succeeds {
+    result.is_smallest() == (result.machine.states.size == result.fewest_possible)
   }
 
   claim if succeeds and result.advice is :ask(suggestion) {
@@ -85,6 +96,10 @@ pub fn learn(good: [Sequence], bad: [Sequence], effort: Size = default_effort) -
 
   machine = findings.drafts[0].complete(tree.events)
   if not machine.fits(good, bad) { panic("the machine doesn't fit the examples") }
+
+  prove every sequence in bad { machine.walk(0, sequence) is not none } by {
+    stays_on_table(machine, sequence)
+  }
 
   suggestion = suggesting.suggest(machine, findings.drafts, good, bad)
   advice: Advice = match suggestion {

@@ -3,7 +3,7 @@
 part prefix_tree_proof
 
 import ./automaton { Machine, Sequence }
-import ./solutions { are_the_events, is_made_of, is_solution, occurs_in }
+import ./solutions { are_the_events, is_made_of, is_solution, occurs_in, stays_on_table }
 
 pub type Label = unlabeled | good | bad
 

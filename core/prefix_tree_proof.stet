@@ -68,10 +68,3 @@ proof fn solves_the_tree(machine: Machine, tree: PrefixTree, good: [Sequence], b
 
   prove every at, node in tree.nodes { tree.is_right_at(machine, at, node) }
 }
-
-proof fn stays_on_table(machine: Machine, sequence: [Text]) {
-  claim (machine.walk(0, sequence) is not none) == is_made_of(sequence, machine.events)
-  claim if machine.walk(0, sequence) is some(state) { state < machine.states.size }
-
-  if sequence.size > 0 { stays_on_table(machine, sequence[..sequence.size - 1]) }
-}

@@ -1,6 +1,8 @@
 // Spends the caller's effort on finding the smallest drafts, and on ruling out smaller ones.
 
+import ./automaton { Machine }
 import ./drafts { Draft }
+import ./prefix_tree { PrefixTree }
 import ./search { Plan, Search }
 
 // This many drafts of one size are enough to choose a suggestion from.
@@ -15,6 +17,13 @@ pub type Findings {
   pub readonly has_every_draft: Bool = false,
 }
 
+// Whether no machine whose size is in `from..to` solves the tree.
+pub spec fn are_ruled_out(from: Int, to: Int, tree: PrefixTree) -> Bool {
+  every machine: Machine {
+    if from <= machine.states.size < to { not tree.is_solved_by(machine) }
+  }
+}
+
 // One greedy pass. It isn't limited by the effort, so that there's always a machine to return.
 pub fn first_draft(edit search: Search) -> Draft {
   plan = Plan { strategy: :greedy(0), max_states: Size.largest(), max_work: Int.max_value() }
@@ -25,6 +34,9 @@ pub fn first_draft(edit search: Search) -> Draft {
 // An exhaustive search gets half of the effort. If that isn't enough, greedy searches get the rest,
 // since they can still find a small machine where nothing can be ruled out.
 pub fn shrink(edit search: Search, take first: Draft, lower_bound: Size, effort: Size) -> Findings {
+  claim are_ruled_out(lower_bound, result.fewest_possible, search.tree())
+  claim result.fewest_possible >= lower_bound
+
   var findings = Findings { drafts: [first], fewest_possible: lower_bound }
   start = search.work()
   findings.search_each_size(edit search, start + effort / 2)
@@ -33,9 +45,20 @@ pub fn shrink(edit search: Search, take first: Draft, lower_bound: Size, effort:
 }
 
 fn Findings.search_each_size(edit self, edit search: Search, max_work: Int) {
+  claim are_ruled_out(old @fewest_possible, @fewest_possible, search.tree())
+  claim @fewest_possible >= old @fewest_possible
+
   var plan = Plan { strategy: :exhaustive, max_states: @fewest_possible, max_work }
   var outcome = search.first(plan)
   while outcome is :exhausted {
+    invariant plan.strategy is :exhaustive
+    invariant are_ruled_out(@fewest_possible, plan.max_states, search.tree())
+    invariant every machine: Machine {
+      if plan.covers(machine) and search.tree().is_solved_by(machine) {
+        search.has_not_missed(machine, outcome)
+      }
+    }
+
     if plan.max_states >= @size() { panic("a size was ruled out that has a draft") }
     plan.max_states += 1
     outcome = search.first(plan)

@@ -27,3 +27,10 @@ pub spec fn is_made_of(sequence: [Text], events: [Text]) -> Bool {
 pub spec fn occurs_in(event: Text, sequences: [Sequence]) -> Bool {
   any sequence in sequences { sequence.has(event) }
 }
+
+pub proof fn stays_on_table(machine: Machine, sequence: [Text]) {
+  claim (machine.walk(0, sequence) is not none) == is_made_of(sequence, machine.events)
+  claim if machine.walk(0, sequence) is some(state) { state < machine.states.size }
+
+  if sequence.size > 0 { stays_on_table(machine, sequence[..sequence.size - 1]) }
+}
