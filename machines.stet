@@ -9,7 +9,9 @@ import ./core/lower_bound
 import ./core/prefix_tree { PrefixTree }
 import ./core/search { Search }
 import ./core/shrinking
-import ./core/solutions { are_the_events, is_lower_bound, is_solution, stays_on_table }
+import ./core/solutions {
+  are_the_events, is_lower_bound, is_only_solution, is_solution, stays_on_table,
+}
 import ./core/suggesting
 
 pub type Sequence = automaton.Sequence
@@ -79,6 +81,10 @@ pub fn learn(good: [Sequence], bad: [Sequence], effort: Size = default_effort) -
     result.is_smallest() == (result.machine.states.size == result.fewest_possible)
   }
 
+  claim if succeeds and result.advice is :only_fit {
+    result.is_smallest() and is_only_solution(result.machine, good, bad)
+  }
+
   claim if succeeds and result.advice is :ask(suggestion) {
     suggestion.rival.fits(good, bad)
       and compare.is_shortest_disagreement(suggestion.sequence, result.machine, suggestion.rival)
@@ -104,7 +110,7 @@ pub fn learn(good: [Sequence], bad: [Sequence], effort: Size = default_effort) -
   suggestion = suggesting.suggest(machine, findings.drafts, good, bad)
   advice: Advice = match suggestion {
     some(found) => :ask(found)
-    none => if findings.has_every_draft { :only_fit } else { :none_found }
+    none => if findings.has_one_fit() { :only_fit } else { :none_found }
   }
 
   Learned {

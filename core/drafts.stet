@@ -1,7 +1,10 @@
 // A machine with blanks where the examples say nothing.
 
-import ./automaton { Machine, State }
+part drafts_proof
+
+import ./automaton { Machine, Sequence, State }
 import ./prefix_tree { Label, gives_label }
+import ./solutions { agrees_with, is_made_of }
 
 // A target is none if no example takes that transition.
 pub data Row { label: Label, next: List<Size?> }
@@ -44,12 +47,23 @@ pub spec fn Row.is_paired(
     }
 }
 
+pub fn Draft.has_blanks(self) -> Bool {
+  @rows.any(row => row.label == :unlabeled or row.next.has(none))
+}
+
 // Fills in the blanks cautiously. A state that no example ends in rejects. A transition that no
 // example takes goes to a dead end if there is one, and otherwise stays where it is.
 //
 // The other variants fill them in other ways. Variant 1 differs from the cautious one in every
 // blank that has more than one way to be filled.
 pub fn Draft.complete(self, events: [Text], variant: Size = 0) -> Machine {
+  claim result.events == events and result.states.size == @rows.size
+  claim if not @has_blanks() {
+    every other: Machine {
+      if @describes(other, events) { agrees_with(other, result) }
+    }
+  }
+
   dead_end = @dead_end()
   states = List.filled_by(@rows.size, state => {
     row = @rows[state]
@@ -58,7 +72,15 @@ pub fn Draft.complete(self, events: [Text], variant: Size = 0) -> Machine {
     State { is_accepting, next: row.next.map(target => target else fallback) }
   })
 
-  Machine.new(events, states) catch _ { panic("a draft has a full row for each state") }
+  machine = Machine.new(events, states) catch _ { panic("a draft has a full row for each state") }
+  prove if not @has_blanks() { @is_table_of(machine) }
+  prove every other: Machine {
+    if not @has_blanks() and @describes(other, events) { agrees_with(other, machine) }
+  } by {
+    described_agrees(self, machine, other)
+  }
+
+  machine
 }
 
 fn Draft.dead_end(self) -> Size? {

@@ -14,7 +14,28 @@ pub type Findings {
   // Every smaller size is below the lower bound, or was searched to the end.
   pub readonly fewest_possible: Size,
   // Whether the drafts' own size was searched to the end too.
-  pub readonly has_every_draft: Bool = false,
+  has_every_draft: Bool = false,
+}
+  claim every draft in @drafts { draft.rows.size == @drafts[0].rows.size }
+
+// Whether the smallest size has just one draft, and there's just one way to complete it.
+pub fn Findings.has_one_fit(self) -> Bool {
+  @has_every_draft and @drafts is [only] and not only.has_blanks()
+}
+
+// Whether the drafts have the fewest states possible, and describe each solution of that size.
+pub spec fn Findings.are_all(self, tree: PrefixTree) -> Bool {
+  @drafts.size >= 1 and @drafts[0].rows.size == @fewest_possible and every machine: Machine {
+    if machine.states.size <= @fewest_possible and tree.is_solved_by(machine) {
+      @describes(machine, tree)
+    }
+  }
+}
+
+spec fn Findings.describes(self, machine: Machine, tree: PrefixTree) -> Bool {
+  any draft in @drafts {
+    draft.rows.size == @fewest_possible and draft.describes(machine, tree.events)
+  }
 }
 
 // Whether no machine whose size is in `from..to` solves the tree.
@@ -36,6 +57,7 @@ pub fn first_draft(edit search: Search) -> Draft {
 pub fn shrink(edit search: Search, take first: Draft, lower_bound: Size, effort: Size) -> Findings {
   claim are_ruled_out(lower_bound, result.fewest_possible, search.tree())
   claim result.fewest_possible >= lower_bound
+  claim if result.has_one_fit() { result.are_all(search.tree()) }
 
   var findings = Findings { drafts: [first], fewest_possible: lower_bound }
   start = search.work()
@@ -45,6 +67,8 @@ pub fn shrink(edit search: Search, take first: Draft, lower_bound: Size, effort:
 }
 
 fn Findings.search_each_size(edit self, edit search: Search, max_work: Int) {
+  proved require not @has_every_draft
+  claim if @has_every_draft { @are_all(search.tree()) }
   claim are_ruled_out(old @fewest_possible, @fewest_possible, search.tree())
   claim @fewest_possible >= old @fewest_possible
 
@@ -66,6 +90,16 @@ fn Findings.search_each_size(edit self, edit search: Search, max_work: Int) {
 
   @fewest_possible = plan.max_states
   while outcome is :found(draft) {
+    invariant outcome is not :exhausted
+      or (@drafts.size >= 1 and @drafts[0].rows.size == @fewest_possible)
+    invariant every machine: Machine {
+      if plan.covers(machine) and search.tree().is_solved_by(machine) {
+        search.has_not_missed(machine, outcome) or @describes(machine, search.tree())
+      }
+    }
+
+    // A draft of another size would replace those that were found, or be replaced by them.
+    if draft.rows.size != plan.max_states { panic("the smaller sizes were ruled out") }
     @offer(draft)
     if @is_finished() { return }
     outcome = search.next(plan)
@@ -75,6 +109,8 @@ fn Findings.search_each_size(edit self, edit search: Search, max_work: Int) {
 }
 
 fn Findings.search_with_detours(edit self, edit search: Search, max_work: Int) {
+  claim if @has_every_draft { identical(self, old self) }
+
   var detours: Size = 1
   while not @is_finished() and search.work() < max_work {
     plan = Plan { strategy: :greedy(detours), max_states: @wanted_size(), max_work }

@@ -1,4 +1,4 @@
-// What it means for a machine to solve the examples, and for there to be no smaller one.
+// What it means for a machine to solve the examples, and to be the smallest or the only one.
 
 import ./automaton { Machine, Sequence }
 
@@ -10,6 +10,22 @@ pub spec fn is_solution(machine: Machine, good: [Sequence], bad: [Sequence]) -> 
 pub spec fn is_lower_bound(size: Int, good: [Sequence], bad: [Sequence]) -> Bool {
   every machine: Machine {
     if is_solution(machine, good, bad) { machine.states.size >= size }
+  }
+}
+
+// Whether each solution that's no larger gives the same verdicts. One that knows more events than
+// the examples have can say anything about those.
+pub spec fn is_only_solution(machine: Machine, good: [Sequence], bad: [Sequence]) -> Bool {
+  every other: Machine {
+    if is_solution(other, good, bad) and other.states.size <= machine.states.size {
+      agrees_with(other, machine)
+    }
+  }
+}
+
+pub spec fn agrees_with(other: Machine, machine: Machine) -> Bool {
+  every sequence: Sequence {
+    if is_made_of(sequence, machine.events) { other.accepts(sequence) == machine.accepts(sequence) }
   }
 }
 
