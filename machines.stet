@@ -90,6 +90,11 @@ pub fn learn(good: [Sequence], bad: [Sequence], effort: Size = default_effort) -
       and compare.is_shortest_disagreement(suggestion.sequence, result.machine, suggestion.rival)
   }
 
+  claim if succeeds and result.advice is :ask(suggestion) {
+    suggestion.rival.states.size == result.machine.states.size
+      and suggestion.rival.events == result.machine.events
+  }
+
   examples.check_labels(good, bad)
   tree = PrefixTree.new(good, bad)
   var search = Search.new(tree)

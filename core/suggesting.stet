@@ -28,12 +28,20 @@ pub fn suggest(
     found.rival.fits(good, bad) and is_shortest_disagreement(found.sequence, machine, found.rival)
   }
 
+  claim if result is some(found) { has_shape_of(found.rival, drafts, machine.events) }
+
   suggestion = try best_split(machine, completions(drafts, machine.events))
   if not suggestion.rival.fits(good, bad) { panic("the rival doesn't fit the examples") }
   suggestion
 }
 
+pub spec fn has_shape_of(machine: Machine, drafts: [Draft], events: [Text]) -> Bool {
+  machine.events == events and any draft in drafts { machine.states.size == draft.rows.size }
+}
+
 fn completions(drafts: [Draft], events: [Text]) -> List<Machine> {
+  claim every machine in result { has_shape_of(machine, drafts, events) }
+
   var machines = List<Machine>()
   for variant in 0..variant_count {
     for draft in drafts { machines.push_unique(draft.complete(events, variant)) }
@@ -45,6 +53,10 @@ fn completions(drafts: [Draft], events: [Text]) -> List<Machine> {
 fn best_split(machine: Machine, candidates: [Machine]) -> Suggestion? {
   claim if result is some(found) {
     is_shortest_disagreement(found.sequence, machine, found.rival)
+  }
+
+  claim if result is some(found) {
+    any candidate in candidates { identical(candidate, found.rival) }
   }
 
   var best: Suggestion? = none
