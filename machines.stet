@@ -53,6 +53,7 @@ pub fn learn(good: [Sequence], bad: [Sequence], effort: Size = default_effort) -
     fails LabeledBothWays {
   claim fails == good.any(sequence => bad.has(sequence))
   claim if fails LabeledBothWays(report) { examples.are_the_conflicts(report.conflicts, good, bad) }
+  claim if fails LabeledBothWays(report) { examples.are_in_order(report.conflicts, good, bad) }
   claim if succeeds {
     every sequence in good { result.machine.accepts(sequence) }
   }

@@ -24,10 +24,12 @@ pub fn check_labels(good: [Sequence], bad: [Sequence]) fails LabeledBothWays {
 
 fn find_conflicts(good: [Sequence], bad: [Sequence]) -> List<Conflict> {
   claim are_the_conflicts(result, good, bad)
+  claim are_in_order(result, good, bad)
 
   var unreported = Map<Sequence, Size>()
   for index, sequence in good {
     invariant every known in good[..index] { unreported.has(known) }
+    invariant every known, at in unreported { is_first(known, at, good) }
 
     if not unreported.has(sequence) { unreported[sequence] = index }
   }
@@ -37,6 +39,9 @@ fn find_conflicts(good: [Sequence], bad: [Sequence]) -> List<Conflict> {
     invariant every known, at in unreported { good.get(at) == known }
     invariant every known in good { unreported.has(known) or is_reported(known, conflicts) }
     invariant every seen in bad[..bad_index] { not unreported.has(seen) }
+    invariant every known, at in unreported { is_first(known, at, good) }
+    invariant are_in_order(conflicts, good, bad)
+    invariant every conflict in conflicts { conflict.bad_index < bad_index }
 
     if unreported.swap_remove(sequence) is some(good_index) {
       conflicts.push(Conflict { sequence, good_index, bad_index })
@@ -50,6 +55,19 @@ pub spec fn are_the_conflicts(conflicts: [Conflict], good: [Sequence], bad: [Seq
   conflicts.all(conflict => is_real(conflict, good, bad)) and every sequence in bad {
     if good.has(sequence) { is_reported(sequence, conflicts) }
   }
+}
+
+// Each has its first index in both lists, and they follow the bad examples, so none is repeated.
+pub spec fn are_in_order(conflicts: [Conflict], good: [Sequence], bad: [Sequence]) -> Bool {
+  every i, conflict in conflicts {
+    is_first(conflict.sequence, conflict.good_index, good)
+      and is_first(conflict.sequence, conflict.bad_index, bad)
+      and (i == 0 or conflicts[i - 1].bad_index < conflict.bad_index)
+  }
+}
+
+spec fn is_first(sequence: Sequence, index: Int, sequences: [Sequence]) -> Bool {
+  sequences.get(index) == sequence and every earlier in 0..index { sequences[earlier] != sequence }
 }
 
 spec fn is_real(conflict: Conflict, good: [Sequence], bad: [Sequence]) -> Bool {
