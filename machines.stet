@@ -96,6 +96,11 @@ pub fn learn(good: [Sequence], bad: [Sequence], effort: Size = default_effort) -
       and suggestion.rival.events == result.machine.events
   }
 
+  // Nobody is asked to label a sequence again.
+  claim if succeeds and result.advice is :ask(suggestion) {
+    not good.has(suggestion.sequence) and not bad.has(suggestion.sequence)
+  }
+
   examples.check_labels(good, bad)
   tree = PrefixTree.new(good, bad)
   var search = Search.new(tree)
