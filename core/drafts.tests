@@ -12,6 +12,17 @@ test "with no dead end, a blank transition stays put, and a blank verdict reject
     == [State { is_accepting: true, next: [1, 0] }, State { is_accepting: false, next: [1, 0] }]
 }
 
+test "a dead end needn't have a label, but a state that accepts isn't one" {
+  rows: List<Row> = [
+    Row { label: :bad, next: [1, 2, none] },
+    Row { label: :good, next: [1, none, none] },
+    Row { label: :unlabeled, next: [2, none, none] },
+  ]
+
+  expect Draft { rows }.complete(["a", "b", "c"]).states.map(state => state.next)
+    == [[1, 2, 2], [1, 2, 2], [2, 2, 2]]
+}
+
 test "each variant fills the blanks in another way, and leaves the rest alone" {
   rows: List<Row> = [
     Row { label: :good, next: [1, none] },

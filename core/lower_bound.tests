@@ -1,4 +1,6 @@
-import ./helpers { Examples, Letter, all_spelled, every_fitting_machine, examples_of, spelled }
+import ./helpers {
+  Examples, Letter, all_spelled, every_fitting_machine, examples_of, noisy_examples, spelled,
+}
 
 fn prefixes_of(good: [Sequence], bad: [Sequence], effort: Size = 100_000) -> List<Sequence> {
   separate_prefixes(PrefixTree.new(good, bad), good, bad, 99, effort)
@@ -27,4 +29,25 @@ test "no machine below the bound fits" (drawn: List<(List<Letter>, Bool)>) {
   bound = prefixes_of(examples.good, examples.bad).size
   expect bound >= 1
   for size in 1..min(bound, 3) { expect every_fitting_machine(examples, size).is_empty() }
+}
+
+test "two prefixes are told apart just when some two examples do so" (seed: u64) {
+  Examples { good, bad } = noisy_examples(seed, 10, 4)
+  tree = PrefixTree.new(good, bad)
+  prefixes = List.filled_by(tree.nodes.size, node => tree.prefix(u32(node)))
+  var finder = Finder {}
+  for i, a in prefixes {
+    for j, b in prefixes {
+      expect (finder.witness(tree, u32(i), u32(j)) is not none)
+        == good.any(accepted => bad.any(rejected => separates(accepted, rejected, a, b)))
+    }
+  }
+}
+
+test "the prefixes are found even if 60 busier nodes are separate from nothing" {
+  start = "x".repeat(59)
+  good = all_spelled([start + "ac", start + "bd", start + "ee"])
+  bad = all_spelled([start + "bc", start + "ed", start + "ae"])
+  expect prefixes_of(good, bad, effort: 1_000_000)
+    == all_spelled([start + "a", start + "b", start + "e"])
 }
