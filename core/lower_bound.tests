@@ -51,3 +51,12 @@ test "the prefixes are found even if 60 busier nodes are separate from nothing" 
   expect prefixes_of(good, bad, effort: 1_000_000)
     == all_spelled([start + "a", start + "b", start + "e"])
 }
+
+test "it stops soon after its effort is spent" {
+  effort = each(1000, 30_000)
+  Examples { good, bad } = noisy_examples(1, 200, 12)
+  tree = PrefixTree.new(good, bad)
+  var finder = Finder {}
+  _ = finder.separate_nodes(tree, 99, effort)
+  expect effort <= finder.work < effort + tree.nodes.size
+}

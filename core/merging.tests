@@ -43,3 +43,12 @@ test "evidence counts the labels that meet, and weight the examples that pass th
   expect merger.merge(b, a) == 2
   expect merger.weight(a) == 5 and merger.weight(ac) == 3
 }
+
+test "work counts each edge that's passed over, so many events can't outrun the effort" {
+  events = List.filled_by(100, number => number.zero_pad(2))
+  var merger = Merger.new(
+    PrefixTree.new(events.map(event => ["00", event]) + events.map(event => [event]), [])
+  )
+  _ = merger.merge(1, 0)
+  expect merger.work >= 100 * 101 / 2
+}

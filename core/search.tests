@@ -123,3 +123,14 @@ test "a search that runs out of effort doesn't say that it's exhausted" {
   expect search.first(Plan { strategy: :exhaustive, max_states: 3, max_work: 999 }) is :exhausted
   expect search.first(Plan { strategy: :exhaustive, max_states: 4, max_work: 999 }) is :found(_)
 }
+
+test "an exhaustive search stops looking for a better node when its effort runs out" {
+  tree = PrefixTree.new(List.filled_by(100, number => ["{number}"]), [])
+  work = [Strategy.greedy(0), :exhaustive].map(strategy => {
+    var search = Search.new(tree)
+    _ = search.first(Plan { strategy, max_states: 2, max_work: 0 })
+    search.work()
+  })
+
+  expect work[1] == work[0]
+}
