@@ -89,6 +89,24 @@ test "effort shrinks the machine even where it can't show that it's smallest" {
   expect learned.machine.states.size < learn(good, bad, effort: 0).machine.states.size
 }
 
+// A worse search still gives true answers, so no proof would notice one. These are the results that
+// it reached when this was written. Tighten them if it gets better.
+test "the same effort gets as far as it used to" {
+  (seed, size, count, effort, bound, fewest, states) = each(
+    (1, 40, 200, 100_000, 11, 14, 22),
+    (1, 40, 200, 3_000_000, 12, 17, 20),
+    (2, 40, 200, 1_000_000, 10, 15, 18),
+    (2, 40, 200, 3_000_000, 10, 16, 17),
+    (4, 16, 100, 1_000_000, 6, 10, 10),
+    (5, 30, 600, 1_000_000, 16, 22, 25),
+  )
+
+  Examples { good, bad } = sparse_examples(u64(seed), size, count)
+  learned = learn(good, bad, effort)
+  expect learned.lower_bound() >= bound and learned.fewest_possible >= fewest
+  expect learned.machine.states.size <= states
+}
+
 test "with no examples, it asks about the empty sequence" {
   expect learn([], []).advice is :ask(suggestion) and suggestion.sequence.is_empty()
 }

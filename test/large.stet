@@ -31,6 +31,12 @@ fn main() {
     panic("many examples should give back the hidden machine")
   }
 
+  // A tenth of the default effort isn't enough for this one.
+  few = learn_from(hidden_machine(20, 2), 200, 14)
+  if not few.is_smallest() {
+    panic("the default effort should rule out the smaller sizes")
+  }
+
   ticks = List<Text>.filled(1_000_000, "tick")
   long = machines.learn([ticks], [ticks + ["tick"]])
   if long.machine.states.size != 2 { panic("two states tell an even run from an odd one") }
