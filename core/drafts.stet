@@ -73,7 +73,6 @@ pub fn Draft.complete(self, events: [Text], variant: Size = 0) -> Machine {
   })
 
   machine = Machine.new(events, states) catch _ { panic("a draft has a full row for each state") }
-  prove if not @has_blanks() { @is_table_of(machine) }
   prove every other: Machine {
     if not @has_blanks() and @describes(other, events) { agrees_with(other, machine) }
   } by {

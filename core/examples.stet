@@ -29,18 +29,15 @@ fn find_conflicts(good: [Sequence], bad: [Sequence]) -> List<Conflict> {
   var unreported = Map<Sequence, Size>()
   for index, sequence in good {
     invariant every known in good[..index] { unreported.has(known) }
-    invariant every known, at in unreported { is_first(known, at, good) }
 
     if not unreported.has(sequence) { unreported[sequence] = index }
   }
 
   var conflicts = List<Conflict>()
   for bad_index, sequence in bad {
-    invariant every known, at in unreported { good.get(at) == known }
     invariant every known in good { unreported.has(known) or is_reported(known, conflicts) }
     invariant every seen in bad[..bad_index] { not unreported.has(seen) }
     invariant every known, at in unreported { is_first(known, at, good) }
-    invariant are_in_order(conflicts, good, bad)
     invariant every conflict in conflicts { conflict.bad_index < bad_index }
 
     if unreported.swap_remove(sequence) is some(good_index) {

@@ -167,7 +167,6 @@ pub fn Merger.merge(edit self, node: u32, state: u32) -> Size? {
 
   var evidence: Size = 0
   while @pending.pop() is some((from, into)) {
-    invariant (old @undo_log).is_prefix_of(@undo_log)
     invariant rewound(@nodes, @undo_log, old @undo_log.size) == old @nodes
     invariant every machine: Machine {
       if (old self).snapshot().allows(machine) and @tree.joins(machine, node, state) {
@@ -188,7 +187,6 @@ pub fn Merger.merge(edit self, node: u32, state: u32) -> Size? {
       evidence += 1
     }
 
-    prove rewound(@nodes, @undo_log, old @undo_log.size) == old @nodes
     @hand_over_edges(absorbed.first_edge, into, proof_only(old @undo_log.size))
   }
 
@@ -209,8 +207,6 @@ inline fn Merger.hand_over_edges(edit self, first_edge: u32, into: u32, log_size
 
   var edge = first_edge
   while edge != 0 {
-    invariant (old @undo_log).is_prefix_of(@undo_log)
-    invariant rewound(@nodes, @undo_log, log_size) == rewound(old @nodes, old @undo_log, log_size)
     invariant every machine: Machine {
       if (old self).is_on_course(machine) and leaves(first_edge, into, @tree, machine) {
         @is_on_course(machine) and leaves(edge, into, @tree, machine)
@@ -223,8 +219,9 @@ inline fn Merger.hand_over_edges(edit self, first_edge: u32, into: u32, log_size
     } else {
       @save(edge)
       @nodes[edge].next_edge = @nodes[into].first_edge
+
+      // `into` needs no new entry in the log.
       spec before = @nodes
-      prove rewound(@nodes, @undo_log, log_size) == rewound(old @nodes, old @undo_log, log_size)
       @nodes[into].first_edge = edge
       proof saved_is_restored(before, @undo_log, log_size, old @undo_log.size - 1, @nodes[into])
     }

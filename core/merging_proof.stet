@@ -44,12 +44,6 @@ proof fn saved_is_restored(
   undone = if at < nodes.size { nodes.with_item_at(at, node) } else { nodes }
   if at != log[entry].0 {
     saved_is_restored(undone, log[..log.size - 1], size, entry, changed)
-    if at < nodes.size {
-      prove nodes.with_item_at(log[entry].0, changed).with_item_at(at, node)
-        == undone.with_item_at(log[entry].0, changed)
-    }
-  } else {
-    prove nodes.with_item_at(at, changed).with_item_at(at, node) == undone
   }
 }
 

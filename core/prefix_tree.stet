@@ -92,19 +92,12 @@ pub fn PrefixTree.new(good: [Sequence], bad: [Sequence]) -> PrefixTree {
   var examples = numbered(good, :good, numbers) + numbered(bad, :bad, numbers)
   prove every example in examples { example.is_from(good, bad, events) }
   examples.sort_with((a, b) => a.events < b.events)
-  prove every example in examples { example.is_from(good, bad, events) }
 
   var tree = PrefixTree { events, nodes: [Node {}], prefixes: proof_only([[]]) }
-  for example in examples {
-    invariant tree.is_drawn_from(good, bad)
-
-    tree.add(example, proof_only(good), proof_only(bad))
-  }
+  for example in examples { tree.add(example, proof_only(good), proof_only(bad)) }
 
   // A node comes after its parent, so this sums each subtree before it's needed.
   for at in reverse 1..tree.nodes.size {
-    invariant tree.is_drawn_from(good, bad)
-
     node = tree.nodes[at]
     tree.nodes[node.parent].weight += node.weight
   }

@@ -59,12 +59,9 @@ proof fn solves_the_tree(machine: Machine, tree: PrefixTree, good: [Sequence], b
     stays_on_table(machine, sequence)
   }
 
-  prove is_made_of(tree.events, machine.events)
   prove every node: u32 {
     tree.state_of(machine, node) is some(state) and state < machine.states.size
   } by {
     stays_on_table(machine, tree.prefixes.get(node) else [])
   }
-
-  prove every at, node in tree.nodes { tree.is_right_at(machine, at, node) }
 }

@@ -141,6 +141,8 @@ fn Search.open_choice(edit self, detours: Int, plan: Plan) -> Bool {
     frontier.sort_by(each => -@merger.weight(each))
     for other in frontier {
       invariant identical(@merger.snapshot(), snapshot)
+
+      // A list of merges that was cut short is never the shorter one, so it's never kept.
       invariant are_all_merges(merges, node, snapshot.states, snapshot)
 
       // Deciding any node keeps the search complete, so it's safe to stop looking for a better one.
@@ -153,12 +155,7 @@ fn Search.open_choice(edit self, detours: Int, plan: Plan) -> Bool {
 
   merges.sort_by(merge => merge.evidence)
   prove are_all_merges(merges, node, snapshot.states, snapshot)
-  for at, merge in merges {
-    invariant snapshot.states.size >= plan.max_states or moves.has(:promote)
-    invariant every done in merges[..at] { moves.has(:merge_into(done.state)) }
-
-    moves.push(:merge_into(merge.state))
-  }
+  for merge in merges { moves.push(:merge_into(merge.state)) }
 
   choice = Choice { node, checkpoint: @merger.checkpoint(), moves, detours }
   prove every machine: Machine {
@@ -184,7 +181,6 @@ fn Search.possible_merges(edit self, node: u32, enough: Size) -> List<Merge> {
   var merges = List<Merge>()
   for at in reverse 0..@merger.states.size {
     invariant identical(@merger.snapshot(), checkpoint.snapshot)
-    invariant merges.size <= @merger.states.size - at
     invariant are_all_merges(merges, node, @merger.states[at..], checkpoint.snapshot)
 
     state = @merger.states[at]

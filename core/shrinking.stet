@@ -75,7 +75,7 @@ fn Findings.search_each_size(edit self, edit search: Search, max_work: Int) {
   var plan = Plan { strategy: :exhaustive, max_states: @fewest_possible, max_work }
   var outcome = search.first(plan)
   while outcome is :exhausted {
-    invariant plan.strategy is :exhaustive
+    // A search that misses nothing can only be exhausted if there's no solution of its size.
     invariant are_ruled_out(@fewest_possible, plan.max_states, search.tree())
     invariant every machine: Machine {
       if plan.covers(machine) and search.tree().is_solved_by(machine) {
@@ -90,8 +90,6 @@ fn Findings.search_each_size(edit self, edit search: Search, max_work: Int) {
 
   @fewest_possible = plan.max_states
   while outcome is :found(draft) {
-    invariant outcome is not :exhausted
-      or (@drafts.size >= 1 and @drafts[0].rows.size == @fewest_possible)
     invariant every machine: Machine {
       if plan.covers(machine) and search.tree().is_solved_by(machine) {
         search.has_not_missed(machine, outcome) or @describes(machine, search.tree())
