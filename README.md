@@ -54,13 +54,23 @@ Finding the smallest machine is NP-hard, so `learn(good, bad, effort: n)` limits
 | 100,000, labeled as if at random | 9,514 states, not called smallest | 27 s |
 
 ## What's proved
-- `learn` fails exactly when a sequence is labeled both ways. It reports every such sequence, and no other.
-- `shortest_disagreement` returns a sequence on which the machines disagree, and they agree on every shorter one. It returns none only if they always agree. A suggested sequence is such a shortest one for the machine and its rival.
-- No machine that fits, and knows every event in the examples, has fewer states than `lower_bound()`. So one that `:meets_bound` is the smallest. This rests on a check, made on every call, that the examples tell each two of the prefixes apart.
+These hold for any examples and any effort, whenever the call returns. Where they compare with other machines, they mean every machine that fits and knows each event in the examples.
+- `learn` fails exactly when a sequence is labeled both ways. It reports every such sequence and no other, once each, in the order of the bad examples, with its first index in each list.
+- No machine has fewer states than `lower_bound()`. This rests on a check, made on every call, that the examples tell each two of the prefixes apart.
+- No machine has fewer states than `fewest_possible`, because the exhaustive search misses none. `is_smallest()` is true just when the machine has that many, so then no smaller one fits.
+- If the advice is `:only_fit`, the machine is smallest, and each other one of its size gives the same verdict on every sequence of the examples' events. This rests on a check, made on every call, that the exhaustive search finds machines of the size that it asked for.
+- `shortest_disagreement` returns a sequence on which the machines disagree, and they agree on every shorter one. It returns none only if they always agree.
+- A suggested sequence is such a shortest one for the machine and its rival, and isn't an example already. The rival has the machine's size and events, which are those in the examples.
+- `accepts`, `state_after` and `fits` follow the table in `states` and `events`. `Machine.new` accepts just the tables that have a state, no repeated event, and a full row of real states for each state.
 
 **Checked on every call:** the machine and its rival accept every good example and reject every bad one. It's proved that neither is returned without that check. A check that failed would panic.
 
-**Only tested:** that the search misses no machine, which `:smaller_ruled_out`, `fewest_possible` and `:only_fit` rely on. It's compared with trying every table of up to three states, and has to match larger hidden machines. That a rival has the machine's size, which rival is chosen, and that `learn` ends without a panic are only tested too.
+**Only tested:** the proofs say that an answer is true, and would allow one that was always `:unknown` or `:none_found`. So these are left to the tests:
+- That `learn` ends without a panic, and with enough effort finds the smallest machine, and a rival if there is one. It's compared with trying every table of up to three states, and with a plain search on examples that need up to about a dozen.
+- That the searches stop soon after their effort is spent, and how small a machine and how high a bound they reach with it.
+- That the greedy pass takes the merge with the most evidence.
+- Which machines a suggestion is chosen among, which one is chosen, and its `accepted_by` and `rejected_by`.
+- That order and repeats don't matter, how events and states are ordered, and how blanks are filled in.
 
 ## Where things are
 | File | What it has |
@@ -71,3 +81,6 @@ Finding the smallest machine is NP-hard, so `learn(good, bad, effort: n)` limits
 | core/merging.stet, drafts.stet, search.stet | Merges that can be undone, the machines that they lead to, and the search through them |
 | core/lower_bound.stet | Prefixes that can never merge |
 | core/shrinking.stet, suggesting.stet | How the effort is spent, and which example is suggested |
+| core/solutions.stet | What the claims mean by smallest, and by the only fit |
+| core/*_proof.stet | The lemmas. search_proof.stet begins with why no machine is missed |
+| core/plain_search.tests | The plain search that the real one is compared with |
