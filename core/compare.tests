@@ -27,3 +27,12 @@ test "it agrees with trying every sequence" (seed: u64, has_extra_event: Bool) {
   first = sequences.first_where(sequence => a.accepts(sequence) != b.accepts(sequence))
   expect shortest_disagreement(a, b)?.size == first?.size
 }
+
+// It accepts any number of ticks, and counts them as it goes.
+fn idle_counter(period: Size) -> Machine {
+  Machine.new(["tick"], multiples_of(period).states.map(row => State { ..row, is_accepting: true }))
+}
+
+test "two large machines that always agree are compared without trying each pair of states" {
+  expect shortest_disagreement(idle_counter(20_000), idle_counter(20_001)) is none
+}
