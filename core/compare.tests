@@ -36,3 +36,25 @@ fn idle_counter(period: Size) -> Machine {
 test "two large machines that always agree are compared without trying each pair of states" {
   expect shortest_disagreement(idle_counter(20_000), idle_counter(20_001)) is none
 }
+
+// It gives the rule's verdicts, and runs another machine on the side to no purpose.
+fn padded(rule: Machine, padding: Machine) -> Machine {
+  size = rule.states.size
+  states = padding.states.flat_map(extra => {
+    rule.states.map(row => {
+      State { ..row, next: List.filled_by(row.next.size, e => extra.next[e] * size + row.next[e]) }
+    })
+  })
+
+  Machine.new(rule.events, states)
+}
+
+// Side by side, these reach a large share of their pairs of states, which is too many to visit.
+test "thousands of needless states don't change the answer, or hold it up" {
+  var rng = random.new(u64(each(0..10)))
+  rule = random_machine(edit rng, ["a", "b"], 3)
+  other = if each(true, false) { rule } else { random_machine(edit rng, rule.events, 3) }
+  a = padded(rule, random_machine(edit rng, rule.events, 10_000))
+  b = padded(other, random_machine(edit rng, rule.events, 10_000))
+  expect shortest_disagreement(a, b) == shortest_disagreement(rule, other)
+}
