@@ -105,6 +105,7 @@ pub fn Machine.state_after(self, sequence: [Text]) -> Size? {
 // Where a sequence leads from any state.
 pub spec fn Machine.walk(self, from: Size?, sequence: [Text]) -> Size? {
   claim if sequence.size > 0 and result is some(end) { end < @states.size }
+  claim if from is none { result is none }
 
   if sequence.size == 0 { return from }
   @target(@walk(from, sequence[..sequence.size - 1]), sequence[sequence.size - 1])

@@ -1,7 +1,12 @@
 // Compares two machines by running them side by side.
+//
+// As in Hopcroft and Karp's method, a pair of states is skipped if a chain of queued pairs links
+// them. An ending that tells it apart does the same for some pair in the chain, which is reached at
+// least as soon. So there are about as many visits as states, and not one for each pair.
 
 part compare_proof
 
+import graph
 import ./automaton { Machine, Sequence }
 
 // A state of each machine.
@@ -27,25 +32,24 @@ pub fn shortest_disagreement(a: Machine, b: Machine) -> Sequence? {
   events = events_of_either(a, b)
   start = Pair { left: 0, right: 0 }
   var queue: List<Visit> = [Visit { pair: start, length: 0, parent: 0, event: 0 }]
-  var places = Map<Pair, Size>(), at: Size = 0
-  places[start] = 0
+  var linked = graph.UnionFind.new(), at: Size = 0
   while at < queue.size {
-    invariant at <= queue.size and is_tree(a, b, events, queue) and is_index(places, queue)
-    invariant places.get(start) == 0
+    invariant at <= queue.size and is_tree(a, b, events, queue)
+    invariant are_linked_by(a, b, linked, queue)
     invariant is_by_length(queue)
     invariant if at < queue.size {
       every later in queue { later.length <= queue[at].length + 1 }
     }
 
     // The machines agree wherever the search has been, so the first disagreement is a shortest one.
-    invariant every i in 0..at { is_done(a, b, events, queue, places, i) }
+    invariant every i in 0..at { is_done(a, b, events, queue, i) }
 
     visit = queue[at]
     if disagree(a, b, visit.pair) {
       prove every other: Sequence {
-        if other.size < visit.length { not disagree(a, b, pair_after(a, b, other)) }
+        if other.size < visit.length { not differ_on(a, b, start, other) }
       } by {
-        is_reached(a, b, events, queue, places, at, other)
+        agree_so_far(a, b, events, queue, at, 0, other)
       }
 
       return path_to(a, b, events, queue, at)
@@ -53,17 +57,15 @@ pub fn shortest_disagreement(a: Machine, b: Machine) -> Sequence? {
 
     for event in 0..events.size {
       invariant at < queue.size and queue[at] == visit
-      invariant is_tree(a, b, events, queue) and is_index(places, queue)
-      invariant places.get(start) == 0
+      invariant is_tree(a, b, events, queue) and are_linked_by(a, b, linked, queue)
       invariant every later in queue { later.length <= visit.length + 1 }
-      invariant every i in 0..at { is_done(a, b, events, queue, places, i) }
+      invariant every i in 0..at { is_done(a, b, events, queue, i) }
       invariant every e in 0..event {
-        is_queued(queue, places, step_both(a, b, visit.pair, events[e]), visit.length + 1)
+        is_covered(a, b, queue, step_both(a, b, visit.pair, events[e]), visit.length + 1)
       }
 
       pair = step_both(a, b, visit.pair, events[event])
-      if not places.has(pair) {
-        places[pair] = queue.size
+      if linked.union(left_number(pair.left), right_number(pair.right)) {
         queue.push(Visit { pair, length: visit.length + 1, parent: at, event })
       }
     }
@@ -71,11 +73,20 @@ pub fn shortest_disagreement(a: Machine, b: Machine) -> Sequence? {
     at += 1
   }
 
-  prove every other: Sequence { not disagree(a, b, pair_after(a, b, other)) } by {
-    is_reached(a, b, events, queue, places, at, other)
+  prove every other: Sequence { not differ_on(a, b, start, other) } by {
+    agree_so_far(a, b, events, queue, at, 0, other)
   }
 
   none
+}
+
+// The states of both machines are numbered together. Off either table is 0.
+fn left_number(state: Size?) -> Size {
+  if state is some(at) { 2 * at + 1 } else { 0 }
+}
+
+fn right_number(state: Size?) -> Size {
+  if state is some(at) { 2 * at + 2 } else { 0 }
 }
 
 fn events_of_either(a: Machine, b: Machine) -> List<Text> {

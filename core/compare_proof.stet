@@ -19,62 +19,97 @@ spec fn is_tree(a: Machine, b: Machine, events: [Text], queue: [Visit]) -> Bool 
     }
 }
 
-spec fn is_index(places: Map<Pair, Size>, queue: [Visit]) -> Bool {
-  every pair, place in places { place < queue.size and queue[place].pair == pair }
-}
-
 spec fn is_by_length(queue: [Visit]) -> Bool {
   every j in 0..queue.size {
     every i in 0..j { queue[i].length <= queue[j].length }
   }
 }
 
-spec fn is_queued(queue: [Visit], places: Map<Pair, Size>, pair: Pair, max_length: Int) -> Bool {
-  places.get(pair) is some(place) and place < queue.size and queue[place].length <= max_length
+spec fn differ_on(a: Machine, b: Machine, pair: Pair, ending: [Text]) -> Bool {
+  a.is_accepting(a.walk(pair.left, ending)) != b.is_accepting(b.walk(pair.right, ending))
 }
 
-// The machines agree at this visit, and every pair that's one step on has been queued.
-spec fn is_done(
-  a: Machine,
-  b: Machine,
-  events: [Text],
-  queue: [Visit],
-  places: Map<Pair, Size>,
-  at: Int,
-) -> Bool {
-  0 <= at < queue.size and not disagree(a, b, queue[at].pair) and every e in 0..events.size {
-    is_queued(queue, places, step_both(a, b, queue[at].pair, events[e]), queue[at].length + 1)
+// The verdict that an ending gets from the state with that number.
+spec fn verdict(a: Machine, b: Machine, number: Int, ending: [Text]) -> Bool {
+  if number % 2 == 1 {
+    a.is_accepting(a.walk(Size.of(number / 2), ending))
+  } else {
+    b.is_accepting(b.walk(Size.of(number / 2 - 1), ending))
   }
 }
 
-// A sequence that's shorter than the next visit leads to a pair that's done, or off both tables.
-proof fn is_reached(
+// An ending that tells no queued pair apart gets one verdict from all the states in a set.
+spec fn are_linked_by(a: Machine, b: Machine, linked: graph.UnionFind, queue: [Visit]) -> Bool {
+  every ending: Sequence {
+    (any visit in queue { differ_on(a, b, visit.pair, ending) }) or every number: Int {
+      verdict(a, b, number, ending) == verdict(a, b, linked.smallest_in_set(number), ending)
+    }
+  }
+}
+
+// Each ending that tells the pair apart does the same for a queued one that's no further away.
+spec fn is_covered(a: Machine, b: Machine, queue: [Visit], pair: Pair, max_length: Int) -> Bool {
+  every ending: Sequence {
+    if differ_on(a, b, pair, ending) {
+      any visit in queue {
+        visit.length <= max_length and differ_on(a, b, visit.pair, ending)
+      }
+    }
+  }
+}
+
+// The machines agree at this visit, and every pair that's one step on is covered.
+spec fn is_done(a: Machine, b: Machine, events: [Text], queue: [Visit], at: Int) -> Bool {
+  0 <= at < queue.size and not disagree(a, b, queue[at].pair) and every e in 0..events.size {
+    is_covered(a, b, queue, step_both(a, b, queue[at].pair, events[e]), queue[at].length + 1)
+  }
+}
+
+// No ending tells a queued pair apart, if that would make a sequence shorter than the next visit's.
+proof fn agree_so_far(
   a: Machine,
   b: Machine,
   events: [Text],
   queue: [Visit],
-  places: Map<Pair, Size>,
   at: Int,
-  sequence: [Text],
+  from: Int,
+  ending: Sequence,
 ) {
   require every event in a.events { events.has(event) }
   require every event in b.events { events.has(event) }
-  require 0 <= at <= queue.size, is_index(places, queue), is_by_length(queue)
-  require is_queued(queue, places, Pair { left: 0, right: 0 }, 0)
-  require every i in 0..at { is_done(a, b, events, queue, places, i) }
-  require at == queue.size or sequence.size < queue[at].length
-  claim pair_after(a, b, sequence) == Pair { left: none, right: none }
-    or is_queued(queue, places, pair_after(a, b, sequence), sequence.size)
-  claim not disagree(a, b, pair_after(a, b, sequence))
+  require 0 <= at <= queue.size, 0 <= from < queue.size, is_by_length(queue)
+  require every i in 0..at { is_done(a, b, events, queue, i) }
+  require at == queue.size or queue[from].length + ending.size < queue[at].length
+  claim not differ_on(a, b, queue[from].pair, ending)
+  decreases ending.size
 
-  if sequence.size == 0 { return }
-  before = sequence[..sequence.size - 1]
-  last = sequence[sequence.size - 1]
-  is_reached(a, b, events, queue, places, at, before)
-  prove pair_after(a, b, sequence) == step_both(a, b, pair_after(a, b, before), last)
-  if places.get(pair_after(a, b, before)) is some(place) and queue[place].length <= before.size {
-    prove is_done(a, b, events, queue, places, place)
+  prove is_done(a, b, events, queue, from)
+
+  if ending.size == 0 { return }
+  visit = queue[from]
+  next = step_both(a, b, visit.pair, ending[0])
+  rest: Sequence = ending[1..]
+  prove every i in 0..queue.size {
+    if queue[i].length <= visit.length + 1 { not differ_on(a, b, queue[i].pair, rest) }
+  } by {
+    agree_so_far(a, b, events, queue, at, i, rest)
   }
+
+  first_step(a, visit.pair.left, ending)
+  first_step(b, visit.pair.right, ending)
+  if events.find(ending[0]) is some(e) {
+    prove is_covered(a, b, queue, step_both(a, b, visit.pair, events[e]), visit.length + 1)
+  }
+
+  prove not differ_on(a, b, next, rest)
+}
+
+proof fn first_step(machine: Machine, from: Size?, sequence: [Text]) {
+  require sequence.size > 0
+  claim machine.walk(from, sequence)
+    == machine.walk(machine.target(from, sequence[0]), sequence[1..])
+
+  if sequence.size > 1 { first_step(machine, from, sequence[..sequence.size - 1]) }
 }
 
 spec fn path(events: [Text], queue: [Visit], at: Int) -> [Text] {
