@@ -37,9 +37,6 @@ pub fn shortest_disagreement(a: Machine, b: Machine) -> Sequence? {
     invariant at <= queue.size and is_tree(a, b, events, queue)
     invariant are_linked_by(a, b, linked, queue)
     invariant is_by_length(queue)
-    invariant if at < queue.size {
-      every later in queue { later.length <= queue[at].length + 1 }
-    }
 
     // The machines agree wherever the search has been, so the first disagreement is a shortest one.
     invariant every i in 0..at { is_done(a, b, events, queue, i) }

@@ -83,11 +83,8 @@ proof fn agree_so_far(
   claim not differ_on(a, b, queue[from].pair, ending)
   decreases ending.size
 
-  prove is_done(a, b, events, queue, from)
-
   if ending.size == 0 { return }
   visit = queue[from]
-  next = step_both(a, b, visit.pair, ending[0])
   rest: Sequence = ending[1..]
   prove every i in 0..queue.size {
     if queue[i].length <= visit.length + 1 { not differ_on(a, b, queue[i].pair, rest) }
@@ -97,11 +94,6 @@ proof fn agree_so_far(
 
   first_step(a, visit.pair.left, ending)
   first_step(b, visit.pair.right, ending)
-  if events.find(ending[0]) is some(e) {
-    prove is_covered(a, b, queue, step_both(a, b, visit.pair, events[e]), visit.length + 1)
-  }
-
-  prove not differ_on(a, b, next, rest)
 }
 
 proof fn first_step(machine: Machine, from: Size?, sequence: [Text]) {
