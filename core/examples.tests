@@ -1,4 +1,4 @@
-import ./helpers { all_spelled }
+import ./helpers { all_spelled, every_sequence }
 
 test "repeats and prefixes aren't conflicts" {
   check_labels(all_spelled(["ab", "ab"]), all_spelled(["a", "abb", "a"]))
@@ -16,4 +16,13 @@ test "each conflict is reported once, at its first places" {
 
   expect check_labels(good, bad) fails LabeledBothWays { .. }
   expect "{LabeledBothWays { conflicts }}" == "labeled both good and bad: [a, b], []"
+}
+
+fn message_for(sequence: Sequence) -> Text {
+  "{LabeledBothWays { conflicts: find_conflicts([sequence], [sequence]) }}"
+}
+
+test "no two sequences get the same message, whatever their events are called" {
+  sequences = every_sequence(["", "a", "a, a", "a], [a", "a\", \"a", "\n", "\\n"], 3)
+  expect Set.of(sequences.map(sequence => message_for(sequence))).size == sequences.size
 }
