@@ -1,5 +1,6 @@
 // A deterministic finite automaton, kept as a transition table.
 
+import json
 import unicode
 
 // The names of some events, in the order that they happened.
@@ -27,7 +28,7 @@ InvalidTable is Shown {
   fn text(self) -> Text {
     match self {
       :no_states => "a machine needs a state to start in"
-      :repeated_event(event) => "the event {event} has two columns"
+      :repeated_event(event) => "the event {json.quote(event)} has two columns"
       :bad_row(state) => "state {state} doesn't lead to one of the states for each event"
     }
   }

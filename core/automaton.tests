@@ -36,7 +36,7 @@ test "a broken table is refused" {
 
 test "a refusal says what's wrong with the table" {
   expect "{InvalidTable.no_states}" == "a machine needs a state to start in"
-  expect "{InvalidTable.repeated_event("a")}" == "the event a has two columns"
+  expect "{InvalidTable.repeated_event("a")}" == `the event "a" has two columns`
   expect "{InvalidTable.bad_row(1)}" == "state 1 doesn't lead to one of the states for each event"
 }
 

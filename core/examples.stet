@@ -10,7 +10,7 @@ pub data LabeledBothWays { conflicts: List<Conflict> }
 
 LabeledBothWays is Shown {
   fn text(self) -> Text {
-    sequences = @conflicts.map(conflict => "[{conflict.sequence.join(", ")}]")
+    sequences = @conflicts.map(conflict => "{conflict.sequence}")
     "labeled both good and bad: {sequences.join(", ")}"
   }
 }

@@ -15,7 +15,7 @@ test "each conflict is reported once, at its first places" {
   ]
 
   expect check_labels(good, bad) fails LabeledBothWays { .. }
-  expect "{LabeledBothWays { conflicts }}" == "labeled both good and bad: [a, b], []"
+  expect "{LabeledBothWays { conflicts }}" == `labeled both good and bad: ["a", "b"], []`
 }
 
 fn message_for(sequence: Sequence) -> Text {
