@@ -17,7 +17,7 @@
 ## Other rules
 - An event is any text, compared exactly. The empty sequence is an example like any other.
 - The result depends only on the sets of examples and the effort, and not on their order or repeats.
-- A learned machine's events are sorted, and its states are numbered breadth first.
+- A learned machine's events are sorted, and its states are numbered breadth first along the transitions that the examples take.
 - A state that no example ends in rejects. A transition that no example takes goes to a dead end if the machine has one, and otherwise stays where it is.
 - Conflicts are listed once each, in the order of the bad examples, with their first index in each list.
 - A suggestion is chosen among at most 128 machines: 16 ways of merging, with 8 ways of filling in the blanks of each.

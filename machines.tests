@@ -38,6 +38,12 @@ test "one state is enough when a kind of example is missing" {
   }
 }
 
+test "states are numbered along the examples' transitions, and not the filled-in ones" {
+  machine = learn(all_spelled(["", "b", "bb"]), all_spelled(["bbb", "bbba"])).machine
+  expect machine.events == ["a", "b"]
+  expect machine.states.map(state => state.next) == [[3, 1], [3, 2], [3, 3], [3, 3]]
+}
+
 test "whatever the effort, no machine fits in a size that was ruled out" (seed: u64) {
   examples = tiny_examples(seed)
   best = learn(examples.good, examples.bad)
