@@ -26,7 +26,7 @@ state  verdict  close  open  read
 smallest: true
 label this next: close
 ```
-State 0 is the start. Each state has a transition for every event in the examples, so a dead end counts as a state. The machine is only as right as the examples make it, so add the suggested sequence to one of the lists and learn again. demo/main.stet does that until one machine is left.
+State 0 is the start. Each state has a transition for every event in the examples, so a dead end counts as a state. The machine is only as right as the examples make it, so add the suggested sequence to one of the lists and learn again. demo/main.stet does that until the advice is `:only_fit`. Even then, your real rule may need more states than the examples have shown.
 
 ## What you get
 `learn(good, bad)` fails with `LabeledBothWays` if a sequence is in both lists. Its `conflicts` has each such sequence, and its index in each list. Otherwise it returns these:
@@ -44,7 +44,11 @@ A suggestion has the other machine as `rival`, and a shortest `sequence` on whic
 `machine.accepts(sequence)` rejects a sequence with an event that it has never seen, and `machine.state_after(sequence)` returns none for one. `Machine.new(events, states)` makes a machine from a saved or handwritten table, and `shortest_disagreement(a, b)` compares any two.
 
 ## Effort
-Finding the smallest machine is NP-hard, so `learn(good, bad, effort: n)` limits the search to about `n` steps. The default takes a second or two, if it's all needed. One greedy pass always runs on top of that, so that there's a machine to return. It's slow only if the examples follow no small rule, or have thousands of different events.
+Finding the smallest machine is NP-hard, so `learn(good, bad, effort: n)` limits the search to about `n` steps. The default takes a second or two, if it's all needed. Two costs come on top of that, whatever the effort:
+- One greedy pass always runs, so that there's a machine to return. It's slow if it needs hundreds of states for long examples, or thousands for short ones, even where a small rule fits. It's also slow with tens of thousands of different events.
+- Choosing a suggestion keeps up to 128 machines in memory. With 1,000 states and 3,000 events, that's about 3.5 GB.
+
+So for a hard limit, call `learn` inside `tasks.isolated`, with `limits`. The search does best with short examples that share prefixes.
 
 | Examples | Result | Time |
 |-|-|-|
@@ -52,6 +56,9 @@ Finding the smallest machine is NP-hard, so `learn(good, bad, effort: n)` limits
 | 200,000, from a machine with 20 states and 10 events | 20 states, the smallest | 0.6 s |
 | 20,000, from that machine | 372 states, not called smallest | 1.3 s |
 | 100,000, labeled as if at random | 9,514 states, not called smallest | 27 s |
+| 100 of about 100 events each, from a rule with 3 states | 23 states, not called smallest. Five times the effort finds the 3 | 0.7 s |
+| 2 of 16,000 events each, of 10 kinds, that differ in one place | 233 states, not called smallest, where 2 would do | 17 s, or 2 s at half the length |
+| 100,000, each with an event of its own | 2 states | 25 s at no effort |
 
 ## What's proved
 These hold for any examples and any effort, whenever the call returns. Where they compare with other machines, they mean every machine that fits and knows each event in the examples.
