@@ -8,7 +8,7 @@ part merging_proof
 
 import ./automaton { Machine }
 import ./drafts { Draft, Pairing, Row }
-import ./prefix_tree { Label, PrefixTree, clashes, gives_label }
+import ./prefix_tree { Label, Placement, PrefixTree, clashes, gives_label }
 
 // A node, and the edge that led to it in the tree. An edge has its node's number, and 0 ends a
 // list.
@@ -131,6 +131,31 @@ pub fn Merger.frontier(edit self) -> List<u32> {
   }
 
   frontier
+}
+
+// Whether the states so far only repeat those of the machine that the placement is from. Then each
+// merge has joined nodes that it joins too, and no blank is left that could change a verdict.
+pub fn Merger.only_repeats(edit self, placement: Placement, event_count: Size) -> Bool {
+  label = @nodes[0].label
+  var has_blank_transition = false, has_both_labels = false
+  for state in @states {
+    if @nodes[state].label == :unlabeled { return false }
+    if @nodes[state].label != label { has_both_labels = true }
+
+    var edge = @nodes[state].first_edge, edge_count = 0
+    while edge != 0 {
+      node = @nodes[edge]
+      if placement[node.target] != placement[edge] { return false }
+      edge = node.next_edge
+      edge_count += 1
+      @work += 1
+    }
+
+    if edge_count < event_count { has_blank_transition = true }
+  }
+
+  // Where every state has the same verdict, it doesn't matter where a transition leads.
+  not (has_blank_transition and has_both_labels)
 }
 
 pub fn Merger.weight(self, node: u32) -> Int { @nodes[node].weight }

@@ -2,8 +2,11 @@
 // and merges nothing. It runs the examples on a table with blanks, and tries every way of filling
 // in a blank that stops one.
 
+import random
+import ./automaton { Machine, State }
+import ./compare { shortest_disagreement }
 import ./drafts { Draft, Row }
-import ./helpers { Examples }
+import ./helpers { Examples, random_machine, random_sequence }
 import ./prefix_tree { Label }
 
 // Its events are columns of the table.
@@ -75,4 +78,49 @@ fn numbered_breadth_first(rows: [Row]) -> Draft {
       Row { ..rows[state], next: rows[state].next.map(target => order.find(try target)) }
     }),
   }
+}
+
+// The smallest machine that fits, unless another of its size does too.
+pub fn only_fit(examples: Examples) -> Machine? {
+  var size: Size = 1
+  while every_draft(examples, size).is_empty() { size += 1 }
+  [only] = every_draft(examples, size) else return none
+  if only.rows.any(row => row.label == :unlabeled or row.next.has(none)) { return none }
+  only.complete(examples.events())
+}
+
+// Draws examples from a machine of up to four states, until they have an only fit.
+pub fn examples_with_only_fit(seed: u64) -> (Examples, Machine) {
+  var rng = random.new(seed), examples = Examples {}
+  events: List<Text> = ["a", "b", "c"]
+  hidden = random_machine(edit rng, events[..rng.between(1, 3)], rng.between(2, 4))
+  loop {
+    for _ in 0..rng.between(1, 60) {
+      sequence = random_sequence(edit rng, hidden.events, rng.below(8))
+      examples.add(sequence, hidden.accepts(sequence))
+    }
+
+    if only_fit(examples) is some(machine) { return (examples, machine) }
+  }
+}
+
+// The drafts with up to one more state than the machine that can be filled in to disagree with it.
+// Each blank is tried with every target and both verdicts.
+pub fn every_rival_draft(examples: Examples, machine: Machine) -> List<Draft> {
+  every_draft(examples, machine.states.size + 1).filter(draft => {
+    for blank in 0..draft.rows.size {
+      for verdict in [false, true] {
+        states = draft.rows.map(row => State {
+          is_accepting: if row.label == :unlabeled { verdict } else { row.label == :good },
+          next: row.next.map(target => target else blank),
+        })
+
+        if shortest_disagreement(machine, Machine.new(machine.events, states)) is not none {
+          return true
+        }
+      }
+    }
+
+    false
+  })
 }

@@ -197,3 +197,17 @@ pub fn PrefixTree.prefix(self, node: u32) -> Sequence {
   events.reverse()
   events
 }
+
+// The state that some machine is in at each node.
+pub type Placement = List<Size>
+
+pub fn PrefixTree.placement(self, machine: Machine) -> Placement {
+  require machine.events == @events
+
+  var states: Placement = [0]
+  for node in @nodes[1..] {
+    states.push(machine.states[states[node.parent]].next[node.event])
+  }
+
+  states
+}

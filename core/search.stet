@@ -5,7 +5,7 @@ part search_proof
 import ./automaton { Machine }
 import ./drafts { Draft }
 import ./merging { Checkpoint, Merger, Snapshot, has_room }
-import ./prefix_tree { PrefixTree }
+import ./prefix_tree { Placement, PrefixTree }
 
 type Move = merge_into(u32) | promote
 
@@ -17,7 +17,10 @@ data Choice { node: u32, checkpoint: Checkpoint, moves: List<Move>, detours: Int
 //
 // An exhaustive search tries every move. It decides the node with the fewest moves next, which
 // takes longer to find but cuts off hopeless branches much sooner.
-pub type Strategy = greedy(Size) | exhaustive
+//
+// A search for drafts that are unlike a machine is exhaustive too, but skips those of the plan's
+// size that only repeat its states. Their number can double with each transition into one state.
+pub type Strategy = greedy(Size) | exhaustive | unlike(Placement)
 
 // `max_work` limits `Search.work`, which counts earlier searches too.
 pub data Plan { strategy: Strategy, max_states: Size, max_work: Int }
@@ -121,7 +124,7 @@ pub fn Search.next(edit self, plan: Plan) -> Outcome {
   }
 }
 
-// Returns false if there's nothing left to choose.
+// Returns false if the states are a draft to offer. It opens no choice on a branch that it skips.
 fn Search.open_choice(edit self, detours: Int, plan: Plan) -> Bool {
   claim identical(@merger.snapshot(), old @merger.snapshot())
   claim every machine: Machine {
@@ -134,10 +137,17 @@ fn Search.open_choice(edit self, detours: Int, plan: Plan) -> Bool {
 
   spec snapshot = @merger.snapshot()
   var frontier = @merger.frontier()
+  if plan.strategy is :unlike(placement)
+      and @merger.states.size == plan.max_states
+      and @merger.only_repeats(placement, @event_count) {
+    stray = @stray_node(frontier, placement, plan.max_work) else return true
+    frontier = [stray]
+  }
+
   var node = frontier.max_by(each => @merger.weight(each)) else return false
   var merges = @possible_merges(node, @merger.states.size)
   var moves: List<Move> = if @merger.states.size < plan.max_states { [:promote] } else { [] }
-  if plan.strategy is :exhaustive {
+  if plan.strategy is not :greedy(_) {
     frontier.sort_by(each => -@merger.weight(each))
     for other in frontier {
       invariant identical(@merger.snapshot(), snapshot)
@@ -166,6 +176,22 @@ fn Search.open_choice(edit self, detours: Int, plan: Plan) -> Bool {
 
   @choices.push(choice)
   true
+}
+
+// A node that can merge into a state that the placement keeps it apart from. If there's none now,
+// there won't be one further down this branch. A merge never makes another one possible, and the
+// frontier can't grow once each state has all its transitions.
+fn Search.stray_node(edit self, frontier: [u32], placement: Placement, max_work: Int) -> u32? {
+  claim identical(@merger.snapshot(), old @merger.snapshot())
+
+  for node in frontier {
+    // Deciding any node keeps the search complete, so it's safe to stop here too.
+    if @merger.work > max_work { return node }
+    merges = @possible_merges(node, @merger.states.size)
+    if merges.any(merge => placement[merge.state] != placement[node]) { return node }
+  }
+
+  none
 }
 
 data Merge { state: u32, evidence: Size }

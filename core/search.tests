@@ -1,6 +1,8 @@
-import ./automaton { Machine }
-import ./helpers { Examples, all_spelled, every_fitting_machine, noisy_examples }
-import ./plain_search { every_draft }
+import ./automaton { Machine, State }
+import ./helpers {
+  Examples, all_spelled, every_fitting_machine, every_sequence, labeled_by, noisy_examples,
+}
+import ./plain_search { every_draft, every_rival_draft, examples_with_only_fit }
 import ./shrinking { first_draft }
 
 fn all_drafts(tree: PrefixTree, strategy: Strategy, max_states: Size) -> List<Draft> {
@@ -72,6 +74,37 @@ test "a node is tried in every state, however many it can merge into" {
   good = all_spelled(["a".repeat(39), "bc"])
   bad = List.filled_by(39, length => List<Text>.filled(length, "a"))
   expect expect_the_plain_drafts(Examples { good, bad }, 40) == 40
+}
+
+test "a search unlike a machine skips just the larger drafts that agree with it" (seed: u64) {
+  (examples, machine) = examples_with_only_fit(seed)
+  tree = PrefixTree.new(examples.good, examples.bad)
+  size = machine.states.size + 1
+  found = all_drafts(tree, :unlike(tree.placement(machine)), size)
+    .filter(draft => draft.rows.size == size)
+  plain = every_rival_draft(examples, machine)
+  expect found.size == plain.size and Set.of(found) == Set.of(plain)
+}
+
+// It accepts every sequence but perhaps the empty one, so all transitions lead to the same state.
+fn wide_machine(accepts_empty: Bool) -> Machine {
+  events = List.filled_by(12, number => "{number}").sorted()
+  verdicts: List<Bool> = if accepts_empty { [true] } else { [false, true] }
+  next = List<Size>.filled(events.size, verdicts.size - 1)
+  Machine.new(events, verdicts.map(is_accepting => State { is_accepting, next }))
+}
+
+test "a search unlike a machine doesn't try each way of splitting a state in two" {
+  (accepts_empty, length) = each((false, 3), (true, 1), (true, 2))
+  machine = wide_machine(accepts_empty)
+  Examples { good, bad } = labeled_by(machine, every_sequence(machine.events, length))
+  tree = PrefixTree.new(good, bad)
+  strategy: Strategy = :unlike(tree.placement(machine))
+  plan = Plan { strategy, max_states: machine.states.size + 1, max_work: 1_000_000 }
+
+  var search = Search.new(tree)
+  expect search.first(plan) is :found(draft) and draft.complete(tree.events) == machine
+  expect search.next(plan) is :exhausted
 }
 
 test "a greedy search tries the merge with the most evidence first, and a new state last" {
