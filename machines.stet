@@ -5,6 +5,7 @@ pub module
 import ./core/automaton
 import ./core/compare
 import ./core/examples
+import ./core/growing
 import ./core/lower_bound
 import ./core/prefix_tree { PrefixTree }
 import ./core/search { Search }
@@ -29,8 +30,10 @@ pub const default_effort = 200_000_000
 // Why a machine is the smallest that fits. It's unknown if the effort ran out first.
 pub type Minimality = meets_bound | smaller_ruled_out | unknown
 
-// What to do next. `only_fit` means that the machine is smallest, and no other of its size fits.
-// `none_found` means that the effort ran out before another was found or ruled out.
+// What to do next. A rival has one more state than the machine only if the machine is smallest, and
+// no other of its size fits. `only_fit` means that too, and that no such rival was found, though
+// there may be one if the effort ran out. `none_found` means that the effort ran out before another
+// of the machine's size was found or ruled out.
 pub type Advice = ask(Suggestion) | only_fit | none_found
 
 pub type Learned {
@@ -92,8 +95,14 @@ pub fn learn(good: [Sequence], bad: [Sequence], effort: Size = default_effort) -
   }
 
   claim if succeeds and result.advice is :ask(suggestion) {
+    suggestion.rival.events == result.machine.events
+  }
+
+  claim if succeeds and result.advice is :ask(suggestion) {
     suggestion.rival.states.size == result.machine.states.size
-      and suggestion.rival.events == result.machine.events
+      or (suggestion.rival.states.size == result.machine.states.size + 1
+        and result.is_smallest()
+        and is_only_solution(result.machine, good, bad))
   }
 
   // Nobody is asked to label a sequence again.
@@ -109,6 +118,7 @@ pub fn learn(good: [Sequence], bad: [Sequence], effort: Size = default_effort) -
   // The bound is seldom tight unless it's found quickly, so it gets a small share.
   bound_effort = effort / 10
   prefixes = lower_bound.separate_prefixes(tree, good, bad, first.rows.size, bound_effort)
+  max_work = search.work() + effort - bound_effort
   findings = shrinking.shrink(edit search, first, prefixes.size, effort - bound_effort)
 
   machine = findings.drafts[0].complete(tree.events)
@@ -118,7 +128,12 @@ pub fn learn(good: [Sequence], bad: [Sequence], effort: Size = default_effort) -
     stays_on_table(machine, sequence)
   }
 
-  suggestion = suggesting.suggest(machine, findings.drafts, good, bad)
+  var suggestion = suggesting.suggest(machine, findings.drafts, good, bad)
+  if findings.has_one_fit() {
+    larger = growing.larger_drafts(edit search, tree, machine, max_work)
+    suggestion = suggesting.suggest(machine, larger, good, bad)
+  }
+
   advice: Advice = match suggestion {
     some(found) => :ask(found)
     none => if findings.has_one_fit() { :only_fit } else { :none_found }

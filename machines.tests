@@ -1,9 +1,9 @@
 import random
 import ./core/helpers {
   Examples, Letter, all_spelled, every_fitting_machine, every_sequence, examples_of, labeled_by,
-  noisy_examples, random_machine, random_sequence, tiny_examples,
+  noisy_examples, random_machine, random_sequence, spelled, tiny_examples,
 }
-import ./core/plain_search { every_draft }
+import ./core/plain_search { every_draft, every_rival_draft, examples_with_only_fit }
 
 test "it learns to count to three, and that meets the bound" {
   learned = learn(all_spelled(["", "aaa"]), all_spelled(["a", "aa"]))
@@ -117,13 +117,74 @@ test "with no examples, it asks about the empty sequence" {
   expect learn([], []).advice is :ask(suggestion) and suggestion.sequence.is_empty()
 }
 
+// How many more states the rival has than the machine, if there's a rival.
+fn Learned.extra_states(self) -> Int? {
+  :ask(suggestion) = @advice else return none
+  suggestion.rival.states.size - @machine.states.size
+}
+
+// Whether the advice says that the machine is smallest, and that no other of its size fits.
+fn Learned.rules_out_its_size(self) -> Bool { @advice is :only_fit or @extra_states() == 1 }
+
 test "it asks about a transition that no example takes" {
   learned = learn([[], ["open", "close"]], [["open"], ["close"], ["open", "open"]])
-  expect learned.machine.states.size == 2 and learned.advice is :only_fit
+  expect learned.machine.states.size == 2 and learned.extra_states() == 1
 
   // Either event leads to the rejecting state, and "close" sorts first. No example opens there.
   unsure = learn([[], ["open", "close"]], [["open"], ["close"]])
   expect unsure.advice is :ask(suggestion) and suggestion.sequence == ["close", "open"]
+}
+
+test "it asks about a machine with one more state, once no other of its size fits" {
+  (good, bad, size, question, rival_accepts) = each(
+    (all_spelled(["a"]), all_spelled([]), 1, "", false),
+    (all_spelled(["", "aa"]), all_spelled(["a"]), 2, "aaa", true),
+    (all_spelled(["", "aaa"]), all_spelled(["a", "aa", "aaaa"]), 3, "aaaaa", true),
+  )
+
+  learned = learn(good, bad)
+  expect learned.machine.states.size == size and learned.minimality == :meets_bound
+  expect learned.advice is :ask(suggestion)
+    and suggestion.sequence == spelled(question)
+    and suggestion.rival.states.size == size + 1
+    and suggestion.rival.accepts(suggestion.sequence) == rival_accepts
+}
+
+test "a table with a needless state is no rival" {
+  learned = learn(all_spelled(["", "a"]), [])
+  expect learned.machine.states.size == 1 and learned.advice is :only_fit
+}
+
+test "a machine with two more states is no rival" {
+  good = all_spelled(["", "aa"])
+  learned = learn(good, all_spelled(["a", "aaa"]))
+  expect learned.machine == learn(good, all_spelled(["a"])).machine and learned.advice is :only_fit
+  expect learn(good, all_spelled(["a", "aaa", "aaaa"])).machine.states.size == 4
+}
+
+test "a rival of the machine's own size comes first, as in README.md" {
+  learned = learn(
+    [[], ["open", "close"], ["open", "read", "close"]],
+    [["open"], ["read"], ["open", "open", "close"], ["read", "close"]],
+  )
+
+  expect "{learned.machine}" == """
+    state  verdict  close  open  read
+    0      accept   0      1     2
+    1      reject   0      2     1
+    2      reject   1      2     2
+    """
+  expect learned.advice is :ask(suggestion)
+    and suggestion.sequence == ["close"]
+    and suggestion.rival.states.size == 3
+}
+
+// Two machines of up to three states that differ at all differ within four events.
+fn has_rival_table(examples: Examples, machine: Machine, size: Size) -> Bool {
+  sequences = every_sequence(machine.events, 4)
+  every_fitting_machine(examples, size).any(other => {
+    sequences.any(sequence => other.accepts(sequence) != machine.accepts(sequence))
+  })
 }
 
 test "a machine is the only fit just when trying every table finds no other" (seed: u64) {
@@ -132,19 +193,18 @@ test "a machine is the only fit just when trying every table finds no other" (se
   size = best.machine.states.size
   if size > 3 { return }  // There would be a million tables to try.
 
-  // Two machines of this size that differ at all differ within four events.
-  sequences = every_sequence(best.machine.events, 4)
-  has_rival = every_fitting_machine(examples, size).any(other => {
-    sequences.any(sequence => other.accepts(sequence) != best.machine.accepts(sequence))
-  })
+  has_rival = has_rival_table(examples, best.machine, size)
+  expect if has_rival { best.extra_states() == 0 } else { best.rules_out_its_size() }
+  if not has_rival and size < 3 {
+    expect (best.advice is :ask(_)) == has_rival_table(examples, best.machine, size + 1)
+  }
 
-  expect if has_rival { best.advice is :ask(_) } else { best.advice is :only_fit }
   for effort in 0..3000 by 100 {
     learned = learn(examples.good, examples.bad, effort)
-    match learned.advice {
-      :ask(suggestion) => expect suggestion.rival.states.size == learned.machine.states.size
-      :only_fit => expect learned.is_smallest() and not has_rival
-      :none_found => {}
+    if learned.rules_out_its_size() {
+      expect learned.is_smallest() and not has_rival
+    } else {
+      expect learned.extra_states() == 0 or learned.advice is :none_found
     }
   }
 }
@@ -156,13 +216,19 @@ fn expect_the_plain_answer(examples: Examples) {
 
   is_only_fit = every_draft(examples, size) is [only]
     and only.rows.all(row => row.label != :unlabeled and not row.next.has(none))
-  expect if is_only_fit { best.advice is :only_fit } else { best.advice is :ask(_) }
+  if not is_only_fit {
+    expect best.extra_states() == 0
+  } else if every_rival_draft(examples, best.machine).is_empty() {
+    expect best.advice is :only_fit
+  } else {
+    expect best.extra_states() == 1
+  }
 
   for effort in [0, 1000, 3000, 10_000, 30_000] {
     learned = learn(examples.good, examples.bad, effort)
     expect learned.fewest_possible <= size <= learned.machine.states.size
     expect not learned.is_smallest() or learned.machine.states.size == size
-    expect learned.advice is not :only_fit or (is_only_fit and learned.machine == best.machine)
+    expect not learned.rules_out_its_size() or (is_only_fit and learned.machine == best.machine)
   }
 }
 
@@ -171,11 +237,15 @@ test "the smallest size and the only fit are those that a plain search finds" (s
   expect_the_plain_answer(noisy_examples(seed, 35 + Size(seed % 26), 6))
 }
 
+test "a larger rival is found just when a plain search finds one" (seed: u64) {
+  expect_the_plain_answer(examples_with_only_fit(seed).0)
+}
+
 // A missed machine seldom changes the answer, so these were picked from 40,000 seeds. A search that
 // tried only five merges for each node got them wrong.
 test "a rival or a smaller machine is found, even if it takes an unlikely merge" {
   has_rival = noisy_examples(16_931, 40, 9)
-  expect learn(has_rival.good, has_rival.bad).advice is :ask(_)
+  expect learn(has_rival.good, has_rival.bad).extra_states() == 0
   expect_the_plain_answer(has_rival)
 
   needs_seven = noisy_examples(23_816, 35, 9)
@@ -199,18 +269,28 @@ fn ruled_out_by(sequence: Sequence, candidates: [Machine]) -> Int {
 }
 
 test "with up to 16 ways of merging, no rival's sequence splits them all better" (seed: u64) {
-  examples = noisy_examples(seed, Size(seed % 30), 5)
+  examples = each(noisy_examples(seed, Size(seed % 30), 5), examples_with_only_fit(seed).0)
   learned = learn(examples.good, examples.bad)
   :ask(suggestion) = learned.advice else return
-  drafts = every_draft(examples, learned.machine.states.size)
+  is_larger = learned.extra_states() == 1
+  drafts = if is_larger {
+    every_rival_draft(examples, learned.machine)
+  } else {
+    every_draft(examples, learned.machine.states.size)
+  }
+
   if drafts.size > 16 { return }  // Which of them are used is up to the search.
 
-  var candidates = List<Machine>()
+  var candidates: List<Machine> = if is_larger { [learned.machine] } else { [] }
   for draft in drafts {
     for variant in 0..8 {
-      candidates.push_unique(draft.complete(examples.events(), variant))
+      other = draft.complete(examples.events(), variant)
+      if is_larger and shortest_disagreement(learned.machine, other) is none { continue }
+      candidates.push_unique(other)
     }
   }
+
+  if candidates.size > 128 { return }  // So is which larger rival is left out.
 
   chosen = suggestion.sequence
   expect candidates.has(suggestion.rival)

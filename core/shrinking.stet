@@ -6,7 +6,7 @@ import ./prefix_tree { PrefixTree }
 import ./search { Plan, Search }
 
 // This many drafts of one size are enough to choose a suggestion from.
-const enough_drafts = 16
+pub const enough_drafts = 16
 
 pub type Findings {
   // Different drafts, all of the smallest size that was found.

@@ -7,6 +7,9 @@ import ./drafts { Draft }
 // How many ways to try of filling in each draft's blanks.
 const variant_count = 8
 
+// How many machines a suggestion is chosen among, the learned one included.
+const max_candidates = 128
+
 // A sequence whose label would rule out either the learned machine or its rival, which fits the
 // examples too. No shorter sequence tells those two apart.
 pub data Suggestion {
@@ -17,7 +20,8 @@ pub data Suggestion {
   rejected_by: Size,
 }
 
-// Returns none if the drafts give no machine that differs from this one.
+// Returns none if the drafts give no machine that differs from this one. They either have its size,
+// and include its own, or are all larger.
 pub fn suggest(
   machine: Machine,
   drafts: [Draft],
@@ -30,13 +34,29 @@ pub fn suggest(
 
   claim if result is some(found) { has_shape_of(found.rival, drafts, machine.events) }
 
-  suggestion = try best_split(machine, completions(drafts, machine.events))
+  suggestion = try best_split(machine, candidates_from(drafts, machine))
   if not suggestion.rival.fits(good, bad) { panic("the rival doesn't fit the examples") }
   suggestion
 }
 
 pub spec fn has_shape_of(machine: Machine, drafts: [Draft], events: [Text]) -> Bool {
   machine.events == events and any draft in drafts { machine.states.size == draft.rows.size }
+}
+
+fn candidates_from(drafts: [Draft], machine: Machine) -> List<Machine> {
+  claim every other in result {
+    identical(other, machine) or has_shape_of(other, drafts, machine.events)
+  }
+
+  var machines = completions(drafts, machine.events)
+  if drafts.any(draft => draft.rows.size > machine.states.size) {
+    // One that always agrees would only count the machine again, with a needless state.
+    machines.retain(other => shortest_disagreement(machine, other) is not none)
+    machines.insert(0, machine)
+    machines.truncate(max_candidates)
+  }
+
+  machines
 }
 
 fn completions(drafts: [Draft], events: [Text]) -> List<Machine> {

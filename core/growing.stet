@@ -1,0 +1,29 @@
+// Spends the effort that's left over on finding drafts with one more state than the only fit.
+
+import ./automaton { Machine }
+import ./drafts { Draft }
+import ./prefix_tree { PrefixTree }
+import ./search { Plan, Search }
+import ./shrinking { enough_drafts }
+
+// Each of them can be filled in so that it disagrees with the machine.
+pub fn larger_drafts(
+  edit search: Search,
+  tree: PrefixTree,
+  machine: Machine,
+  max_work: Int,
+) -> List<Draft> {
+  claim every draft in result { draft.rows.size == machine.states.size + 1 }
+
+  size = machine.states.size + 1
+  plan = Plan { strategy: :unlike(tree.placement(machine)), max_states: size, max_work }
+  var drafts = List<Draft>(), outcome = search.first(plan)
+  while outcome is :found(draft) {
+    // The search comes across the machine's own draft too.
+    if draft.rows.size == size { drafts.push(draft) }
+    if drafts.size == enough_drafts { break }
+    outcome = search.next(plan)
+  }
+
+  drafts
+}
