@@ -162,6 +162,22 @@ test "a machine with two more states is no rival" {
   expect learn(good, all_spelled(["a", "aaa", "aaaa"])).machine.states.size == 4
 }
 
+test "if the effort runs out before a larger rival is found, it's the only fit" {
+  good = all_spelled(["", "aaa"])
+  bad = all_spelled(["a", "aa", "aaaa"])
+  var stages = List<Text>()
+  for effort in 0..1000 {
+    stages.push(match learn(good, bad, effort).advice {
+      :none_found => "none found"
+      :only_fit => "only fit"
+      :ask(suggestion) => "a rival of {suggestion.rival.states.size}"
+    })
+  }
+
+  stages.dedup()
+  expect stages == ["none found", "only fit", "a rival of 4"]
+}
+
 test "a rival of the machine's own size comes first, as in README.md" {
   learned = learn(
     [[], ["open", "close"], ["open", "read", "close"]],
@@ -259,6 +275,25 @@ test "a suggestion is chosen among 16 ways of merging, with 8 ways of filling in
   bad = List.filled_by(19, length => List<Text>.filled(length, "a"))
   expect every_draft(Examples { good, bad }, 20).size == 20
   expect learn(good, bad).advice is :ask(suggestion)
+    and suggestion.accepted_by + suggestion.rejected_by == 128
+}
+
+test "a larger rival is chosen among at most 127 of them and the machine" {
+  // "a" adds 1, "b" adds 2 and so on, and a multiple of 8 is good. All but "a" occur at most once
+  // in an example, so a new state can have blanks, and many transitions can lead to it.
+  var examples = Examples {}
+  for at, event in ["a", "b", "c", "d", "e", "f", "g"] {
+    for before in 0..8 {
+      for after in 0..=8 {
+        word = "a".repeat(before) + event + "a".repeat(after)
+        examples.add(spelled(word), (before + at + 1 + after) % 8 == 0)
+      }
+    }
+  }
+
+  learned = learn(examples.good, examples.bad)
+  expect learned.machine.states.size == 8 and learned.extra_states() == 1
+  expect learned.advice is :ask(suggestion)
     and suggestion.accepted_by + suggestion.rejected_by == 128
 }
 

@@ -1,0 +1,22 @@
+import ./automaton { State }
+import ./helpers { Examples, every_sequence, labeled_by }
+import ./shrinking
+
+test "the search uses the effort that's left, and then takes less than one more pass" {
+  // It accepts when the number of a's is a multiple of 4, and these examples leave it no rival.
+  states = List.filled_by(4, at => State { is_accepting: at == 0, next: [(at + 1) % 4, at] })
+  machine = Machine.new(["a", "b"], states)
+  Examples { good, bad } = labeled_by(machine, every_sequence(machine.events, 8))
+  tree = PrefixTree.new(good, bad)
+
+  var search = Search.new(tree)
+  _ = shrinking.first_draft(edit search)
+  one_pass = search.work()
+  expect larger_drafts(edit search, tree, machine, Int.max_value()).is_empty()
+
+  for left in 0..search.work() - 2 * one_pass by 500 {
+    max_work = search.work() + left
+    _ = larger_drafts(edit search, tree, machine, max_work)
+    expect max_work <= search.work() < max_work + one_pass
+  }
+}
