@@ -350,3 +350,60 @@ test "answering the suggestions leaves one machine" (seed: u64) {
 
   expect learn(known.good, known.bad).advice is :only_fit
 }
+
+// Labels each suggestion by the rule, and returns what's learned when the questions end.
+fn answer_every_question(rule: Machine, take known: Examples, max_questions: Size) -> Learned {
+  for _ in 0..=max_questions {
+    learned = learn(known.good, known.bad)
+    :ask(suggestion) = learned.advice else return learned
+    known.add(suggestion.sequence, rule.accepts(suggestion.sequence))
+  }
+
+  panic("the questions didn't end")
+}
+
+test "answering the suggestions never leaves a machine that's one state short" (seed: u64) {
+  var rng = random.new(seed)
+  hidden = random_machine(edit rng, ["a", "b"], 4)
+  start = labeled_by(hidden, every_sequence(hidden.events, 1))
+  learned = answer_every_question(hidden, start, 200)
+  expect learned.advice is :only_fit
+  if shortest_disagreement(learned.machine, hidden) is not none {
+    expect learned.machine.states.size <= 2
+  }
+}
+
+// An order is "create", then any number of "add", and then either "cancel", or "pay" and "ship".
+fn order_rule() -> Machine {
+  (created, paid, done, invalid) = (1, 2, 3, 4)
+  Machine.new(
+    ["create", "add", "cancel", "pay", "ship"],
+    [
+      State { is_accepting: false, next: [created, invalid, invalid, invalid, invalid] },
+      State { is_accepting: false, next: [invalid, created, done, paid, invalid] },
+      State { is_accepting: false, next: [invalid, invalid, invalid, invalid, done] },
+      State { is_accepting: true, next: [invalid, invalid, invalid, invalid, invalid] },
+      State { is_accepting: false, next: [invalid, invalid, invalid, invalid, invalid] },
+    ],
+  )
+}
+
+test "answering the suggestions finds the rule for orders, even from no bad examples" {
+  good: List<Sequence> = [
+    ["create", "cancel"],
+    ["create", "pay", "ship"],
+    ["create", "add", "cancel"],
+    ["create", "add", "add", "pay", "ship"],
+  ]
+
+  bad: List<Sequence> = [
+    ["create"],
+    ["pay", "ship"],
+    ["create", "pay"],
+    ["create", "pay", "cancel"],
+  ]
+  start = each(Examples { good, bad }, Examples { good })
+  learned = answer_every_question(order_rule(), start, 999)
+  expect learned.advice is :only_fit and learned.machine.states.size == 5
+  expect shortest_disagreement(learned.machine, order_rule()) is none
+}

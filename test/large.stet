@@ -40,6 +40,9 @@ fn main() {
   ticks = List<Text>.filled(1_000_000, "tick")
   long = machines.learn([ticks], [ticks + ["tick"]])
   if long.machine.states.size != 2 { panic("two states tell an even run from an odd one") }
+  if not (long.advice is :ask(suggestion) and suggestion.rival.states.size == 3) {
+    panic("a third state could treat the empty sequence differently")
+  }
 
   wide = learn_from(hidden_machine(5, 1000), 10_000, 10)
   if wide.machine.events.size != 1000 { panic("each event should have a column") }
