@@ -26,7 +26,7 @@ state  verdict  close  open  read
 smallest: true
 label this next: close
 ```
-State 0 is the start. Each state has a transition for every event in the examples, so a dead end counts as a state. The machine is only as right as the examples make it, so add the suggested sequence to one of the lists and learn again. demo/main.stet does that until the advice is `:only_fit`. Even then, your real rule may need more states than the examples have shown.
+State 0 is the start. Each state has a transition for every event in the examples, so a dead end counts as a state. The machine is only as right as the examples make it, so add the suggested sequence to one of the lists and learn again. demo/main.stet does that until the advice is `:only_fit`. Even then, a real rule with two or more extra states can still be missed, and so can one with a single extra state if the effort ran out.
 
 ## What you get
 `learn(good, bad)` fails with `LabeledBothWays` if a sequence is in both lists. Its `conflicts` has each such sequence, and its index in each list. Otherwise it returns these:
@@ -37,14 +37,18 @@ State 0 is the start. Each state has a transition for every event in the example
 | `minimality` | `:meets_bound` or `:smaller_ruled_out`, and then `is_smallest()` is true. It's `:unknown` if the effort ran out first. |
 | `separate_prefixes` | Prefixes that can never share a state. `lower_bound()` is their number. |
 | `fewest_possible` | The lower bound, raised past each size that the search ruled out. |
-| `advice` | `:ask(suggestion)` if it found a different machine of the same size that fits, `:only_fit` if there is none, and `:none_found` if the effort ran out first. |
+| `advice` | `:ask(suggestion)` if it found a different machine that fits, of the same size or with one more state. `:only_fit` if the machine is smallest, no other of its size fits, and no larger rival was found. `:none_found` if the effort ran out before another of its size was found or ruled out. |
 
-A suggestion has the other machine as `rival`, and a shortest `sequence` on which the two disagree. `accepted_by` and `rejected_by` say how that sequence splits all the machines that were found.
+A suggestion has the other machine as `rival`, and a shortest `sequence` on which the two disagree. `accepted_by` and `rejected_by` say how that sequence splits all the machines that were found, yours included.
+
+A rival of the machine's own size comes first. One with one more state is offered only when the machine is smallest and no other of its size fits. A table with a needless state and the same verdicts is no rival. `:only_fit` doesn't promise that there's no larger rival, since the effort may have run out.
+
+Ruling out the larger rivals can take hundreds of questions: about 430 for a rule with 5 states and 5 events. To stop before those, stop when `suggestion.rival.states.size > learned.machine.states.size`.
 
 `machine.accepts(sequence)` rejects a sequence with an event that it has never seen, and `machine.state_after(sequence)` returns none for one. `Machine.new(events, states)` makes a machine from a saved or handwritten table, and `shortest_disagreement(a, b)` compares any two.
 
 ## Effort
-Finding the smallest machine is NP-hard, so `learn(good, bad, effort: n)` limits the search to about `n` steps. The default takes a second or two, if it's all needed. Two costs come on top of that, whatever the effort:
+Finding the smallest machine is NP-hard, so `learn(good, bad, effort: n)` limits the search to about `n` steps. The default takes a second or two, if it's all needed. The search for a larger rival gets only what's left over, so it changes nothing but the advice. Two costs come on top of that, whatever the effort:
 - One greedy pass always runs, so that there's a machine to return. It's slow if it needs hundreds of states for long examples, or thousands for short ones, even where a small rule fits. It's also slow with tens of thousands of different events.
 - Choosing a suggestion keeps up to 128 machines in memory. With 1,000 states and 3,000 events, that's about 3.5 GB.
 
@@ -53,7 +57,7 @@ So for a hard limit, call `learn` inside `tasks.isolated`, with `limits`. The se
 | Examples | Result | Time |
 |-|-|-|
 | 200, from a machine with 2 events | 13 states, the smallest | 0.3 s |
-| 200,000, from a machine with 20 states and 10 events | 20 states, the smallest | 0.6 s |
+| 200,000, from a machine with 20 states and 10 events | 20 states, the smallest | 2.1 s, mostly spent looking for a larger rival |
 | 20,000, from that machine | 372 states, not called smallest | 1.3 s |
 | 100,000, labeled as if at random | 9,514 states, not called smallest | 27 s |
 | 100 of about 100 events each, from a rule with 3 states | 23 states, not called smallest. Five times the effort finds the 3 | 0.7 s |
@@ -65,16 +69,17 @@ These hold for any examples and any effort, whenever the call returns. Where the
 - `learn` fails exactly when a sequence is labeled both ways. It reports every such sequence and no other, once each, in the order of the bad examples, with its first index in each list.
 - No machine has fewer states than `lower_bound()`. This rests on a check, made on every call, that the examples tell each two of the prefixes apart.
 - No machine has fewer states than `fewest_possible`, because the exhaustive search misses none. `is_smallest()` is true just when the machine has that many, so then no smaller one fits.
-- If the advice is `:only_fit`, the machine is smallest, and each other one of its size gives the same verdict on every sequence of the examples' events. This rests on a check, made on every call, that the exhaustive search finds machines of the size that it asked for.
+- If the advice is `:only_fit`, or the rival is larger than the machine, the machine is smallest, and each other one of its size gives the same verdict on every sequence of the examples' events. This rests on a check, made on every call, that the exhaustive search finds machines of the size that it asked for.
 - `shortest_disagreement` returns a sequence on which the machines disagree, and they agree on every shorter one. It returns none only if they always agree.
-- A suggested sequence is such a shortest one for the machine and its rival, and isn't an example already. The rival has the machine's size and events, which are those in the examples.
+- A suggested sequence is such a shortest one for the machine and its rival, and isn't an example already. The rival has the machine's events, which are those in the examples, and as many states or one more.
 - `accepts`, `state_after` and `fits` follow the table in `states` and `events`. `Machine.new` accepts just the tables that have a state, no repeated event, and a full row of real states for each state.
 
 **Checked on every call:** the machine and its rival accept every good example and reject every bad one. It's proved that neither is returned without that check. A check that failed would panic.
 
-**Only tested:** the proofs say that an answer is true, and would allow one that was always `:unknown` or `:none_found`. So these are left to the tests:
-- That `learn` ends without a panic, and with enough effort finds the smallest machine, and a rival if there is one. It's compared with trying every table of up to three states, and with a plain search on examples that need up to about a dozen.
+**Only tested:** the proofs say that an answer is true, and would allow one that was always `:unknown` or `:none_found`, or that never had a larger rival. So these are left to the tests:
+- That `learn` ends without a panic, and with enough effort finds the smallest machine, and a rival of its size or with one more state if there is one. It's compared with trying every table of up to three states, and with a plain search on examples that need up to about a dozen.
 - That the searches stop soon after their effort is spent, and how small a machine and how high a bound they reach with it.
+- That the search for a larger rival skips only tables with the machine's own verdicts. It's compared with the plain search too.
 - That the greedy pass takes the merge with the most evidence.
 - Which machines a suggestion is chosen among, which one is chosen, and its `accepted_by` and `rejected_by`.
 - That order and repeats don't matter, how events and states are ordered, and how blanks are filled in.
@@ -87,7 +92,7 @@ These hold for any examples and any effort, whenever the call returns. Where the
 | core/examples.stet, prefix_tree.stet | Conflicting labels, and the tree |
 | core/merging.stet, drafts.stet, search.stet | Merges that can be undone, the machines that they lead to, and the search through them |
 | core/lower_bound.stet | Prefixes that can never merge |
-| core/shrinking.stet, suggesting.stet | How the effort is spent, and which example is suggested |
+| core/shrinking.stet, growing.stet, suggesting.stet | How the effort is spent on smaller machines and then on larger rivals, and which example is suggested |
 | core/solutions.stet | What the claims mean by smallest, and by the only fit |
 | core/*_proof.stet | The lemmas. search_proof.stet begins with why no machine is missed |
 | core/plain_search.tests | The plain search that the real one is compared with |
