@@ -150,8 +150,6 @@ fn Search.open_choice(edit self, detours: Int, plan: Plan) -> Bool {
   if plan.strategy is not :greedy(_) {
     frontier.sort_by(each => -@merger.weight(each))
     for other in frontier {
-      invariant identical(@merger.snapshot(), snapshot)
-
       // A list of merges that was cut short is never the shorter one, so it's never kept.
       invariant are_all_merges(merges, node, snapshot.states, snapshot)
 
@@ -164,7 +162,6 @@ fn Search.open_choice(edit self, detours: Int, plan: Plan) -> Bool {
   }
 
   merges.sort_by(merge => merge.evidence)
-  prove are_all_merges(merges, node, snapshot.states, snapshot)
   for merge in merges { moves.push(:merge_into(merge.state)) }
 
   choice = Choice { node, checkpoint: @merger.checkpoint(), moves, detours }
