@@ -19,6 +19,8 @@ pub type Sequence = automaton.Sequence
 pub type Machine = automaton.Machine
 pub type State = automaton.State
 pub type InvalidTable = automaton.InvalidTable
+pub type Explanation = automaton.Explanation
+pub type Doom = automaton.Doom
 pub type Conflict = examples.Conflict
 pub type LabeledBothWays = examples.LabeledBothWays
 pub type Suggestion = suggesting.Suggestion

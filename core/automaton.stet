@@ -1,5 +1,7 @@
 // A deterministic finite automaton, kept as a transition table.
 
+part explaining
+
 import json
 import unicode
 

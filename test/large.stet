@@ -1,6 +1,6 @@
 // Learns from large inputs of several shapes.
 
-import machines { Learned, Machine, Sequence, State }
+import machines { Doom, Learned, Machine, Sequence, State }
 import random
 
 fn hidden_machine(size: Size, event_count: Size) -> Machine {
@@ -24,7 +24,26 @@ fn learn_from(hidden: Machine, count: Size, max_length: Size) -> Learned {
   machines.learn(good, bad)
 }
 
+// Only the last of the states accepts, and "tick" leads from each one to the next.
+fn explain_long_logs() {
+  size = 1_000_000
+  states = List.filled_by(size + 1, at => {
+    State { is_accepting: at == size, next: [at, min(at + 1, size)] }
+  })
+
+  counter = Machine.new(["wait", "tick"], states)
+  ticks = List<Text>.filled(size, "tick")
+  doom = Doom { length: size + 1, alternatives: counter.events }
+  if counter.explain(ticks) != :accepted
+      or counter.explain([]) != :unfinished(ticks)
+      or counter.explain(ticks + ["crash", "tick"]) != :doomed(doom) {
+    panic("a long log or a long ending should be explained")
+  }
+}
+
 fn main() {
+  explain_long_logs()
+
   hidden = hidden_machine(20, 10)
   many = learn_from(hidden, 200_000, 10)
   if not many.is_smallest() or machines.shortest_disagreement(many.machine, hidden) is not none {
