@@ -125,12 +125,30 @@ pub fn Machine.is_accepting(self, state: Size?) -> Bool {
   state is some(at) and @states.get(at) is some(row) and row.is_accepting
 }
 
-pub fn Machine.fits(self, good: [Sequence], bad: [Sequence]) -> Bool {
+// Some events, with no limit on their number.
+pub spec data Ending { events: List<Text> }
+
+// Whether no ending leads from there to an accepting state.
+pub spec fn Machine.is_dead(self, state: Size?) -> Bool {
+  opaque
+
+  every ending: Ending { not @is_accepting(@walk(state, ending.events)) }
+}
+
+// Whether it rejects everything with that beginning.
+pub spec fn Machine.dooms(self, beginning: [Text]) -> Bool { @is_dead(@walk(0, beginning)) }
+
+// Whether it accepts the good examples, and rejects the bad ones and everything that begins with a
+// doomed one.
+pub fn Machine.fits(self, good: [Sequence], bad: [Sequence], doomed: [Sequence] = []) -> Bool {
   claim result
     == (every sequence in good { @accepts(sequence) }
-      and not any sequence in bad { @accepts(sequence) })
+      and not any sequence in bad { @accepts(sequence) }
+      and every sequence in doomed { @dooms(sequence) })
 
-  good.all(sequence => @accepts(sequence)) and bad.all(sequence => not @accepts(sequence))
+  good.all(sequence => @accepts(sequence))
+    and bad.all(sequence => not @accepts(sequence))
+    and @dooms_all(doomed)
 }
 
 // Shows the transition table, with a row for each state and a column for each event.

@@ -29,6 +29,12 @@ test "a machine fits only if it gets both kinds of example right" {
   expect not door().fits([], [["open"], []])
 }
 
+test "a machine fits a doomed example only if it rejects all that begins with it" {
+  expect door().fits([[]], [], [["close"], ["open", "open"], ["kick"]])
+  expect not door().fits([], [], [["close"], ["open"]])
+  expect not door().fits([], [], [[]])
+}
+
 test "a broken table is refused" {
   stay = State { is_accepting: true, next: [0, 0] }
   expect Machine.new(["a"], []) fails :no_states
@@ -112,6 +118,8 @@ test "an explanation is the one that trying every ending gives" (seed: u64) {
   states = drawn.states.map(state => State { ..state, is_accepting: rng.chance(0.25) })
   machine = Machine.new(drawn.events, states)
   for sequence in every_sequence(drawn.events + ["z"], 3) {
-    expect machine.explain(sequence) == plain_explanation(machine, sequence)
+    plain = plain_explanation(machine, sequence)
+    expect machine.explain(sequence) == plain
+    expect machine.fits([], [], [sequence]) == (plain is :doomed(_))
   }
 }

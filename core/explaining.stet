@@ -30,6 +30,16 @@ pub fn Machine.explain(self, sequence: [Text]) -> Explanation {
   if @states[state].is_accepting { :accepted } else { :unfinished(@ending(state, distances)) }
 }
 
+fn Machine.dooms_all(self, beginnings: [Sequence]) -> Bool {
+  claim result == every beginning in beginnings { @dooms(beginning) }
+
+  if beginnings.is_empty() { return true }  // That saves a pass over the table.
+  distances = @distances()
+  beginnings.all(
+    beginning => not (@state_after(beginning) is some(end) and distances[end] is not none)
+  )
+}
+
 // Returns none if nothing can be accepted after that step.
 fn Machine.safe_step(self, state: Size, event: Str, distances: Distances) -> Size? {
   target = try @step(state, event)
