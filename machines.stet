@@ -15,6 +15,8 @@ import ./core/solutions {
 }
 import ./core/suggesting
 
+pub type DoomedConflict = examples.DoomedConflict
+
 pub type Sequence = automaton.Sequence
 pub type Machine = automaton.Machine
 pub type State = automaton.State

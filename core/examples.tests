@@ -1,4 +1,4 @@
-import ./helpers { all_spelled, every_sequence }
+import ./helpers { Letter, all_spelled, every_sequence }
 
 test "repeats and prefixes aren't conflicts" {
   check_labels(all_spelled(["ab", "ab"]), all_spelled(["a", "abb", "a"]))
@@ -25,4 +25,39 @@ fn message_for(sequence: Sequence) -> Text {
 test "no two sequences get the same message, whatever their events are called" {
   sequences = every_sequence(["", "a", "a, a", "a], [a", "a\", \"a", "\n", "\\n"], 3)
   expect Set.of(sequences.map(sequence => message_for(sequence))).size == sequences.size
+}
+
+test "a bad or doomed example may begin with a doomed one, and a good one may stop short of it" {
+  check_labels(all_spelled(["", "a", "ac"]), all_spelled(["ab", "abc"]), all_spelled(["ab", "abb"]))
+}
+
+fn failure_message(good: [Str], bad: [Str], doomed: [Str]) -> Text {
+  check_labels(all_spelled(good), all_spelled(bad), all_spelled(doomed)) catch e { return "{e}" }
+  panic("there was no conflict")
+}
+
+test "the message quotes each good example and its doomed beginning" {
+  expect failure_message(["ab", "c"], [], ["a", "c"])
+    == `labeled both good and doomed: ["a", "b"] begins with ["a"], ["c"] begins with ["c"]`
+  expect failure_message(["a"], ["a"], [""])
+    == `labeled both good and bad: ["a"]; labeled both good and doomed: ["a"] begins with []`
+}
+
+test "the doomed conflicts are those that trying every beginning finds" (
+  drawn_good: List<List<Letter>>,
+  drawn_doomed: List<List<Letter>>,
+) {
+  good: List<Sequence> = drawn_good.map(letters => letters.map(letter => "{letter}"))
+  doomed: List<Sequence> = drawn_doomed.map(letters => letters.map(letter => "{letter}"))
+  var plain = List<DoomedConflict>()
+  for good_index, sequence in good {
+    if good[..good_index].has(sequence) { continue }
+    for length in 0..=sequence.size {
+      doomed_index = doomed.find(sequence[..length]) else continue
+      plain.push(DoomedConflict { sequence, good_index, doomed: sequence[..length], doomed_index })
+      break
+    }
+  }
+
+  expect find_doomed_conflicts(good, doomed) == plain
 }
