@@ -5,12 +5,15 @@ part prefix_tree_proof
 import ./automaton { Machine, Sequence }
 import ./solutions { are_the_events, is_made_of, is_solution, occurs_in, stays_on_table }
 
-pub type Label = unlabeled | good | bad
+pub type Label = unlabeled | good | bad | doomed
 
-pub fn clashes(a: Label, b: Label) -> Bool { a != b and a != :unlabeled and b != :unlabeled }
+pub fn clashes(a: Label, b: Label) -> Bool {
+  (a == :good) != (b == :good) and a != :unlabeled and b != :unlabeled
+}
 
 // A node stands for one prefix. Node 0 is the root, which is nobody's child, so 0 also marks the
-// end of a list of children. Children are listed from the highest event to the lowest.
+// end of a list of children. Children are listed from the highest event to the lowest. A doomed
+// node has none, since nothing that follows it could say more.
 pub data Node {
   parent: u32 = 0,
   event: u32 = 0,  // The last event of the prefix.
@@ -18,7 +21,7 @@ pub data Node {
   next_sibling: u32 = 0,
   weight: u32 = 0,  // How many different examples start with the prefix.
   label: Label = :unlabeled,
-  example: u32 = 0,  // If it has a label, its index in the good or the bad examples.
+  example: u32 = 0,  // If it has a label, its index in the examples of that kind.
 }
 
 // Events and nodes are numbered in sorted order, so the order of the examples can't sway a search.
@@ -74,14 +77,14 @@ pub spec fn gives_label(machine: Machine, state: Size?, label: Label) -> Bool {
 
 data Example { events: List<u32>, label: Label, index: u32 }
 
-// No sequence may be in both lists.
-pub fn PrefixTree.new(good: [Sequence], bad: [Sequence]) -> PrefixTree {
+// No sequence may be labeled both ways.
+pub fn PrefixTree.new(good: [Sequence], bad: [Sequence], doomed: [Sequence] = []) -> PrefixTree {
   claim are_the_events(result.events, good, bad)
   claim every machine: Machine {
     if is_solution(machine, good, bad) { result.is_solved_by(machine) }
   }
 
-  events = sorted_events(good, bad)
+  events = sorted_events(good, bad, doomed)
   var numbers = Map<Text, u32>()
   for number, event in events {
     invariant every name, at in numbers { events.get(at) == name }
@@ -89,12 +92,16 @@ pub fn PrefixTree.new(good: [Sequence], bad: [Sequence]) -> PrefixTree {
     numbers[event] = u32(number)
   }
 
-  var examples = numbered(good, :good, numbers) + numbered(bad, :bad, numbers)
-  prove every example in examples { example.is_from(good, bad, events) }
+  var examples = numbered(good, :good, numbers)
+    + numbered(bad, :bad, numbers)
+    + numbered(doomed, :doomed, numbers)
+  prove every example in examples { example.is_from(good, bad, doomed, events) }
   examples.sort_with((a, b) => a.events < b.events)
 
   var tree = PrefixTree { events, nodes: [Node {}], prefixes: proof_only([[]]) }
-  for example in examples { tree.add(example, proof_only(good), proof_only(bad)) }
+  for example in examples {
+    tree.add(example, proof_only(good), proof_only(bad), proof_only(doomed))
+  }
 
   // A node comes after its parent, so this sums each subtree before it's needed.
   for at in reverse 1..tree.nodes.size {
@@ -105,13 +112,13 @@ pub fn PrefixTree.new(good: [Sequence], bad: [Sequence]) -> PrefixTree {
   prove every machine: Machine {
     if is_solution(machine, good, bad) { tree.is_solved_by(machine) }
   } by {
-    solves_the_tree(machine, tree, good, bad)
+    solves_the_tree(machine, tree, good, bad, doomed)
   }
 
   tree
 }
 
-fn sorted_events(good: [Sequence], bad: [Sequence]) -> List<Text> {
+fn sorted_events(good: [Sequence], bad: [Sequence], doomed: [Sequence]) -> List<Text> {
   claim are_the_events(result, good, bad)
 
   var names = Set<Text>()
@@ -137,6 +144,8 @@ fn sorted_events(good: [Sequence], bad: [Sequence]) -> List<Text> {
     names.extend(sequence)
   }
 
+  for sequence in doomed { names.extend(sequence) }
+
   names.keys().sorted()
 }
 
@@ -154,22 +163,25 @@ fn numbered(sequences: [Sequence], label: Label, numbers: Map<Text, u32>) -> Lis
   })
 }
 
-// Examples arrive in sorted order, so only a node's newest child can continue one.
+// Examples arrive in sorted order, so only a node's newest child can continue one, and a doomed
+// example comes before any that's longer and begins with it.
 fn PrefixTree.add(
   edit self,
   example: Example,
   good: ProofOnly<List<Sequence>>,
   bad: ProofOnly<List<Sequence>>,
+  doomed: ProofOnly<List<Sequence>>,
 ) {
-  proved require @is_drawn_from(good, bad), example.is_from(good, bad, @events)
-  claim @is_drawn_from(good, bad)
+  proved require @is_drawn_from(good, bad, doomed), example.is_from(good, bad, doomed, @events)
+  claim @is_drawn_from(good, bad, doomed)
 
-  spec sequence = example.sequence(good, bad)
+  spec sequence = example.sequence(good, bad, doomed)
   var at: u32 = 0
   for length, event in example.events {
-    invariant @is_drawn_from(good, bad)
+    invariant @is_drawn_from(good, bad, doomed)
     invariant at < @nodes.size and @prefixes[at] == sequence[..length]
 
+    if @nodes[at].label == :doomed { break }
     newest = @nodes[at].first_child
     if newest == 0 or @nodes[newest].event != event {
       @nodes[at].first_child = u32(@nodes.size)
@@ -182,9 +194,15 @@ fn PrefixTree.add(
 
   edit end = @nodes[at]
   if clashes(end.label, example.label) { panic("labels are checked before the tree is built") }
+  if end.label == :doomed { return }
   end.label = example.label
   end.example = example.index
   end.weight = 1
+}
+
+// The first doomed node, which stands for them all. No ending can tell two of them apart.
+pub fn PrefixTree.dead_end(self) -> u32? {
+  u32(try @nodes.find_where(node => node.label == :doomed))
 }
 
 pub fn PrefixTree.prefix(self, node: u32) -> Sequence {

@@ -17,7 +17,18 @@ test "the labeled nodes are exactly the examples" (drawn: List<(List<Letter>, Bo
     match node.label {
       :good => expect good[node.example] == prefix
       :bad => expect bad[node.example] == prefix
+      :doomed => panic("no example was doomed")
       :unlabeled => expect not good.has(prefix) and not bad.has(prefix)
     }
   }
+}
+
+test "the tree ends at a doomed example, and keeps only the events of what follows" {
+  tree =
+    PrefixTree.new(all_spelled(["a"]), all_spelled(["bx", "b"]), all_spelled(["bby", "b", "ab"]))
+  prefixes = List.filled_by(tree.nodes.size, node => tree.prefix(u32(node)).join(""))
+  expect tree.events == ["a", "b", "x", "y"] and prefixes == ["", "a", "ab", "b"]
+  expect tree.nodes.map(node => node.label) == [:unlabeled, :good, :doomed, :doomed]
+  expect tree.nodes.map(node => node.weight) == [3, 2, 1, 1]
+  expect tree.nodes[3].example == 1 and tree.dead_end() == 2
 }

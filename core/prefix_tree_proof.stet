@@ -2,7 +2,12 @@
 
 part of prefix_tree
 
-spec fn PrefixTree.is_drawn_from(self, good: [Sequence], bad: [Sequence]) -> Bool {
+spec fn PrefixTree.is_drawn_from(
+  self,
+  good: [Sequence],
+  bad: [Sequence],
+  doomed: [Sequence],
+) -> Bool {
   @prefixes.size == @nodes.size
     and @nodes.size >= 1
     and @prefixes[0].size == 0
@@ -11,7 +16,7 @@ spec fn PrefixTree.is_drawn_from(self, good: [Sequence], bad: [Sequence]) -> Boo
       (at == 0 or @extends_parent(at))
         and (node.first_child == 0 or @has_parent(node.first_child, at))
         and (node.next_sibling == 0 or @has_parent(node.next_sibling, node.parent))
-        and is_labeled(@prefixes[at], node.label, good, bad)
+        and is_labeled(@prefixes[at], node.label, good, bad, doomed)
     }
 }
 
@@ -27,27 +32,51 @@ spec fn PrefixTree.has_parent(self, at: Int, parent: Int) -> Bool {
   @nodes.get(at) is some(node) and node.parent == parent
 }
 
-spec fn is_labeled(sequence: [Text], label: Label, good: [Sequence], bad: [Sequence]) -> Bool {
+spec fn is_labeled(
+  sequence: [Text],
+  label: Label,
+  good: [Sequence],
+  bad: [Sequence],
+  doomed: [Sequence],
+) -> Bool {
   match label {
     :unlabeled => true
     :good => any example in good { example == sequence }
     :bad => any example in bad { example == sequence }
+    :doomed => any example in doomed { example == sequence }
   }
 }
 
-spec fn Example.sequence(self, good: [Sequence], bad: [Sequence]) -> [Text] {
-  (if @label == :good { good.get(@index) } else { bad.get(@index) }) else []
+spec fn Example.sequence(self, good: [Sequence], bad: [Sequence], doomed: [Sequence]) -> [Text] {
+  match @label {
+    :unlabeled => []
+    :good => good.get(@index) else []
+    :bad => bad.get(@index) else []
+    :doomed => doomed.get(@index) else []
+  }
 }
 
-spec fn Example.is_from(self, good: [Sequence], bad: [Sequence], events: [Text]) -> Bool {
-  sequence = @sequence(good, bad)
-  is_labeled(sequence, @label, good, bad)
+spec fn Example.is_from(
+  self,
+  good: [Sequence],
+  bad: [Sequence],
+  doomed: [Sequence],
+  events: [Text],
+) -> Bool {
+  sequence = @sequence(good, bad, doomed)
+  is_labeled(sequence, @label, good, bad, doomed)
     and @events.size == sequence.size
     and every i, number in @events { events.get(number) == sequence[i] }
 }
 
-proof fn solves_the_tree(machine: Machine, tree: PrefixTree, good: [Sequence], bad: [Sequence]) {
-  require tree.is_drawn_from(good, bad), are_the_events(tree.events, good, bad)
+proof fn solves_the_tree(
+  machine: Machine,
+  tree: PrefixTree,
+  good: [Sequence],
+  bad: [Sequence],
+  doomed: [Sequence],
+) {
+  require tree.is_drawn_from(good, bad, doomed), are_the_events(tree.events, good, bad)
   require is_solution(machine, good, bad)
   claim tree.is_solved_by(machine)
 
