@@ -61,14 +61,14 @@ test "whatever the effort, no machine fits in a size that was ruled out" (seed: 
 }
 
 test "order and repeats don't matter" (drawn: List<(List<Letter>, Bool)>, effort: u16) {
-  Examples { good, bad } = examples_of(drawn)
+  Examples { good, bad, .. } = examples_of(drawn)
   expect learn(good, bad, effort) == learn(good.reversed() + good, bad.reversed(), effort)
 }
 
 test "it recovers a hidden machine from all the short sequences" (seed: u64) {
   var rng = random.new(seed)
   hidden = random_machine(edit rng, ["a", "b"], 5)
-  Examples { good, bad } = labeled_by(hidden, every_sequence(hidden.events, 8))
+  Examples { good, bad, .. } = labeled_by(hidden, every_sequence(hidden.events, 8))
   learned = learn(good, bad)
   expect learned.is_smallest() and shortest_disagreement(learned.machine, hidden) is none
 }
@@ -83,13 +83,13 @@ fn sparse_examples(seed: u64, size: Size, count: Size) -> Examples {
 }
 
 test "it needs no more states than the machine that labeled the examples" (seed: u64) {
-  Examples { good, bad } = sparse_examples(seed, 7, 60)
+  Examples { good, bad, .. } = sparse_examples(seed, 7, 60)
   learned = learn(good, bad)
   expect learned.is_smallest() and learned.machine.states.size <= 7
 }
 
 test "effort shrinks the machine even where it can't show that it's smallest" {
-  Examples { good, bad } = sparse_examples(1, 40, 200)
+  Examples { good, bad, .. } = sparse_examples(1, 40, 200)
   learned = learn(good, bad, effort: 1_000_000)
   expect not learned.is_smallest()
   expect learned.machine.states.size < learn(good, bad, effort: 0).machine.states.size
@@ -107,7 +107,7 @@ test "the same effort gets as far as it used to" {
     (5, 30, 600, 1_000_000, 16, 22, 25),
   )
 
-  Examples { good, bad } = sparse_examples(u64(seed), size, count)
+  Examples { good, bad, .. } = sparse_examples(u64(seed), size, count)
   learned = learn(good, bad, effort)
   expect learned.lower_bound() >= bound and learned.fewest_possible >= fewest
   expect learned.machine.states.size <= states

@@ -6,7 +6,7 @@ import ./automaton { Machine, Sequence, State }
 import ./prefix_tree { Label, gives_label }
 import ./solutions { agrees_with, is_made_of }
 
-// A target is none if no example takes that transition.
+// A target is none if no example takes that transition. A doomed row leads only to itself.
 pub data Row { label: Label, next: List<Size?> }
 
 // Every way of filling in the blanks fits the examples.

@@ -9,7 +9,11 @@ pub fn all_spelled(words: [Str]) -> List<Sequence> { words.map(word => spelled(w
 // With so few events, generated examples often share a prefix or an ending.
 pub type Letter = a | b | c
 
-pub data Examples { good: List<Sequence> = [], bad: List<Sequence> = [] }
+pub data Examples {
+  good: List<Sequence> = [],
+  bad: List<Sequence> = [],
+  doomed: List<Sequence> = [],
+}
 
 // A sequence keeps the first label that it's given.
 pub fn Examples.add(edit self, sequence: Sequence, is_good: Bool) {
@@ -18,7 +22,37 @@ pub fn Examples.add(edit self, sequence: Sequence, is_good: Bool) {
 }
 
 pub fn Examples.events(self) -> List<Text> {
-  Set.of((@good + @bad).flat_map(sequence => sequence)).keys().sorted()
+  Set.of((@good + @bad + @doomed).flat_map(sequence => sequence)).keys().sorted()
+}
+
+// It tries each ending of a doomed example. A shortest one that's accepted visits no state twice.
+pub fn Examples.are_fit_by(self, machine: Machine) -> Bool {
+  machine.fits(@good, @bad) and @doomed.all(beginning => {
+    every_sequence(machine.events, machine.states.size - 1)
+      .all(ending => not machine.accepts(beginning + ending))
+  })
+}
+
+// Dooms up to three short sequences, and drops the good examples that begin with them.
+pub fn Examples.with_doomed(take self, seed: u64) -> Examples {
+  var rng = random.new(~seed)
+  for _ in 0..rng.between(1, 3) {
+    length = if rng.chance(0.02) { 0 } else { rng.between(1, 4) }
+    beginning = random_sequence(edit rng, ["a", "b"], length)
+    @good.retain(sequence => not sequence.starts_with(beginning))
+    @doomed.push(beginning)
+  }
+
+  self
+}
+
+// Labels a sequence as the rule explains it.
+pub fn Examples.add_explained(edit self, sequence: Sequence, rule: Machine) {
+  match rule.explain(sequence) {
+    :accepted => @good.push(sequence)
+    :unfinished(_) => @bad.push(sequence)
+    :doomed(doom) => @doomed.push(sequence[..doom.length])
+  }
 }
 
 pub fn examples_of(drawn: [(List<Letter>, Bool)]) -> Examples {
@@ -39,7 +73,7 @@ pub fn every_fitting_machine(examples: Examples, size: Size) -> List<Machine> {
     }
 
     machine = Machine.new(events, states)
-    if machine.fits(examples.good, examples.bad) { fitting.push(machine) }
+    if examples.are_fit_by(machine) { fitting.push(machine) }
   }
 
   fitting
@@ -57,6 +91,13 @@ pub fn random_machine(edit rng: random.Rng, events: [Text], size: Size) -> Machi
     State { is_accepting: rng.chance(0.5), next }
   })
 
+  Machine.new(events, states)
+}
+
+// Its last state is a dead end.
+pub fn random_protocol(edit rng: random.Rng, events: [Text], size: Size) -> Machine {
+  var states = copy random_machine(edit rng, events, size).states
+  states[size - 1] = State { is_accepting: false, next: List.filled(events.size, size - 1) }
   Machine.new(events, states)
 }
 

@@ -32,7 +32,7 @@ test "no machine below the bound fits" (drawn: List<(List<Letter>, Bool)>) {
 }
 
 test "two prefixes are told apart just when some two examples do so" (seed: u64) {
-  Examples { good, bad } = noisy_examples(seed, 10, 4)
+  Examples { good, bad, .. } = noisy_examples(seed, 10, 4)
   tree = PrefixTree.new(good, bad)
   prefixes = List.filled_by(tree.nodes.size, node => tree.prefix(u32(node)))
   var finder = Finder {}
@@ -54,7 +54,7 @@ test "the prefixes are found even if 60 busier nodes are separate from nothing" 
 
 test "it stops soon after its effort is spent" {
   effort = each(1000, 30_000)
-  Examples { good, bad } = noisy_examples(1, 200, 12)
+  Examples { good, bad, .. } = noisy_examples(1, 200, 12)
   tree = PrefixTree.new(good, bad)
   var finder = Finder {}
   _ = finder.separate_nodes(tree, 99, effort)

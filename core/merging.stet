@@ -3,6 +3,10 @@
 // This is the red-blue method. Some nodes have been promoted to states (red), and the rest hang
 // from those in trees. The root of such a tree is on the frontier (blue), and has to be merged into
 // a state or promoted itself. When the frontier is empty, the states are a machine.
+//
+// One dead end is enough for any machine, so all the doomed nodes start out merged into one of
+// them. That one is decided first. It's promoted, unless nothing is accepted and the start is the
+// dead end.
 
 part merging_proof
 
@@ -18,13 +22,14 @@ data Node {
   label: Label,
   is_state: Bool,
   event: u32,
-  target: u32,  // This node, until it's merged into a state.
+  target: u32,  // This node, until it's merged into a state or the dead end.
   next_edge: u32,
 }
 
 pub type Merger {
   nodes: List<Node>,
   pub readonly states: List<u32>,
+  dead_end: u32?,
   undo_log: List<(u32, Node)> = [],
   pending: List<(u32, u32)> = [],  // Scratch space for `merge`.
   pub readonly work: Int = 0,      // The nodes and edges that have been visited.
@@ -76,6 +81,7 @@ pub fn Merger.new(tree: PrefixTree) -> Merger {
     if tree.is_solved_by(machine) { result.snapshot().allows(machine) }
   }
 
+  dead_end = tree.dead_end()
   nodes = List.filled_by(tree.nodes.size, at => {
     node = tree.nodes[at]
     Node {
@@ -84,12 +90,12 @@ pub fn Merger.new(tree: PrefixTree) -> Merger {
       label: node.label,
       is_state: at == 0,
       event: node.event,
-      target: u32(at),
+      target: if node.label == :doomed and dead_end is some(first) { first } else { u32(at) },
       next_edge: node.next_sibling,
     }
   })
 
-  Merger { nodes, states: [0], tree: proof_only(tree) }
+  Merger { nodes, states: [0], dead_end, tree: proof_only(tree) }
 }
 
 pub fn Merger.checkpoint(self) -> Checkpoint {
@@ -119,18 +125,23 @@ pub fn Merger.back_up(edit self, to: Checkpoint) {
 inline fn Merger.save(edit self, at: u32) { @undo_log.push((at, @nodes[at])) }
 
 pub fn Merger.frontier(edit self) -> List<u32> {
+  if @dead_end is some(node) and @is_undecided(node) { return [node] }
+
   var frontier = List<u32>()
   for state in @states {
     var edge = @nodes[state].first_edge
     while edge != 0 {
-      node = @nodes[edge]
-      if node.target == edge and not node.is_state { frontier.push(edge) }
-      edge = node.next_edge
+      if @is_undecided(edge) { frontier.push(edge) }
+      edge = @nodes[edge].next_edge
       @work += 1
     }
   }
 
   frontier
+}
+
+inline fn Merger.is_undecided(self, node: u32) -> Bool {
+  @nodes[node].target == node and not @nodes[node].is_state
 }
 
 // Whether the states so far only repeat those of the machine that the placement is from. Then each
@@ -140,7 +151,8 @@ pub fn Merger.only_repeats(edit self, placement: Placement, event_count: Size) -
   var has_blank_transition = false, has_both_labels = false
   for state in @states {
     if @nodes[state].label == :unlabeled { return false }
-    if @nodes[state].label != label { has_both_labels = true }
+    if clashes(@nodes[state].label, label) { has_both_labels = true }
+    if @nodes[state].label == :doomed { continue }  // All its transitions lead back to it.
 
     var edge = @nodes[state].first_edge, edge_count = 0
     while edge != 0 {
@@ -176,7 +188,8 @@ pub fn Merger.promote(edit self, node: u32) {
 
 // Merges a frontier node into a state, and then whatever else has to merge for the machine to stay
 // deterministic. Returns the evidence for the merge, which is the number of labels that met their
-// like. Returns none if a good example met a bad one, and then the caller has to back up.
+// like. Returns none if a good example met a bad or doomed one, or a second state would be doomed.
+// Then the caller has to back up.
 pub fn Merger.merge(edit self, node: u32, state: u32) -> Size? {
   claim @snapshot().follows((old self).snapshot())
   claim every machine: Machine {
@@ -204,6 +217,13 @@ pub fn Merger.merge(edit self, node: u32, state: u32) -> Size? {
     @work += 1
     if clashes(absorbed.label, label) { return none }
 
+    if absorbed.label == :doomed or label == :doomed {
+      if absorbed.is_state and @nodes[into].is_state and from != into { return none }
+      if absorbed.label != :unlabeled and label != :unlabeled { evidence += 1 }
+      @doom_both(from, into)
+      continue
+    }
+
     @save(into)
     @nodes[into].weight += absorbed.weight
     if label == :unlabeled {
@@ -216,6 +236,23 @@ pub fn Merger.merge(edit self, node: u32, state: u32) -> Size? {
   }
 
   evidence
+}
+
+// One of the nodes is doomed. A dead end is never left, so all that follows the other is queued to
+// merge with it too.
+fn Merger.doom_both(edit self, from: u32, into: u32) {
+  var edge = @nodes[from].first_edge
+  if @nodes[into].label != :doomed {
+    edge = @nodes[into].first_edge
+    @save(into)
+    @nodes[into] = Node { ..@nodes[into], label: :doomed, target: from, first_edge: 0 }
+  }
+
+  while edge != 0 {
+    @pending.push((@nodes[edge].target, into))
+    edge = @nodes[edge].next_edge
+    @work += 1
+  }
 }
 
 // Moves each edge to `into`, which has been saved. If that has an edge for the event already, their
@@ -292,9 +329,10 @@ pub fn Merger.draft(self, event_count: Size) -> Draft {
       }
     }
 
-    spec from = numbers.keys()[rows.size]
-    state = @nodes[numbers.key_at(rows.size)]
-    var targets = List<u32?>.filled(event_count, none), edge = state.first_edge
+    from = numbers.key_at(rows.size)
+    state = @nodes[from]
+    usual_target: u32? = if state.label == :doomed { from } else { none }
+    var targets = List<u32?>.filled(event_count, usual_target), edge = state.first_edge
     while edge != 0 {
       invariant targets.size == event_count
       invariant every machine: Machine {

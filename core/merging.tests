@@ -17,7 +17,7 @@ test "a merge is refused if it confuses the two kinds further down, and can be u
 }
 
 test "any merges that succeed lead to a machine that fits" (drawn: List<(List<Letter>, Bool)>) {
-  Examples { good, bad } = examples_of(drawn)
+  Examples { good, bad, .. } = examples_of(drawn)
   tree = PrefixTree.new(good, bad)
   var merger = Merger.new(tree)
   start = merger.checkpoint()
@@ -36,6 +36,23 @@ test "any merges that succeed lead to a machine that fits" (drawn: List<(List<Le
   expect merger.nodes == Merger.new(tree).nodes and merger.states == [0]
 }
 
+test "the dead end is decided first, and is the start only if nothing is good" {
+  var merger = Merger.new(PrefixTree.new([], all_spelled(["ab"]), all_spelled(["b", "c"])))
+  expect merger.frontier() == [3] and merger.merge(3, 0) is not none
+  expect merger.frontier().is_empty()
+  expect merger.draft(3).rows == [Row { label: :doomed, next: [0, 0, 0] }]
+
+  merger = Merger.new(PrefixTree.new(all_spelled(["ab"]), [], all_spelled(["b", "c"])))
+  expect merger.frontier() == [3] and merger.merge(3, 0) is none
+}
+
+test "a merge is refused if it would doom a good example, however far down" {
+  var merger = Merger.new(PrefixTree.new(all_spelled(["abbb"]), [], all_spelled(["b"])))
+  (a, dead_end) = (u32(1), u32(5))
+  merger.promote(dead_end)
+  expect merger.frontier() == [a] and merger.merge(a, each(0, dead_end)) is none
+}
+
 test "evidence counts the labels that meet, and weight the examples that pass through" {
   var merger = Merger.new(PrefixTree.new(all_spelled(["ac", "bc", "bcd"]), all_spelled(["a", "b"])))
   (a, ac, b) = (u32(1), u32(2), u32(3))
@@ -51,4 +68,12 @@ test "work counts each edge that's passed over, so many events can't outrun the 
   )
   _ = merger.merge(1, 0)
   expect merger.work >= 100 * 101 / 2
+}
+
+test "a bad or doomed example that meets the dead end is evidence" {
+  var merger =
+    Merger.new(PrefixTree.new([[]], all_spelled(["ba", "bab"]), all_spelled(["a", "bb"])))
+  (dead_end, b) = (u32(1), u32(2))
+  merger.promote(dead_end)
+  expect merger.merge(b, dead_end) == 3
 }

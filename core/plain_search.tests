@@ -1,12 +1,12 @@
 // A plain model of the search, which reaches sizes that have too many tables to try. It has no tree
 // and merges nothing. It runs the examples on a table with blanks, and tries every way of filling
-// in a blank that stops one.
+// in a blank that stops one. All the doomed examples have to end in one row, which is never left.
 
 import random
 import ./automaton { Machine, State }
 import ./compare { shortest_disagreement }
 import ./drafts { Draft, Row }
-import ./helpers { Examples, random_machine, random_sequence }
+import ./helpers { Examples, random_machine, random_protocol, random_sequence }
 import ./prefix_tree { Label }
 
 // Its events are columns of the table.
@@ -16,10 +16,16 @@ data Example { events: List<Size>, label: Label }
 pub fn every_draft(examples: Examples, max_states: Size) -> List<Draft> {
   events = examples.events()
   var numbered = List<Example>()
-  for sequence in Set.of(examples.good + examples.bad).keys() {
+  for sequence in Set.of(examples.good + examples.bad + examples.doomed).keys() {
     numbered.push(Example {
       events: sequence.map(event => events.find(event) else panic("it's in an example")),
-      label: if examples.good.has(sequence) { :good } else { :bad },
+      label: if examples.good.has(sequence) {
+        :good
+      } else if examples.doomed.has(sequence) {
+        :doomed
+      } else {
+        :bad
+      },
     })
   }
 
@@ -42,9 +48,17 @@ fn fill(take rows: List<Row>, examples: [Example], max_states: Size, edit found:
     if at < example.events.size {
       first_blank = first_blank else (state, example.events[at])
       stopped.push(example)
+    } else if example.label == :doomed and rows[state].label != :doomed {
+      if rows.any(row => row.label == :doomed) or rows[state].label == :good { return }
+      if rows[state].next.any(target => target is not none and target != state) { return }
+      rows[state] = Row { label: :doomed, next: List.filled(rows[state].next.size, state) }
+
+      // That may have filled in a blank that stopped an earlier example.
+      fill(rows, examples, max_states, edit found)
+      return
     } else if rows[state].label == :unlabeled {
       rows[state].label = example.label
-    } else if rows[state].label != example.label {
+    } else if (rows[state].label == :good) != (example.label == :good) {
       return
     }
   }
@@ -98,6 +112,21 @@ pub fn examples_with_only_fit(seed: u64) -> (Examples, Machine) {
     for _ in 0..rng.between(1, 60) {
       sequence = random_sequence(edit rng, hidden.events, rng.below(8))
       examples.add(sequence, hidden.accepts(sequence))
+    }
+
+    if only_fit(examples) is some(machine) { return (examples, machine) }
+  }
+}
+
+// The same, from a machine of up to five states that has a dead end, and labeled as it explains
+// them.
+pub fn doomed_examples_with_only_fit(seed: u64) -> (Examples, Machine) {
+  var rng = random.new(seed), examples = Examples {}
+  events: List<Text> = ["a", "b", "c"]
+  hidden = random_protocol(edit rng, events[..rng.between(1, 3)], rng.between(2, 5))
+  loop {
+    for _ in 0..rng.between(1, 60) {
+      examples.add_explained(random_sequence(edit rng, hidden.events, rng.below(8)), hidden)
     }
 
     if only_fit(examples) is some(machine) { return (examples, machine) }

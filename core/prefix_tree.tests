@@ -9,7 +9,7 @@ test "examples share the nodes of their common prefix" {
 }
 
 test "the labeled nodes are exactly the examples" (drawn: List<(List<Letter>, Bool)>) {
-  Examples { good, bad } = examples_of(drawn)
+  Examples { good, bad, .. } = examples_of(drawn)
   tree = PrefixTree.new(good, bad)
   expect tree.nodes.count(node => node.label != :unlabeled) == Set.of(good + bad).size
   for at, node in tree.nodes {

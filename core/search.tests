@@ -2,7 +2,9 @@ import ./automaton { Machine, State }
 import ./helpers {
   Examples, all_spelled, every_fitting_machine, every_sequence, labeled_by, noisy_examples,
 }
-import ./plain_search { every_draft, every_rival_draft, examples_with_only_fit }
+import ./plain_search {
+  doomed_examples_with_only_fit, every_draft, every_rival_draft, examples_with_only_fit,
+}
 import ./shrinking { first_draft }
 
 fn all_drafts(tree: PrefixTree, strategy: Strategy, max_states: Size) -> List<Draft> {
@@ -56,7 +58,11 @@ test "an exhaustive search finds each machine that fits once" (drawn: List<(List
 
 // Returns how many there are.
 fn expect_the_plain_drafts(examples: Examples, max_states: Size) -> Size {
-  found = all_drafts(PrefixTree.new(examples.good, examples.bad), :exhaustive, max_states)
+  found = all_drafts(
+    PrefixTree.new(examples.good, examples.bad, examples.doomed),
+    :exhaustive,
+    max_states,
+  )
   plain = every_draft(examples, max_states)
   expect found.size == plain.size and Set.of(found) == Set.of(plain)
   found.size
@@ -69,6 +75,15 @@ test "an exhaustive search finds the same drafts as a plain one" (seed: u64) {
   while expect_the_plain_drafts(examples, size) == 0 { size += 1 }
 }
 
+test "with doomed examples, it finds the plain drafts of the smallest size and the next" (
+  seed: u64,
+) {
+  examples = noisy_examples(seed, Size(seed % 25), 5).with_doomed(seed)
+  var size: Size = 1
+  while expect_the_plain_drafts(examples, size) == 0 { size += 1 }
+  if size <= 5 { _ = expect_the_plain_drafts(examples, size + 1) }
+}
+
 test "a node is tried in every state, however many it can merge into" {
   // Counting to 39 takes 40 states, and "b" may lead to any of them.
   good = all_spelled(["a".repeat(39), "bc"])
@@ -77,8 +92,8 @@ test "a node is tried in every state, however many it can merge into" {
 }
 
 test "a search unlike a machine skips just the larger drafts that agree with it" (seed: u64) {
-  (examples, machine) = examples_with_only_fit(seed)
-  tree = PrefixTree.new(examples.good, examples.bad)
+  (examples, machine) = each(examples_with_only_fit(seed), doomed_examples_with_only_fit(seed))
+  tree = PrefixTree.new(examples.good, examples.bad, examples.doomed)
   size = machine.states.size + 1
   found = all_drafts(tree, :unlike(tree.placement(machine)), size)
     .filter(draft => draft.rows.size == size)
@@ -97,7 +112,7 @@ fn wide_machine(accepts_empty: Bool) -> Machine {
 test "a search unlike a machine doesn't try each way of splitting a state in two" {
   (accepts_empty, length) = each((false, 3), (true, 1), (true, 2))
   machine = wide_machine(accepts_empty)
-  Examples { good, bad } = labeled_by(machine, every_sequence(machine.events, length))
+  Examples { good, bad, .. } = labeled_by(machine, every_sequence(machine.events, length))
   tree = PrefixTree.new(good, bad)
   strategy: Strategy = :unlike(tree.placement(machine))
   plan = Plan { strategy, max_states: machine.states.size + 1, max_work: 1_000_000 }
@@ -134,7 +149,7 @@ fn plain_greedy_draft(tree: PrefixTree) -> Draft {
 }
 
 test "a greedy pass merges the busiest node into the oldest of the best states" (seed: u64) {
-  Examples { good, bad } = noisy_examples(seed, 40, 8)
+  Examples { good, bad, .. } = noisy_examples(seed, 40, 8)
   tree = PrefixTree.new(good, bad)
   plain = plain_greedy_draft(tree)
   expect all_drafts(tree, :greedy(0), tree.nodes.size) == [plain]
