@@ -121,7 +121,7 @@ pub fn learn(good: [Sequence], bad: [Sequence], effort: Size = default_effort) -
 
   // The bound is seldom tight unless it's found quickly, so it gets a small share.
   bound_effort = effort / 10
-  prefixes = lower_bound.separate_prefixes(tree, good, bad, first.rows.size, bound_effort)
+  prefixes = lower_bound.separate_prefixes(tree, good, bad, [], first.rows.size, bound_effort)
   max_work = search.work() + effort - bound_effort
   findings = shrinking.shrink(edit search, first, prefixes.size, effort - bound_effort)
 

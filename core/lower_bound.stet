@@ -1,5 +1,6 @@
 // Finds prefixes that can never merge, since for each two of them there's an ending that makes one
-// a good example and the other a bad one. Each of them needs a state of its own.
+// a good example, and makes the other a bad one or begin with a doomed one. Each of them needs a
+// state of its own.
 
 part lower_bound_proof
 
@@ -10,14 +11,15 @@ import ./solutions { is_lower_bound, is_solution }
 // The largest such set is NP-hard to find, so one is grown greedily from each of this many nodes.
 const seed_count = 64
 
-// The indexes of a good and a bad example.
-data Witness { good: Size, bad: Size }
+// The indexes of a good example, and of a bad or doomed one.
+data Witness { good: Size, rejected: Size, is_doomed: Bool }
 
 // Stops looking once it has `enough`, or has visited `effort` nodes.
 pub fn separate_prefixes(
   tree: PrefixTree,
   good: [Sequence],
   bad: [Sequence],
+  doomed: [Sequence],
   enough: Size,
   effort: Size,
 ) -> List<Sequence> {
@@ -34,9 +36,13 @@ pub fn separate_prefixes(
       invariant every k in 0..j { is_separated(prefixes[i], prefixes[k], good, bad) }
 
       witness = finder.witness(tree, nodes[i], nodes[j]) else panic("the nodes were separate")
-      if not separates(good[witness.good], bad[witness.bad], prefixes[i], prefixes[j]) {
-        panic("the tree doesn't match the examples")
+      is_confirmed = if witness.is_doomed {
+        separates_by_doom(good[witness.good], doomed[witness.rejected], prefixes[i], prefixes[j])
+      } else {
+        separates(good[witness.good], bad[witness.rejected], prefixes[i], prefixes[j])
       }
+
+      if not is_confirmed { panic("the tree doesn't match the examples") }
     }
   }
 
@@ -60,6 +66,18 @@ fn share_ending(
     and first[first_prefix.size..] == second[second_prefix.size..]
 }
 
+// Whether the good example is one prefix and an ending, and the other prefix with that ending
+// begins with the doomed example.
+fn separates_by_doom(good: [Text], doomed: [Text], a: [Text], b: [Text]) -> Bool {
+  ending_dooms(good, a, doomed, b) or ending_dooms(good, b, doomed, a)
+}
+
+fn ending_dooms(good: [Text], good_prefix: [Text], doomed: [Text], other: [Text]) -> Bool {
+  ending = good.strip_prefix(good_prefix) else return false
+  other.starts_with(doomed)
+    or (doomed.strip_prefix(other) is some(rest) and ending.starts_with(rest))
+}
+
 spec fn is_separated(a: [Text], b: [Text], good: [Sequence], bad: [Sequence]) -> Bool {
   any accepted in good {
     any rejected in bad { separates(accepted, rejected, a, b) }
@@ -78,6 +96,12 @@ fn Finder.separate_nodes(edit self, tree: PrefixTree, enough: Size, effort: Size
   // Busy nodes have the most endings to be told apart by.
   var candidates = List.filled_by(tree.nodes.size, node => u32(node))
   candidates.sort_by_int(node => -Int(tree.nodes[node].weight))
+
+  // The dead end has none, but it's separate from every prefix of a good example.
+  if tree.dead_end() is some(dead_end) {
+    candidates.retain(node => node != dead_end)
+    candidates.insert(0, dead_end)
+  }
 
   var largest: List<u32> = [0]
   for seed in candidates.first_items(seed_count) {
@@ -101,8 +125,23 @@ fn Finder.witness(edit self, tree: PrefixTree, first: u32, second: u32) -> Witne
     (a, b) = (tree.nodes[pair.0], tree.nodes[pair.1])
     @work += 1
     if clashes(a.label, b.label) {
-      (good, bad) = if a.label == :good { (a, b) } else { (b, a) }
-      return Witness { good: good.example, bad: bad.example }
+      (good, rejected) = if a.label == :good { (a, b) } else { (b, a) }
+      return Witness {
+        good: good.example,
+        rejected: rejected.example,
+        is_doomed: rejected.label == :doomed,
+      }
+    }
+
+    // Every ending leaves a doomed node doomed, so the other goes on alone.
+    if a.label == :doomed or b.label == :doomed {
+      (doomed, other) = if a.label == :doomed { (pair.0, b) } else { (pair.1, a) }
+      var child = other.first_child
+      while child != 0 {
+        @pending.push((doomed, child))
+        child = tree.nodes[child].next_sibling
+        @work += 1
+      }
     }
 
     var left = a.first_child, right = b.first_child

@@ -1,9 +1,10 @@
 import ./helpers {
-  Examples, Letter, all_spelled, every_fitting_machine, examples_of, noisy_examples, spelled,
+  Examples, Letter, all_spelled, every_fitting_machine, every_sequence, examples_of, noisy_examples,
+  spelled,
 }
 
 fn prefixes_of(good: [Sequence], bad: [Sequence], effort: Size = 100_000) -> List<Sequence> {
-  separate_prefixes(PrefixTree.new(good, bad), good, bad, 99, effort)
+  separate_prefixes(PrefixTree.new(good, bad), good, bad, [], 99, effort)
 }
 
 test "counting to three takes three states" {
@@ -42,6 +43,35 @@ test "two prefixes are told apart just when some two examples do so" (seed: u64)
         == good.any(accepted => bad.any(rejected => separates(accepted, rejected, a, b)))
     }
   }
+}
+
+test "a doomed example separates two prefixes just when some ending leads into it" (seed: u64) {
+  Examples { good, bad, doomed } = noisy_examples(seed, 10, 4).with_doomed(seed)
+  tree = PrefixTree.new(good, bad, doomed)
+  prefixes = List.filled_by(tree.nodes.size, node => tree.prefix(u32(node)))
+  var finder = Finder {}
+  for i, a in prefixes {
+    for j, b in prefixes {
+      by_doom = [(a, b), (b, a)].any(
+        ((first, second)) => every_sequence(tree.events, 4).any(ending => {
+          good.has(first + ending) and doomed.any(start => (second + ending).starts_with(start))
+        })
+      )
+
+      expect by_doom
+        == good.any(accepted => doomed.any(start => separates_by_doom(accepted, start, a, b)))
+      expect (finder.witness(tree, u32(i), u32(j)) is not none)
+        == (by_doom
+          or good.any(accepted => bad.any(rejected => separates(accepted, rejected, a, b))))
+    }
+  }
+}
+
+test "the dead end counts toward the bound, even with too little effort to try every node" {
+  good = every_sequence(["a", "b"], 8)
+  doomed = all_spelled(["c"])
+  expect separate_prefixes(PrefixTree.new(good, [], doomed), good, [], doomed, 99, 100)
+    == all_spelled(["", "c"])
 }
 
 test "the prefixes are found even if 60 busier nodes are separate from nothing" {
