@@ -3,6 +3,7 @@
 pub module
 
 import ./core/automaton
+import ./core/beginnings { begins_with_any }
 import ./core/compare
 import ./core/examples
 import ./core/growing
@@ -15,8 +16,6 @@ import ./core/solutions {
 }
 import ./core/suggesting
 
-pub type DoomedConflict = examples.DoomedConflict
-
 pub type Sequence = automaton.Sequence
 pub type Machine = automaton.Machine
 pub type State = automaton.State
@@ -24,6 +23,7 @@ pub type InvalidTable = automaton.InvalidTable
 pub type Explanation = automaton.Explanation
 pub type Doom = automaton.Doom
 pub type Conflict = examples.Conflict
+pub type DoomedConflict = examples.DoomedConflict
 pub type LabeledBothWays = examples.LabeledBothWays
 pub type Suggestion = suggesting.Suggestion
 
@@ -55,12 +55,21 @@ pub fn Learned.lower_bound(self) -> Size { @separate_prefixes.size }
 pub fn Learned.is_smallest(self) -> Bool { @minimality != :unknown }
 
 // Returns the smallest machine that it can find with that much effort. The order of the examples
-// doesn't matter, and nor do repeats.
-pub fn learn(good: [Sequence], bad: [Sequence], effort: Size = default_effort) -> Learned
-    fails LabeledBothWays {
-  claim fails == good.any(sequence => bad.has(sequence))
+// doesn't matter, and nor do repeats. A doomed example is bad, and so is every sequence that begins
+// with it.
+pub fn learn(
+  good: [Sequence],
+  bad: [Sequence],
+  effort: Size = default_effort,
+  doomed: [Sequence] = [],
+) -> Learned fails LabeledBothWays {
+  claim fails == good.any(sequence => bad.has(sequence) or begins_with_any(sequence, doomed))
   claim if fails LabeledBothWays(report) { examples.are_the_conflicts(report.conflicts, good, bad) }
   claim if fails LabeledBothWays(report) { examples.are_in_order(report.conflicts, good, bad) }
+  claim if fails LabeledBothWays(report) {
+    examples.are_the_doomed_conflicts(report.doomed_conflicts, good, doomed)
+  }
+
   claim if succeeds {
     every sequence in good { result.machine.accepts(sequence) }
   }
@@ -94,7 +103,7 @@ pub fn learn(good: [Sequence], bad: [Sequence], effort: Size = default_effort) -
   }
 
   claim if succeeds and result.advice is :ask(suggestion) {
-    suggestion.rival.fits(good, bad)
+    suggestion.rival.fits(good, bad, doomed)
       and compare.is_shortest_disagreement(suggestion.sequence, result.machine, suggestion.rival)
   }
 
@@ -114,28 +123,28 @@ pub fn learn(good: [Sequence], bad: [Sequence], effort: Size = default_effort) -
     not good.has(suggestion.sequence) and not bad.has(suggestion.sequence)
   }
 
-  examples.check_labels(good, bad)
-  tree = PrefixTree.new(good, bad)
+  examples.check_labels(good, bad, doomed)
+  tree = PrefixTree.new(good, bad, doomed)
   var search = Search.new(tree)
   first = shrinking.first_draft(edit search)
 
   // The bound is seldom tight unless it's found quickly, so it gets a small share.
   bound_effort = effort / 10
-  prefixes = lower_bound.separate_prefixes(tree, good, bad, [], first.rows.size, bound_effort)
+  prefixes = lower_bound.separate_prefixes(tree, good, bad, doomed, first.rows.size, bound_effort)
   max_work = search.work() + effort - bound_effort
   findings = shrinking.shrink(edit search, first, prefixes.size, effort - bound_effort)
 
   machine = findings.drafts[0].complete(tree.events)
-  if not machine.fits(good, bad) { panic("the machine doesn't fit the examples") }
+  if not machine.fits(good, bad, doomed) { panic("the machine doesn't fit the examples") }
 
   prove every sequence in bad { machine.walk(0, sequence) is not none } by {
     stays_on_table(machine, sequence)
   }
 
-  var suggestion = suggesting.suggest(machine, findings.drafts, good, bad)
+  var suggestion = suggesting.suggest(machine, findings.drafts, good, bad, doomed)
   if findings.has_one_fit() {
     larger = growing.larger_drafts(edit search, tree, machine, max_work)
-    suggestion = suggesting.suggest(machine, larger, good, bad)
+    suggestion = suggesting.suggest(machine, larger, good, bad, doomed)
   }
 
   advice: Advice = match suggestion {

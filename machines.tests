@@ -388,22 +388,113 @@ fn order_rule() -> Machine {
   )
 }
 
-test "answering the suggestions finds the rule for orders, even from no bad examples" {
-  good: List<Sequence> = [
-    ["create", "cancel"],
-    ["create", "pay", "ship"],
-    ["create", "add", "cancel"],
-    ["create", "add", "add", "pay", "ship"],
-  ]
+const good_orders: List<Sequence> = [
+  ["create", "cancel"],
+  ["create", "pay", "ship"],
+  ["create", "add", "cancel"],
+  ["create", "add", "add", "pay", "ship"],
+]
 
+test "answering the suggestions finds the rule for orders, even from no bad examples" {
   bad: List<Sequence> = [
     ["create"],
     ["pay", "ship"],
     ["create", "pay"],
     ["create", "pay", "cancel"],
   ]
-  start = each(Examples { good, bad }, Examples { good })
+  start = each(Examples { good: good_orders, bad }, Examples { good: good_orders })
   learned = answer_every_question(order_rule(), start, 999)
+  expect learned.advice is :only_fit and learned.machine.states.size == 5
+  expect shortest_disagreement(learned.machine, order_rule()) is none
+}
+
+test "a doomed example gets a dead end, and what follows it changes nothing" {
+  learned = learn([["a"]], [], doomed: [["b"]])
+  expect learned.minimality == :meets_bound
+  expect learned.machine.states
+    == [State { is_accepting: true, next: [0, 1] }, State { is_accepting: false, next: [1, 1] }]
+  expect learned.advice is :ask(suggestion)
+    and suggestion.rival.states.size == 3
+    and all_spelled(["", "aa", "ab"]).has(suggestion.sequence)
+  expect learn([["a"]], all_spelled(["b", "ba"]), doomed: all_spelled(["b", "bba"])) == learned
+}
+
+test "a doomed example says more than a bad one" {
+  good = all_spelled(["", "aa"])
+  learned = learn(good, [["a"]], doomed: all_spelled(["aaa"]))
+  expect learned.machine.states.map(state => state.next[0]) == [1, 2, 3, 3]
+  expect learned.machine.states.map(state => state.is_accepting) == [true, false, true, false]
+  expect learned.lower_bound() == 4 and learned.advice is :only_fit
+  expect learn(good, all_spelled(["a", "aaa"])).machine.states.size == 2
+}
+
+test "a good example that begins with a doomed one is reported apart from the other conflicts" {
+  good = all_spelled(["abc", "x", "abc", "a"])
+  _ = learn(good, [["x"]], doomed: all_spelled(["ab", "y", "a", "a"])) catch e {
+    expect e.conflicts == [Conflict { sequence: ["x"], good_index: 1, bad_index: 0 }]
+    expect e.doomed_conflicts == [
+      DoomedConflict { sequence: spelled("abc"), good_index: 0, doomed: ["a"], doomed_index: 2 },
+      DoomedConflict { sequence: ["a"], good_index: 3, doomed: ["a"], doomed_index: 2 },
+    ]
+
+    return
+  }
+
+  panic("a machine was built")
+}
+
+test "if the empty sequence is doomed, nothing is accepted" {
+  learned = learn([], [["a"]], doomed: [[]])
+  expect learned.machine == Machine.new(["a"], [State { is_accepting: false, next: [0] }])
+  expect learned.advice is :only_fit
+  expect learned.machine.explain(["a", "a"]) == :doomed(Doom { length: 0, alternatives: [] })
+}
+
+test "with no good examples, the start is the dead end, but a rival's needn't be" {
+  learned = learn([], [], doomed: [["a"]])
+  expect learned.machine.states.size == 1 and learned.minimality == :meets_bound
+  expect learned.advice is :ask(suggestion) and suggestion.sequence.is_empty()
+  expect learn([], [[]], doomed: [["a"]]).advice is :only_fit
+}
+
+test "it learns the rule for files from three doomed examples, and explains logs by it" {
+  learned = learn([[], ["open", "close"], ["open", "read", "close"]], [["open"]], doomed: [
+    ["read"],
+    ["close"],
+    ["open", "open"],
+  ])
+
+  machine = learned.machine
+  expect learned.minimality == :meets_bound and learned.extra_states() == 1
+  expect "{machine}" == """
+    state  verdict  close  open  read
+    0      accept   1      2     1
+    1      reject   1      1     1
+    2      reject   0      1     2
+    """
+  expect machine.explain(["open", "read", "close"]) == :accepted
+  expect machine.explain(["open", "read"]) == :unfinished(["close"])
+  expect machine.explain(["open", "close", "read", "open"])
+    == :doomed(Doom { length: 3, alternatives: ["open"] })
+  expect machine.explain(["open", "seek", "close"])
+    == :doomed(Doom { length: 2, alternatives: ["close", "read"] })
+}
+
+// Labels each suggestion as the rule explains it, and returns what's learned when the questions
+// end.
+fn explain_every_question(rule: Machine, take known: Examples, max_questions: Size) -> Learned {
+  for _ in 0..=max_questions {
+    learned = learn(known.good, known.bad, doomed: known.doomed)
+    :ask(suggestion) = learned.advice else return learned
+    expect not known.doomed.any(beginning => suggestion.sequence.starts_with(beginning))
+    known.add_explained(suggestion.sequence, rule)
+  }
+
+  panic("the questions didn't end")
+}
+
+test "saying where each suggestion went wrong finds the rule for orders in under 50 questions" {
+  learned = explain_every_question(order_rule(), Examples { good: good_orders }, 49)
   expect learned.advice is :only_fit and learned.machine.states.size == 5
   expect shortest_disagreement(learned.machine, order_rule()) is none
 }

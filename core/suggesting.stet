@@ -27,15 +27,17 @@ pub fn suggest(
   drafts: [Draft],
   good: [Sequence],
   bad: [Sequence],
+  doomed: [Sequence],
 ) -> Suggestion? {
   claim if result is some(found) {
-    found.rival.fits(good, bad) and is_shortest_disagreement(found.sequence, machine, found.rival)
+    found.rival.fits(good, bad, doomed)
+      and is_shortest_disagreement(found.sequence, machine, found.rival)
   }
 
   claim if result is some(found) { has_shape_of(found.rival, drafts, machine.events) }
 
   suggestion = try best_split(machine, candidates_from(drafts, machine))
-  if not suggestion.rival.fits(good, bad) { panic("the rival doesn't fit the examples") }
+  if not suggestion.rival.fits(good, bad, doomed) { panic("the rival doesn't fit the examples") }
   suggestion
 }
 
