@@ -1,9 +1,11 @@
 import random
 import ./core/helpers {
   Examples, Letter, all_spelled, every_fitting_machine, every_sequence, examples_of, labeled_by,
-  noisy_examples, random_machine, random_sequence, spelled, tiny_examples,
+  noisy_examples, random_machine, random_protocol, random_sequence, spelled, tiny_examples,
 }
-import ./core/plain_search { every_draft, every_rival_draft, examples_with_only_fit }
+import ./core/plain_search {
+  doomed_examples_with_only_fit, every_draft, every_rival_draft, examples_with_only_fit,
+}
 
 test "it learns to count to three, and that meets the bound" {
   learned = learn(all_spelled(["", "aaa"]), all_spelled(["a", "aa"]))
@@ -45,8 +47,8 @@ test "states are numbered along the examples' transitions, and not the filled-in
 }
 
 test "whatever the effort, no machine fits in a size that was ruled out" (seed: u64) {
-  examples = tiny_examples(seed)
-  best = learn(examples.good, examples.bad)
+  examples = each(tiny_examples(seed), tiny_examples(seed).with_doomed(seed))
+  best = learn(examples.good, examples.bad, doomed: examples.doomed)
   size = best.machine.states.size
   expect best.is_smallest()
   if size > 1 {
@@ -54,7 +56,7 @@ test "whatever the effort, no machine fits in a size that was ruled out" (seed: 
   }
 
   for effort in 0..3000 by 100 {
-    learned = learn(examples.good, examples.bad, effort)
+    learned = learn(examples.good, examples.bad, effort, examples.doomed)
     expect learned.lower_bound() <= learned.fewest_possible <= size <= learned.machine.states.size
     expect learned.is_smallest() == (learned.machine.states.size == learned.fewest_possible)
   }
@@ -204,8 +206,8 @@ fn has_rival_table(examples: Examples, machine: Machine, size: Size) -> Bool {
 }
 
 test "a machine is the only fit just when trying every table finds no other" (seed: u64) {
-  examples = tiny_examples(seed)
-  best = learn(examples.good, examples.bad)
+  examples = each(tiny_examples(seed), tiny_examples(seed).with_doomed(seed))
+  best = learn(examples.good, examples.bad, doomed: examples.doomed)
   size = best.machine.states.size
   if size > 3 { return }  // There would be a million tables to try.
 
@@ -216,7 +218,7 @@ test "a machine is the only fit just when trying every table finds no other" (se
   }
 
   for effort in 0..3000 by 100 {
-    learned = learn(examples.good, examples.bad, effort)
+    learned = learn(examples.good, examples.bad, effort, examples.doomed)
     if learned.rules_out_its_size() {
       expect learned.is_smallest() and not has_rival
     } else {
@@ -226,7 +228,7 @@ test "a machine is the only fit just when trying every table finds no other" (se
 }
 
 fn expect_the_plain_answer(examples: Examples) {
-  best = learn(examples.good, examples.bad)
+  best = learn(examples.good, examples.bad, doomed: examples.doomed)
   size = best.machine.states.size
   expect best.is_smallest() and every_draft(examples, size - 1).is_empty()
 
@@ -241,7 +243,7 @@ fn expect_the_plain_answer(examples: Examples) {
   }
 
   for effort in [0, 1000, 3000, 10_000, 30_000] {
-    learned = learn(examples.good, examples.bad, effort)
+    learned = learn(examples.good, examples.bad, effort, examples.doomed)
     expect learned.fewest_possible <= size <= learned.machine.states.size
     expect not learned.is_smallest() or learned.machine.states.size == size
     expect not learned.rules_out_its_size() or (is_only_fit and learned.machine == best.machine)
@@ -497,4 +499,54 @@ test "saying where each suggestion went wrong finds the rule for orders in under
   learned = explain_every_question(order_rule(), Examples { good: good_orders }, 49)
   expect learned.advice is :only_fit and learned.machine.states.size == 5
   expect shortest_disagreement(learned.machine, order_rule()) is none
+}
+
+test "with doomed examples, the smallest size and the rivals are those of a plain search" (
+  seed: u64,
+) {
+  expect_the_plain_answer(noisy_examples(seed, Size(seed % 50), 6).with_doomed(seed))
+  expect_the_plain_answer(doomed_examples_with_only_fit(seed).0)
+}
+
+test "whatever the effort, nothing that begins with a doomed example is accepted or suggested" (
+  seed: u64,
+) {
+  examples = noisy_examples(seed, Size(seed % 20), 5).with_doomed(seed)
+  learned = learn(examples.good, examples.bad, each(0, 300, 3000, default_effort), examples.doomed)
+  expect examples.are_fit_by(learned.machine)
+  :ask(suggestion) = learned.advice else return
+  expect examples.are_fit_by(suggestion.rival)
+  expect not examples.doomed.any(beginning => suggestion.sequence.starts_with(beginning))
+}
+
+test "order, repeats and examples that begin with a doomed one don't matter" (
+  seed: u64,
+  effort: u16,
+) {
+  examples = noisy_examples(seed, 30, 6).with_doomed(seed)
+  Examples { good, bad, doomed } = examples
+  endings = every_sequence(examples.events(), 2)
+  needless: List<Sequence> = doomed.flat_map(beginning => endings.map(ending => beginning + ending))
+  learned = learn(good, bad, effort, doomed)
+  expect learn(good, needless + bad, effort, doomed.reversed() + doomed) == learned
+  expect learn(good, bad, effort, needless.reversed()) == learned
+}
+
+test "an event gets a column even if it only occurs after a doomed beginning" {
+  machine = learn([[]], all_spelled(["ax"]), doomed: all_spelled(["a", "ay"])).machine
+  expect machine.events == ["a", "x", "y"]
+  expect machine.states.map(state => state.next) == [[1, 1, 1], [1, 1, 1]]
+}
+
+test "saying where each suggestion went wrong never leaves a machine that's one state short" (
+  seed: u64,
+) {
+  var rng = random.new(seed), start = Examples {}
+  hidden = random_protocol(edit rng, ["a", "b"], 5)
+  for sequence in every_sequence(hidden.events, 1) { start.add_explained(sequence, hidden) }
+  learned = explain_every_question(hidden, start, 200)
+  expect learned.advice is :only_fit
+  if shortest_disagreement(learned.machine, hidden) is not none {
+    expect learned.machine.states.size <= 3
+  }
 }
