@@ -2,28 +2,45 @@
 
 import machines { Sequence }
 
-// This stands in for the engineer, who can label a sequence but has no written rule.
-fn is_valid(sequence: [Text]) -> Bool {
+// The event at that index was wrong, whatever follows it.
+type Answer = valid | unfinished | wrong_at(Size)
+
+// This stands in for the engineer, who can judge a sequence but has no written rule.
+fn judge(sequence: [Text]) -> Answer {
   var is_open = false
-  for event in sequence {
-    if is_open == (event == "open") { return false }
+  for at, event in sequence {
+    if is_open == (event == "open") { return :wrong_at(at) }
     is_open = event != "close"
   }
 
-  not is_open
+  if is_open { :unfinished } else { :valid }
 }
 
 fn main() {
   var good: List<Sequence> = [[], ["open", "close"], ["open", "read", "close"]]
   var bad: List<Sequence> = [["open"], ["read"], ["open", "open", "close"], ["read", "close"]]
+  var doomed = List<Sequence>()
 
   var learned = machines.learn(good, bad)
   while learned.advice is :ask(suggestion) {
     sequence = suggestion.sequence
-    is_good = is_valid(sequence)
-    Console.print("Is \"{sequence.join(" ")}\" valid? {if is_good { "Yes" } else { "No" }}.")
-    if is_good { good.push(sequence) } else { bad.push(sequence) }
-    learned = machines.learn(good, bad)
+    question = "Is \"{sequence.join(" ")}\" valid?"
+    match judge(sequence) {
+      :valid => {
+        Console.print("{question} Yes.")
+        good.push(sequence)
+      }
+      :unfinished => {
+        Console.print("{question} No, it's unfinished.")
+        bad.push(sequence)
+      }
+      :wrong_at(at) => {
+        Console.print("{question} No, it goes wrong at step {at + 1}.")
+        doomed.push(sequence[..=at])
+      }
+    }
+
+    learned = machines.learn(good, bad, doomed: doomed)
   }
 
   Console.print("\n{learned.machine}\n")
