@@ -41,8 +41,48 @@ fn explain_long_logs() {
   }
 }
 
+// Each log of a protocol is labeled by how that explains it. Its last state is a dead end.
+fn learn_from_doomed_logs() {
+  var states = copy hidden_machine(20, 10).states
+  states[19] = State { is_accepting: false, next: List.filled(10, 19) }
+  hidden = Machine.new(hidden_machine(20, 10).events, states)
+  var rng = random.new(2)
+  var good = List<Sequence>()
+  var bad = List<Sequence>()
+  var doomed = List<Sequence>()
+  for _ in 0..200_000 {
+    log: Sequence = List.filled_by(rng.between(0, 10), _ => hidden.events[rng.below(10)])
+    match hidden.explain(log) {
+      :accepted => good.push(log)
+      :unfinished(_) => bad.push(log)
+      :doomed(doom) => doomed.push(log[..doom.length])
+    }
+  }
+
+  learned = machines.learn(good, bad, doomed: doomed)
+  if not learned.is_smallest()
+      or machines.shortest_disagreement(learned.machine, hidden) is not none {
+    panic("many explained logs should give back the protocol")
+  }
+}
+
+fn learn_from_long_doomed_logs() {
+  ticks = List<Text>.filled(1_000_000, "tick")
+  learned = machines.learn([ticks], [], doomed: [ticks + ["crash"]])
+  if learned.machine.states.size != 2 { panic("a crash should lead to a dead end") }
+
+  _ = machines.learn([ticks + ["tick"]], [], doomed: [ticks]) catch e {
+    if e.doomed_conflicts.size == 1 { return }
+    panic("the conflict should be listed once")
+  }
+
+  panic("a good log began with a doomed one")
+}
+
 fn main() {
   explain_long_logs()
+  learn_from_doomed_logs()
+  learn_from_long_doomed_logs()
 
   hidden = hidden_machine(20, 10)
   many = learn_from(hidden, 200_000, 10)
