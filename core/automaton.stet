@@ -1,6 +1,6 @@
 // A deterministic finite automaton, kept as a transition table.
 
-part explaining
+part automaton_proof, explaining
 
 import json
 import unicode

@@ -7,7 +7,7 @@
 part compare_proof
 
 import graph
-import ./automaton { Machine, Sequence }
+import ./automaton { Machine, Sequence, first_step }
 
 // A state of each machine.
 data Pair { left: Size?, right: Size? }

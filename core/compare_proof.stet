@@ -96,14 +96,6 @@ proof fn agree_so_far(
   first_step(b, visit.pair.right, ending)
 }
 
-proof fn first_step(machine: Machine, from: Size?, sequence: [Text]) {
-  require sequence.size > 0
-  claim machine.walk(from, sequence)
-    == machine.walk(machine.target(from, sequence[0]), sequence[1..])
-
-  if sequence.size > 1 { first_step(machine, from, sequence[..sequence.size - 1]) }
-}
-
 spec fn path(events: [Text], queue: [Visit], at: Int) -> [Text] {
   decreases at
 

@@ -16,18 +16,57 @@ pub data Doom {
 
 // Takes one pass over the table, and one over the sequence.
 pub fn Machine.explain(self, sequence: [Text]) -> Explanation {
+  claim (result is :accepted) == @accepts(sequence)
+  claim if result is :unfinished(ending) { @is_shortest_ending(@walk(0, sequence), ending) }
+  claim if result is :doomed(doom) {
+    doom.length <= sequence.size
+      and @dooms(sequence[..doom.length])
+      and every shorter in 0..doom.length { not @dooms(sequence[..shorter]) }
+  }
+
+  claim if result is :doomed(doom) {
+    every other: Sequence {
+      if sequence[..doom.length].is_prefix_of(other) { not @accepts(other) }
+    }
+  }
+
+  claim if result is :doomed(doom) and doom.length == 0 { doom.alternatives.is_empty() }
+  claim if result is :doomed(doom) and doom.length > 0 {
+    @are_safe_events(@walk(0, sequence[..doom.length - 1]), doom.alternatives)
+  }
+
   distances = @distances()
-  if distances[0] is none { return :doomed(Doom { length: 0, alternatives: [] }) }
+  proof dead_has_no_distance(self, distances, 0)
+  if distances[0] is none {
+    proof rejects_all_after(self, sequence, 0)
+    return :doomed(Doom { length: 0, alternatives: [] })
+  }
 
   var state: Size = 0
   for at, event in sequence {
+    invariant @walk(0, sequence[..at]) == state
+      and state < @states.size
+      and distances[state] is not none
+    invariant every length in 0..=at { not @dooms(sequence[..length]) }
+
     state = @safe_step(state, event, distances) else {
-      alternatives = @events.filter(other => @safe_step(state, other, distances) is not none)
-      return :doomed(Doom { length: at + 1, alternatives })
+      proof rejects_all_after(self, sequence, at + 1)
+      return :doomed(Doom { length: at + 1, alternatives: @safe_events(state, distances) })
     }
   }
 
   if @states[state].is_accepting { :accepted } else { :unfinished(@ending(state, distances)) }
+}
+
+pub spec fn Machine.is_shortest_ending(self, from: Size?, ending: [Text]) -> Bool {
+  @is_accepting(@walk(from, ending)) and every other: Sequence {
+    if other.size < ending.size { not @is_accepting(@walk(from, other)) }
+  }
+}
+
+// Whether these are just the events that don't lead from there to a dead state, in their order.
+pub spec fn Machine.are_safe_events(self, from: Size?, events: [Text]) -> Bool {
+  events == @events.filter(event => not @is_dead(@target(from, event)))
 }
 
 fn Machine.dooms_all(self, beginnings: [Sequence]) -> Bool {
@@ -35,6 +74,12 @@ fn Machine.dooms_all(self, beginnings: [Sequence]) -> Bool {
 
   if beginnings.is_empty() { return true }  // That saves a pass over the table.
   distances = @distances()
+  prove every state: Size? {
+    @is_dead(state) != (state is some(at) and at < distances.size and distances[at] is not none)
+  } by {
+    dead_has_no_distance(self, distances, state)
+  }
+
   beginnings.all(
     beginning => not (@state_after(beginning) is some(end) and distances[end] is not none)
   )
@@ -42,19 +87,46 @@ fn Machine.dooms_all(self, beginnings: [Sequence]) -> Bool {
 
 // Returns none if nothing can be accepted after that step.
 fn Machine.safe_step(self, state: Size, event: Str, distances: Distances) -> Size? {
+  proved require are_distances(distances, self)
+  claim (result is none) == @is_dead(@target(state, event))
+  claim if result is some(target) {
+    @target(state, event) == target and distances[target] is not none
+  }
+
+  proof dead_has_no_distance(self, distances, @target(state, event))
   target = try @step(state, event)
   if distances[target] is none { none } else { target }
 }
 
+fn Machine.safe_events(self, state: Size, distances: Distances) -> List<Text> {
+  proved require are_distances(distances, self)
+  claim @are_safe_events(state, result)
+
+  @events.filter(event => @safe_step(state, event, distances) is not none)
+}
+
 // Always takes the first column that leads closer to an accepting state.
 fn Machine.ending(self, from: Size, distances: Distances) -> Sequence {
+  proved require are_distances(distances, self)
+  claim @is_shortest_ending(from, result)
+
   length = distances[from] else panic("the state can be finished")
   var ending = List<Text>(), state = from
   for left in reverse 0..length {
+    invariant @walk(from, ending) == state and state < @states.size and distances[state] == left
+    invariant ending.size == length - left
+
     next = @states[state].next
     column = next.find_where(target => distances[target] == left) else panic("some step is closer")
+    proof column_leads(self, state, column)
     ending.push(@events[column])
     state = next[column]
+  }
+
+  prove every other: Sequence {
+    if other.size < length { not @is_accepting(@walk(from, other)) }
+  } by {
+    no_ending_is_shorter(self, distances, from, other)
   }
 
   ending
@@ -65,37 +137,90 @@ type Distances = List<Size?>
 
 // Searches breadth first, backward from the accepting states.
 fn Machine.distances(self) -> Distances {
+  claim are_distances(result, self)
+
   sources = @sources()
-  var distances = Distances.filled(@states.size, none), queue = List<Size>()
+  var distances = Distances.filled(@states.size, none), level = List<Size>()
   for state, row in @states {
+    invariant distances.size == @states.size and is_level(level, distances, 0)
+    invariant every at in 0..@states.size {
+      distances[at] == if at < state and @states[at].is_accepting { some(0) } else { none }
+    }
+
     if row.is_accepting {
       distances[state] = 0
-      queue.push(state)
+      level.push(state)
     }
   }
 
-  var at: Size = 0
-  while at < queue.size {
-    target = queue[at]
-    distance = distances[target] else panic("a queued state has a distance")
-    for source in sources[target] {
-      if distances[source] is none {
-        distances[source] = distance + 1
-        queue.push(source)
+  var distance: Size = 0
+  while not level.is_empty() {
+    invariant are_reachable(distances, self) and is_level(level, distances, distance)
+    invariant every target, known in distances {
+      if known is some(steps) and steps < distance {
+        are_within(distances, sources[target], steps + 1)
       }
     }
 
-    at += 1
+    distance += 1
+    level = @next_level(level, sources, distance, edit distances)
   }
 
   distances
 }
 
+// Gives that distance to each state that has none, and has a transition into the level.
+fn Machine.next_level(
+  self,
+  level: [Size],
+  sources: [List<Size>],
+  distance: Size,
+  edit distances: Distances,
+) -> List<Size> {
+  proved require are_sources(sources, self), are_reachable(distances, self)
+  proved require distance >= 1, is_level(level, distances, distance - 1)
+  claim are_reachable(distances, self) and is_level(result, distances, distance)
+  claim only_adds(old distances, distances, distance)
+  claim every target in level { are_within(distances, sources[target], distance) }
+
+  var next = List<Size>()
+  for done, target in level {
+    invariant are_reachable(distances, self) and is_level(next, distances, distance)
+    invariant only_adds(old distances, distances, distance)
+    invariant every earlier in level[..done] { are_within(distances, sources[earlier], distance) }
+
+    for at, source in sources[target] {
+      invariant are_reachable(distances, self) and is_level(next, distances, distance)
+      invariant only_adds(old distances, distances, distance)
+      invariant every earlier in level[..done] { are_within(distances, sources[earlier], distance) }
+      invariant are_within(distances, sources[target][..at], distance)
+
+      if distances[source] is none {
+        distances[source] = distance
+        next.push(source)
+      }
+    }
+  }
+
+  next
+}
+
 // For each state, the states that have a transition to it.
 fn Machine.sources(self) -> List<List<Size>> {
+  claim are_sources(result, self)
+
   var sources = List<List<Size>>.filled(@states.size, [])
   for state, row in @states {
-    for target in row.next { sources[target].push(state) }
+    invariant are_real_sources(sources, self)
+    invariant every earlier in 0..state { is_source_of(earlier, @states[earlier].next, sources) }
+
+    for column, target in row.next {
+      invariant are_real_sources(sources, self)
+      invariant every earlier in 0..state { is_source_of(earlier, @states[earlier].next, sources) }
+      invariant is_source_of(state, row.next[..column], sources)
+
+      sources[target].push(state)
+    }
   }
 
   sources
