@@ -12,7 +12,8 @@ import ./core/prefix_tree { PrefixTree }
 import ./core/search { Search }
 import ./core/shrinking
 import ./core/solutions {
-  are_the_events, is_lower_bound, is_only_solution, is_solution, stays_on_table,
+  are_the_events, fit_rejects_all_doomed, is_lower_bound, is_only_solution, is_solution,
+  rejects_all_doomed, stays_on_table,
 }
 import ./core/suggesting
 
@@ -78,16 +79,17 @@ pub fn learn(
     every sequence in bad { not result.machine.accepts(sequence) }
   }
 
-  claim if succeeds { are_the_events(result.machine.events, good, bad) }
-  claim if succeeds { is_solution(result.machine, good, bad) }
+  claim if succeeds { rejects_all_doomed(result.machine, doomed) }
+  claim if succeeds { are_the_events(result.machine.events, good, bad, doomed) }
+  claim if succeeds { is_solution(result.machine, good, bad, doomed) }
   claim if succeeds {
-    lower_bound.are_separate(result.separate_prefixes, good, bad)
+    lower_bound.are_separate(result.separate_prefixes, good, bad, doomed)
   }
 
-  claim if succeeds { is_lower_bound(result.lower_bound(), good, bad) }
-  claim if succeeds { is_lower_bound(result.fewest_possible, good, bad) }
+  claim if succeeds { is_lower_bound(result.lower_bound(), good, bad, doomed) }
+  claim if succeeds { is_lower_bound(result.fewest_possible, good, bad, doomed) }
   claim if succeeds and result.is_smallest() {
-    is_lower_bound(result.machine.states.size, good, bad)
+    is_lower_bound(result.machine.states.size, good, bad, doomed)
   }
 
   claim if succeeds {
@@ -99,11 +101,11 @@ pub fn learn(
   }
 
   claim if succeeds and result.advice is :only_fit {
-    result.is_smallest() and is_only_solution(result.machine, good, bad)
+    result.is_smallest() and is_only_solution(result.machine, good, bad, doomed)
   }
 
   claim if succeeds and result.advice is :ask(suggestion) {
-    suggestion.rival.fits(good, bad, doomed)
+    suggestion.rival.is_fit(good, bad, doomed)
       and compare.is_shortest_disagreement(suggestion.sequence, result.machine, suggestion.rival)
   }
 
@@ -115,12 +117,18 @@ pub fn learn(
     suggestion.rival.states.size == result.machine.states.size
       or (suggestion.rival.states.size == result.machine.states.size + 1
         and result.is_smallest()
-        and is_only_solution(result.machine, good, bad))
+        and is_only_solution(result.machine, good, bad, doomed))
+  }
+
+  claim if succeeds and result.advice is :ask(suggestion) {
+    rejects_all_doomed(suggestion.rival, doomed)
   }
 
   // Nobody is asked to label a sequence again.
   claim if succeeds and result.advice is :ask(suggestion) {
-    not good.has(suggestion.sequence) and not bad.has(suggestion.sequence)
+    not good.has(suggestion.sequence)
+      and not bad.has(suggestion.sequence)
+      and not begins_with_any(suggestion.sequence, doomed)
   }
 
   examples.check_labels(good, bad, doomed)
@@ -141,11 +149,19 @@ pub fn learn(
     stays_on_table(machine, sequence)
   }
 
+  prove every sequence in doomed { machine.walk(0, sequence) is not none } by {
+    stays_on_table(machine, sequence)
+  }
+
+  proof fit_rejects_all_doomed(machine, good, bad, doomed)
+
   var suggestion = suggesting.suggest(machine, findings.drafts, good, bad, doomed)
   if findings.has_one_fit() {
     larger = growing.larger_drafts(edit search, tree, machine, max_work)
     suggestion = suggesting.suggest(machine, larger, good, bad, doomed)
   }
+
+  proof if suggestion is some(found) { fit_rejects_all_doomed(found.rival, good, bad, doomed) }
 
   advice: Advice = match suggestion {
     some(found) => :ask(found)

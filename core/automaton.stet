@@ -141,14 +141,17 @@ pub spec fn Machine.dooms(self, beginning: [Text]) -> Bool { @is_dead(@walk(0, b
 // Whether it accepts the good examples, and rejects the bad ones and everything that begins with a
 // doomed one.
 pub fn Machine.fits(self, good: [Sequence], bad: [Sequence], doomed: [Sequence] = []) -> Bool {
-  claim result
-    == (every sequence in good { @accepts(sequence) }
-      and not any sequence in bad { @accepts(sequence) }
-      and every sequence in doomed { @dooms(sequence) })
+  claim result == @is_fit(good, bad, doomed)
 
   good.all(sequence => @accepts(sequence))
     and bad.all(sequence => not @accepts(sequence))
     and @dooms_all(doomed)
+}
+
+pub spec fn Machine.is_fit(self, good: [Sequence], bad: [Sequence], doomed: [Sequence]) -> Bool {
+  every sequence in good { @accepts(sequence) }
+    and every sequence in bad { not @accepts(sequence) }
+    and every sequence in doomed { @dooms(sequence) }
 }
 
 // Shows the transition table, with a row for each state and a column for each event.

@@ -3,6 +3,7 @@
 part drafts_proof
 
 import ./automaton { Machine, Sequence, State }
+import ./dead_ends { lumped, lumped_target, lumping_keeps_step, lumping_keeps_verdict }
 import ./prefix_tree { Label, gives_label }
 import ./solutions { agrees_with, is_made_of }
 
@@ -12,7 +13,7 @@ pub data Row { label: Label, next: List<Size?> }
 // Every way of filling in the blanks fits the examples.
 pub data Draft { rows: List<Row> }
 
-// The state of a machine that each row of a draft stands for.
+// The state of a machine that each row of a draft stands for, counting its dead states as one.
 pub spec data Pairing { states: List<Size?> }
 
 // Whether the machine does all that the draft says, whatever it does in the blanks.
@@ -42,7 +43,7 @@ pub spec fn Row.is_paired(
       if next is some(target) {
         target < states.size
           and event < events.size
-          and machine.target(states[at], events[event]) == states[target]
+          and lumped_target(machine, states[at], events[event]) == states[target]
       }
     }
 }

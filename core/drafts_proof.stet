@@ -24,6 +24,7 @@ proof fn described_agrees(draft: Draft, machine: Machine, other: Machine) {
     }
   } by {
     stay_paired(draft, machine, other, pairing, sequence)
+    lumping_keeps_verdict(other, other.walk(0, sequence))
   }
 }
 
@@ -38,9 +39,14 @@ proof fn stay_paired(
   require is_made_of(sequence, machine.events)
   claim machine.walk(0, sequence) is some(at)
     and at < pairing.states.size
-    and other.walk(0, sequence) == pairing.states[at]
+    and lumped(other, other.walk(0, sequence)) == pairing.states[at]
 
   if sequence.size > 0 {
     stay_paired(draft, machine, other, pairing, sequence[..sequence.size - 1])
+    lumping_keeps_step(
+      other,
+      other.walk(0, sequence[..sequence.size - 1]),
+      sequence[sequence.size - 1],
+    )
   }
 }

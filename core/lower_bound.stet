@@ -4,7 +4,7 @@
 
 part lower_bound_proof
 
-import ./automaton { Machine, Sequence }
+import ./automaton { Machine, Sequence, stays_doomed, walk_on }
 import ./prefix_tree { PrefixTree, clashes }
 import ./solutions { is_lower_bound, is_solution }
 
@@ -23,8 +23,8 @@ pub fn separate_prefixes(
   enough: Size,
   effort: Size,
 ) -> List<Sequence> {
-  claim are_separate(result, good, bad)
-  claim is_lower_bound(result.size, good, bad)
+  claim are_separate(result, good, bad, doomed)
+  claim is_lower_bound(result.size, good, bad, doomed)
 
   var finder = Finder {}
   nodes = finder.separate_nodes(tree, enough, effort)
@@ -33,7 +33,7 @@ pub fn separate_prefixes(
   // Each pair is confirmed in the examples themselves, so the bound doesn't rest on the tree.
   for i in 0..nodes.size {
     for j in 0..i {
-      invariant every k in 0..j { is_separated(prefixes[i], prefixes[k], good, bad) }
+      invariant every k in 0..j { is_separated(prefixes[i], prefixes[k], good, bad, doomed) }
 
       witness = finder.witness(tree, nodes[i], nodes[j]) else panic("the nodes were separate")
       is_confirmed = if witness.is_doomed {
@@ -46,7 +46,7 @@ pub fn separate_prefixes(
     }
   }
 
-  proof each_needs_a_state(prefixes, good, bad)
+  proof each_needs_a_state(prefixes, good, bad, doomed)
   prefixes
 }
 
@@ -72,21 +72,34 @@ fn separates_by_doom(good: [Text], doomed: [Text], a: [Text], b: [Text]) -> Bool
   ending_dooms(good, a, doomed, b) or ending_dooms(good, b, doomed, a)
 }
 
+// The tree ends at a doomed example, so `other` is never longer than that.
 fn ending_dooms(good: [Text], good_prefix: [Text], doomed: [Text], other: [Text]) -> Bool {
-  ending = good.strip_prefix(good_prefix) else return false
-  other.starts_with(doomed)
-    or (doomed.strip_prefix(other) is some(rest) and ending.starts_with(rest))
+  good.strip_prefix(good_prefix) is some(ending)
+    and doomed.strip_prefix(other) is some(rest)
+    and ending.starts_with(rest)
 }
 
-spec fn is_separated(a: [Text], b: [Text], good: [Sequence], bad: [Sequence]) -> Bool {
+spec fn is_separated(
+  a: [Text],
+  b: [Text],
+  good: [Sequence],
+  bad: [Sequence],
+  doomed: [Sequence],
+) -> Bool {
   any accepted in good {
-    any rejected in bad { separates(accepted, rejected, a, b) }
+    (any rejected in bad { separates(accepted, rejected, a, b) })
+      or any beginning in doomed { separates_by_doom(accepted, beginning, a, b) }
   }
 }
 
-pub spec fn are_separate(prefixes: [Sequence], good: [Sequence], bad: [Sequence]) -> Bool {
+pub spec fn are_separate(
+  prefixes: [Sequence],
+  good: [Sequence],
+  bad: [Sequence],
+  doomed: [Sequence],
+) -> Bool {
   every i in 0..prefixes.size {
-    every j in 0..i { is_separated(prefixes[i], prefixes[j], good, bad) }
+    every j in 0..i { is_separated(prefixes[i], prefixes[j], good, bad, doomed) }
   }
 }
 

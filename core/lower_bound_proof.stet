@@ -2,14 +2,19 @@
 
 part of lower_bound
 
-proof fn each_needs_a_state(prefixes: [Sequence], good: [Sequence], bad: [Sequence]) {
-  require are_separate(prefixes, good, bad)
-  claim is_lower_bound(prefixes.size, good, bad)
+proof fn each_needs_a_state(
+  prefixes: [Sequence],
+  good: [Sequence],
+  bad: [Sequence],
+  doomed: [Sequence],
+) {
+  require are_separate(prefixes, good, bad, doomed)
+  claim is_lower_bound(prefixes.size, good, bad, doomed)
 
   prove every machine: Machine {
-    if is_solution(machine, good, bad) { machine.states.size >= prefixes.size }
+    if is_solution(machine, good, bad, doomed) { machine.states.size >= prefixes.size }
   } by {
-    has_enough_states(machine, prefixes, good, bad)
+    has_enough_states(machine, prefixes, good, bad, doomed)
   }
 }
 
@@ -18,15 +23,16 @@ proof fn has_enough_states(
   prefixes: [Sequence],
   good: [Sequence],
   bad: [Sequence],
+  doomed: [Sequence],
 ) {
-  require are_separate(prefixes, good, bad), is_solution(machine, good, bad)
+  require are_separate(prefixes, good, bad, doomed), is_solution(machine, good, bad, doomed)
   claim machine.states.size >= prefixes.size
 
   if prefixes.size <= 1 { return }
   prove every i in 0..prefixes.size {
     every j in 0..i { lead_apart(machine, prefixes[i], prefixes[j]) }
   } by {
-    separated_lead_apart(machine, prefixes[i], prefixes[j], good, bad)
+    separated_lead_apart(machine, prefixes[i], prefixes[j], good, bad, doomed)
   }
 
   pigeonhole_in_range(prefixes, prefix => machine.walk(0, prefix) else -1, 0, machine.states.size)
@@ -46,8 +52,9 @@ proof fn separated_lead_apart(
   b: [Text],
   good: [Sequence],
   bad: [Sequence],
+  doomed: [Sequence],
 ) {
-  require is_separated(a, b, good, bad), is_solution(machine, good, bad)
+  require is_separated(a, b, good, bad, doomed), is_solution(machine, good, bad, doomed)
   claim lead_apart(machine, a, b)
 
   prove every accepted in good {
@@ -61,6 +68,38 @@ proof fn separated_lead_apart(
       ending_leads_apart(machine, accepted, b, rejected, a)
     }
   }
+
+  prove every accepted in good {
+    every beginning in doomed {
+      if separates_by_doom(accepted, beginning, a, b) { lead_apart(machine, a, b) }
+    }
+  } by {
+    if ending_dooms(accepted, a, beginning, b) {
+      doom_leads_apart(machine, accepted, a, beginning, b)
+    } else {
+      doom_leads_apart(machine, accepted, b, beginning, a)
+    }
+  }
+}
+
+proof fn doom_leads_apart(
+  machine: Machine,
+  accepted: [Text],
+  a: [Text],
+  doomed: [Text],
+  b: [Text],
+) {
+  require ending_dooms(accepted, a, doomed, b), machine.walk(0, doomed) is not none
+  require machine.is_accepting(machine.walk(0, accepted)), machine.dooms(doomed)
+  claim lead_apart(machine, a, b)
+
+  ending = accepted[a.size..]
+  prove accepted[..a.size] == a and doomed[..b.size] == b
+  prove doomed.is_prefix_of(b + ending)
+  walk_in_two(machine, accepted, a.size)
+  walk_in_two(machine, doomed, b.size)
+  walk_on(machine, 0, b, ending)
+  stays_doomed(machine, doomed, b + ending)
 }
 
 proof fn ending_leads_apart(

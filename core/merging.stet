@@ -11,6 +11,7 @@
 part merging_proof
 
 import ./automaton { Machine }
+import ./dead_ends { dead_end_of, lumped_target }
 import ./drafts { Draft, Pairing, Row }
 import ./prefix_tree { Label, Placement, PrefixTree, clashes, gives_label }
 
@@ -70,9 +71,12 @@ pub spec fn Snapshot.follows(self, earlier: Snapshot) -> Bool {
 pub spec fn Snapshot.allows(self, machine: Machine) -> Bool {
   opaque
 
-  @tree.is_solved_by(machine) and are_right(@nodes, @tree, machine) and every j in 0..@states.size {
-    every i in 0..j { not @tree.joins(machine, @states[i], @states[j]) }
-  }
+  @tree.is_solved_by(machine)
+    and are_right(@nodes, @tree, machine)
+    and are_marked(@nodes, @states)
+    and every j in 0..@states.size {
+      every i in 0..j { not @tree.joins(machine, @states[i], @states[j]) }
+    }
 }
 
 pub fn Merger.new(tree: PrefixTree) -> Merger {
@@ -206,6 +210,7 @@ pub fn Merger.merge(edit self, node: u32, state: u32) -> Size? {
   var evidence: Size = 0
   while @pending.pop() is some((from, into)) {
     invariant rewound(@nodes, @undo_log, old @undo_log.size) == old @nodes
+    invariant has_same_states(@nodes, old @nodes)
     invariant every machine: Machine {
       if (old self).snapshot().allows(machine) and @tree.joins(machine, node, state) {
         @is_on_course(machine)
@@ -220,7 +225,7 @@ pub fn Merger.merge(edit self, node: u32, state: u32) -> Size? {
     if absorbed.label == :doomed or label == :doomed {
       if absorbed.is_state and @nodes[into].is_state and from != into { return none }
       if absorbed.label != :unlabeled and label != :unlabeled { evidence += 1 }
-      @doom_both(from, into)
+      @doom_both(from, into, proof_only(old @undo_log.size))
       continue
     }
 
@@ -240,7 +245,16 @@ pub fn Merger.merge(edit self, node: u32, state: u32) -> Size? {
 
 // One of the nodes is doomed. A dead end is never left, so all that follows the other is queued to
 // merge with it too.
-fn Merger.doom_both(edit self, from: u32, into: u32) {
+fn Merger.doom_both(edit self, from: u32, into: u32, log_size: ProofOnly<Int>) {
+  proved require 0 <= log_size <= @undo_log.size
+  claim (old @undo_log).is_prefix_of(@undo_log) and has_same_states(@nodes, old @nodes)
+  claim rewound(@nodes, @undo_log, log_size) == rewound(old @nodes, old @undo_log, log_size)
+  claim every machine: Machine {
+    if (old self).is_on_course(machine) and are_dead(from, into, @tree, machine) {
+      @is_on_course(machine)
+    }
+  }
+
   var edge = @nodes[from].first_edge
   if @nodes[into].label != :doomed {
     edge = @nodes[into].first_edge
@@ -249,6 +263,12 @@ fn Merger.doom_both(edit self, from: u32, into: u32) {
   }
 
   while edge != 0 {
+    invariant every machine: Machine {
+      if (old self).is_on_course(machine) and are_dead(from, into, @tree, machine) {
+        @is_on_course(machine) and leaves(edge, into, @tree, machine)
+      }
+    }
+
     @pending.push((@nodes[edge].target, into))
     edge = @nodes[edge].next_edge
     @work += 1
@@ -259,7 +279,7 @@ fn Merger.doom_both(edit self, from: u32, into: u32) {
 // targets are queued to merge instead.
 inline fn Merger.hand_over_edges(edit self, first_edge: u32, into: u32, log_size: ProofOnly<Int>) {
   proved require 0 <= log_size < @undo_log.size and @undo_log[@undo_log.size - 1].0 == into
-  claim (old @undo_log).is_prefix_of(@undo_log)
+  claim (old @undo_log).is_prefix_of(@undo_log) and has_same_states(@nodes, old @nodes)
   claim rewound(@nodes, @undo_log, log_size) == rewound(old @nodes, old @undo_log, log_size)
   claim every machine: Machine {
     if (old self).is_on_course(machine) and leaves(first_edge, into, @tree, machine) {
@@ -269,6 +289,7 @@ inline fn Merger.hand_over_edges(edit self, first_edge: u32, into: u32, log_size
 
   var edge = first_edge
   while edge != 0 {
+    invariant has_same_states(@nodes, old @nodes)
     invariant every machine: Machine {
       if (old self).is_on_course(machine) and leaves(first_edge, into, @tree, machine) {
         @is_on_course(machine) and leaves(edge, into, @tree, machine)
@@ -316,6 +337,7 @@ inline fn Merger.follow(edit self, from: u32, event: u32) -> u32? {
 // The frontier has to be empty. States are numbered breadth first, so a machine gets the same
 // numbers however it was found.
 pub fn Merger.draft(self, event_count: Size) -> Draft {
+  proved require event_count == @snapshot().tree.events.size
   claim every machine: Machine {
     if @snapshot().allows(machine) { result.describes(machine, @tree.events) }
   }

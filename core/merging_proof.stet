@@ -83,7 +83,26 @@ spec fn leaves(edge: Int, node: Int, tree: PrefixTree, machine: Machine) -> Bool
 
 spec fn leads(from: Int, event: Int, to: Int, tree: PrefixTree, machine: Machine) -> Bool {
   tree.events.get(event) is some(name)
-    and machine.target(tree.state_of(machine, from), name) == tree.state_of(machine, to)
+    and lumped_target(machine, tree.state_of(machine, from), name) == tree.state_of(machine, to)
+}
+
+spec fn are_marked(nodes: [Node], states: [u32]) -> Bool {
+  every at, node in nodes {
+    if node.is_state {
+      any state in states { state == at }
+    }
+  }
+}
+
+spec fn has_same_states(nodes: [Node], before: [Node]) -> Bool {
+  nodes.size == before.size and every at, node in nodes { node.is_state == before[at].is_state }
+}
+
+spec fn are_dead(a: u32, b: u32, tree: PrefixTree, machine: Machine) -> Bool {
+  tree.is_solved_by(machine)
+    and tree.joins(machine, a, b)
+    and tree.state_of(machine, a) == dead_end_of(machine)
+    and not machine.is_accepting(dead_end_of(machine))
 }
 
 // Partway through a merge, the machine also joins each pair that's still to merge.

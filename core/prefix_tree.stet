@@ -2,7 +2,11 @@
 
 part prefix_tree_proof
 
-import ./automaton { Machine, Sequence }
+import ./automaton { Machine, Sequence, stays_dead }
+import ./dead_ends {
+  dead_end_is_never_left, dead_end_of, lumped, lumped_target, lumping_keeps_step,
+  lumping_keeps_verdict,
+}
 import ./solutions { are_the_events, is_made_of, is_solution, occurs_in, stays_on_table }
 
 pub type Label = unlabeled | good | bad | doomed
@@ -31,11 +35,11 @@ pub type PrefixTree {
   prefixes: ProofOnly<List<Sequence>>,
 }
 
-// The state that a machine is in after a node's prefix.
+// The state that a machine is in after a node's prefix, counting its dead states as one.
 pub spec fn PrefixTree.state_of(self, machine: Machine, node: Int) -> Size? {
   opaque
 
-  machine.walk(0, @prefixes.get(node) else [])
+  lumped(machine, machine.walk(0, @prefixes.get(node) else []))
 }
 
 // The state that it's in one event earlier.
@@ -56,6 +60,9 @@ pub spec fn PrefixTree.is_solved_by(self, machine: Machine) -> Bool {
       @state_of(machine, node) is some(state) and state < machine.states.size
     }
     and every at, node in @nodes { @is_right_at(machine, at, node) }
+    and every event in @events {
+      lumped_target(machine, dead_end_of(machine), event) == dead_end_of(machine)
+    }
 }
 
 pub spec fn PrefixTree.is_right_at(self, machine: Machine, at: Int, node: Node) -> Bool {
@@ -68,20 +75,21 @@ pub spec fn PrefixTree.is_right_at(self, machine: Machine, at: Int, node: Node) 
 
 pub spec fn PrefixTree.arrives_by(self, machine: Machine, node: Int, event: Int) -> Bool {
   @events.get(event) is some(name)
-    and machine.target(@source_of(machine, node), name) == @state_of(machine, node)
+    and lumped_target(machine, @source_of(machine, node), name) == @state_of(machine, node)
 }
 
 pub spec fn gives_label(machine: Machine, state: Size?, label: Label) -> Bool {
-  label == :unlabeled or machine.is_accepting(state) == (label == :good)
+  (label == :unlabeled or machine.is_accepting(state) == (label == :good))
+    and (label != :doomed or state == dead_end_of(machine))
 }
 
 data Example { events: List<u32>, label: Label, index: u32 }
 
 // No sequence may be labeled both ways.
 pub fn PrefixTree.new(good: [Sequence], bad: [Sequence], doomed: [Sequence] = []) -> PrefixTree {
-  claim are_the_events(result.events, good, bad)
+  claim are_the_events(result.events, good, bad, doomed)
   claim every machine: Machine {
-    if is_solution(machine, good, bad) { result.is_solved_by(machine) }
+    if is_solution(machine, good, bad, doomed) { result.is_solved_by(machine) }
   }
 
   events = sorted_events(good, bad, doomed)
@@ -110,7 +118,7 @@ pub fn PrefixTree.new(good: [Sequence], bad: [Sequence], doomed: [Sequence] = []
   }
 
   prove every machine: Machine {
-    if is_solution(machine, good, bad) { tree.is_solved_by(machine) }
+    if is_solution(machine, good, bad, doomed) { tree.is_solved_by(machine) }
   } by {
     solves_the_tree(machine, tree, good, bad, doomed)
   }
@@ -119,7 +127,7 @@ pub fn PrefixTree.new(good: [Sequence], bad: [Sequence], doomed: [Sequence] = []
 }
 
 fn sorted_events(good: [Sequence], bad: [Sequence], doomed: [Sequence]) -> List<Text> {
-  claim are_the_events(result, good, bad)
+  claim are_the_events(result, good, bad, doomed)
 
   var names = Set<Text>()
   for at, sequence in good {
@@ -144,7 +152,25 @@ fn sorted_events(good: [Sequence], bad: [Sequence], doomed: [Sequence]) -> List<
     names.extend(sequence)
   }
 
-  for sequence in doomed { names.extend(sequence) }
+  for at, sequence in doomed {
+    invariant every name in names {
+      occurs_in(name, good) or occurs_in(name, bad) or occurs_in(name, doomed)
+    }
+
+    invariant every seen in good {
+      every name in seen { names.has(name) }
+    }
+
+    invariant every seen in bad {
+      every name in seen { names.has(name) }
+    }
+
+    invariant every seen in doomed[..at] {
+      every name in seen { names.has(name) }
+    }
+
+    names.extend(sequence)
+  }
 
   names.keys().sorted()
 }

@@ -76,8 +76,8 @@ proof fn solves_the_tree(
   bad: [Sequence],
   doomed: [Sequence],
 ) {
-  require tree.is_drawn_from(good, bad, doomed), are_the_events(tree.events, good, bad)
-  require is_solution(machine, good, bad)
+  require tree.is_drawn_from(good, bad, doomed), are_the_events(tree.events, good, bad, doomed)
+  require is_solution(machine, good, bad, doomed)
   claim tree.is_solved_by(machine)
 
   prove every sequence in good { is_made_of(sequence, machine.events) } by {
@@ -88,9 +88,44 @@ proof fn solves_the_tree(
     stays_on_table(machine, sequence)
   }
 
+  prove every sequence in doomed { is_made_of(sequence, machine.events) } by {
+    stays_on_table(machine, sequence)
+  }
+
+  prove every event in tree.events { machine.events.has(event) }
+  prove every event in tree.events {
+    lumped_target(machine, dead_end_of(machine), event) == dead_end_of(machine)
+  } by {
+    dead_end_is_never_left(machine, event)
+  }
+
   prove every node: u32 {
     tree.state_of(machine, node) is some(state) and state < machine.states.size
   } by {
-    stays_on_table(machine, tree.prefixes.get(node) else [])
+    prove is_made_of(tree.prefixes.get(node) else [], machine.events)
+    has_a_state(machine, tree, node)
   }
+
+  prove every at, node in tree.nodes { at == 0 or tree.arrives_by(machine, at, node.event) } by {
+    lumping_keeps_step(
+      machine,
+      machine.walk(0, tree.prefixes[node.parent]),
+      tree.events[node.event],
+    )
+  }
+
+  prove every at, node in tree.nodes {
+    gives_label(machine, tree.state_of(machine, at), node.label)
+  } by {
+    stays_on_table(machine, tree.prefixes[at])
+    lumping_keeps_verdict(machine, machine.walk(0, tree.prefixes[at]))
+    if node.label == :doomed { stays_dead(machine, machine.walk(0, tree.prefixes[at]), []) }
+  }
+}
+
+proof fn has_a_state(machine: Machine, tree: PrefixTree, node: Int) {
+  require is_made_of(tree.prefixes.get(node) else [], machine.events)
+  claim tree.state_of(machine, node) is some(state) and state < machine.states.size
+
+  stays_on_table(machine, tree.prefixes.get(node) else [])
 }

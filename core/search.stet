@@ -36,6 +36,7 @@ pub type Search { merger: Merger, start: Checkpoint, event_count: Size, choices:
   claim every machine: Machine {
     if @start.snapshot.tree.is_solved_by(machine) { @start.snapshot.allows(machine) }
   }
+  claim @event_count == @start.snapshot.tree.events.size
   // It can always back up to the start or to any choice, and from there to any earlier one.
   claim @merger.snapshot().follows(@start.snapshot)
   claim every choice in @choices {

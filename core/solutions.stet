@@ -1,23 +1,47 @@
 // What it means for a machine to solve the examples, and to be the smallest or the only one.
 
-import ./automaton { Machine, Sequence }
+import ./automaton { Machine, Sequence, stays_doomed }
+import ./beginnings { begins_with_any }
 
 // A machine with no column for some event could reject with that, and save its dead end.
-pub spec fn is_solution(machine: Machine, good: [Sequence], bad: [Sequence]) -> Bool {
-  machine.fits(good, bad) and every sequence in bad { machine.walk(0, sequence) is not none }
+pub spec fn is_solution(
+  machine: Machine,
+  good: [Sequence],
+  bad: [Sequence],
+  doomed: [Sequence],
+) -> Bool {
+  machine.is_fit(good, bad, doomed)
+    and every sequence in bad { machine.walk(0, sequence) is not none }
+    and every sequence in doomed { machine.walk(0, sequence) is not none }
 }
 
-pub spec fn is_lower_bound(size: Int, good: [Sequence], bad: [Sequence]) -> Bool {
+pub spec fn rejects_all_doomed(machine: Machine, doomed: [Sequence]) -> Bool {
+  every sequence: Sequence {
+    if begins_with_any(sequence, doomed) { not machine.accepts(sequence) }
+  }
+}
+
+pub spec fn is_lower_bound(
+  size: Int,
+  good: [Sequence],
+  bad: [Sequence],
+  doomed: [Sequence],
+) -> Bool {
   every machine: Machine {
-    if is_solution(machine, good, bad) { machine.states.size >= size }
+    if is_solution(machine, good, bad, doomed) { machine.states.size >= size }
   }
 }
 
 // Whether each solution that's no larger gives the same verdicts. One that knows more events than
 // the examples have can say anything about those.
-pub spec fn is_only_solution(machine: Machine, good: [Sequence], bad: [Sequence]) -> Bool {
+pub spec fn is_only_solution(
+  machine: Machine,
+  good: [Sequence],
+  bad: [Sequence],
+  doomed: [Sequence],
+) -> Bool {
   every other: Machine {
-    if is_solution(other, good, bad) and other.states.size <= machine.states.size {
+    if is_solution(other, good, bad, doomed) and other.states.size <= machine.states.size {
       agrees_with(other, machine)
     }
   }
@@ -30,10 +54,18 @@ pub spec fn agrees_with(other: Machine, machine: Machine) -> Bool {
 }
 
 // Whether these are the events that occur in the examples, and no others.
-pub spec fn are_the_events(events: [Text], good: [Sequence], bad: [Sequence]) -> Bool {
+pub spec fn are_the_events(
+  events: [Text],
+  good: [Sequence],
+  bad: [Sequence],
+  doomed: [Sequence],
+) -> Bool {
   good.all(sequence => is_made_of(sequence, events))
     and bad.all(sequence => is_made_of(sequence, events))
-    and every event in events { occurs_in(event, good) or occurs_in(event, bad) }
+    and doomed.all(sequence => is_made_of(sequence, events))
+    and every event in events {
+      occurs_in(event, good) or occurs_in(event, bad) or occurs_in(event, doomed)
+    }
 }
 
 pub spec fn is_made_of(sequence: [Text], events: [Text]) -> Bool {
@@ -49,4 +81,22 @@ pub proof fn stays_on_table(machine: Machine, sequence: [Text]) {
   claim if machine.walk(0, sequence) is some(state) { state < machine.states.size }
 
   if sequence.size > 0 { stays_on_table(machine, sequence[..sequence.size - 1]) }
+}
+
+pub proof fn fit_rejects_all_doomed(
+  machine: Machine,
+  good: [Sequence],
+  bad: [Sequence],
+  doomed: [Sequence],
+) {
+  require machine.is_fit(good, bad, doomed)
+  claim rejects_all_doomed(machine, doomed)
+
+  prove every sequence: Sequence {
+    every beginning in doomed {
+      if beginning.is_prefix_of(sequence) { not machine.accepts(sequence) }
+    }
+  } by {
+    stays_doomed(machine, beginning, sequence)
+  }
 }

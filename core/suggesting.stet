@@ -30,7 +30,7 @@ pub fn suggest(
   doomed: [Sequence],
 ) -> Suggestion? {
   claim if result is some(found) {
-    found.rival.fits(good, bad, doomed)
+    found.rival.is_fit(good, bad, doomed)
       and is_shortest_disagreement(found.sequence, machine, found.rival)
   }
 
