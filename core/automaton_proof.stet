@@ -20,9 +20,6 @@ pub proof fn walk_on(machine: Machine, from: Size?, beginning: [Text], ending: [
 pub proof fn dead_rejects(machine: Machine, state: Size?, events: [Text]) {
   require machine.is_dead(state)
   claim not machine.is_accepting(machine.walk(state, events))
-
-  ending = Ending { events }
-  prove not machine.is_accepting(machine.walk(state, ending.events))
 }
 
 pub proof fn stays_dead(machine: Machine, state: Size?, events: [Text]) {
@@ -30,20 +27,16 @@ pub proof fn stays_dead(machine: Machine, state: Size?, events: [Text]) {
   claim machine.is_dead(machine.walk(state, events))
   claim not machine.is_accepting(machine.walk(state, events))
 
-  dead_rejects(machine, state, events)
   prove every ending: Ending {
     not machine.is_accepting(machine.walk(machine.walk(state, events), ending.events))
   } by {
     walk_on(machine, state, events, ending.events)
-    dead_rejects(machine, state, events + ending.events)
   }
 }
 
 pub proof fn stays_doomed(machine: Machine, beginning: [Text], sequence: [Text]) {
   require machine.dooms(beginning), beginning.is_prefix_of(sequence)
   claim machine.dooms(sequence) and not machine.is_accepting(machine.walk(0, sequence))
-
-  prove sequence == beginning + sequence[beginning.size..]
 
   walk_on(machine, 0, beginning, sequence[beginning.size..])
   stays_dead(machine, machine.walk(0, beginning), sequence[beginning.size..])
@@ -57,8 +50,6 @@ proof fn rejects_all_after(machine: Machine, sequence: [Text], length: Int) {
   } by {
     stays_doomed(machine, sequence[..length], other)
   }
-
-  stays_doomed(machine, sequence[..length], sequence)
 }
 
 // Each state that has a distance either accepts, or has a transition to one that's closer.
@@ -90,14 +81,8 @@ proof fn no_ending_is_shorter(machine: Machine, distances: [Size?], from: Size?,
   decreases ending.size
 
   if ending.size > 0 {
-    first_step(machine, from, ending)
     no_ending_is_shorter(machine, distances, machine.target(from, ending[0]), ending[1..])
   }
-}
-
-proof fn column_leads(machine: Machine, state: Size, column: Int) {
-  require state < machine.states.size, 0 <= column < machine.events.size
-  claim machine.target(state, machine.events[column]) == machine.states[state].next[column]
 }
 
 proof fn can_be_finished(machine: Machine, distances: [Size?], state: Size, distance: Int) {
@@ -105,12 +90,9 @@ proof fn can_be_finished(machine: Machine, distances: [Size?], state: Size, dist
   claim not machine.is_dead(state)
   decreases distance
 
-  if distance == 0 {
-    if machine.is_dead(state) { dead_rejects(machine, state, []) }
-  } else if machine.states[state].next.find_where(target => distances[target] == distance - 1)
-      is some(column) {
-    can_be_finished(machine, distances, machine.states[state].next[column], distance - 1)
-    column_leads(machine, state, column)
+  next = machine.states[state].next
+  if distance > 0 and next.find_where(target => distances[target] == distance - 1) is some(column) {
+    can_be_finished(machine, distances, next[column], distance - 1)
     if machine.is_dead(state) { stays_dead(machine, state, [machine.events[column]]) }
   }
 }

@@ -19,8 +19,6 @@ pub fn Beginnings.new(sequences: [Sequence]) -> Beginnings {
 
   var beginnings = Beginnings {}
   for index, sequence in sequences {
-    invariant beginnings.holds(sequences[..index])
-
     beginnings.add(sequence, index, proof_only(sequences[..index]))
   }
 

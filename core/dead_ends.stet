@@ -48,11 +48,6 @@ pub spec fn lumped_target(machine: Machine, state: Size?, event: Str) -> Size? {
 
 pub proof fn lumping_keeps_verdict(machine: Machine, state: Size?) {
   claim machine.is_accepting(lumped(machine, state)) == machine.is_accepting(state)
-
-  if machine.is_dead(state) {
-    stays_dead(machine, state, [])
-    stays_dead(machine, lumped(machine, state), [])
-  }
 }
 
 pub proof fn lumping_keeps_step(machine: Machine, state: Size?, event: Text) {

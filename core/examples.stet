@@ -79,8 +79,6 @@ fn find_doomed_conflicts(good: [Sequence], doomed: [Sequence]) -> List<DoomedCon
   beginnings = Beginnings.new(doomed)
   var conflicts = List<DoomedConflict>(), reported = Set<Sequence>()
   for good_index, sequence in good {
-    invariant every conflict in conflicts { conflict.good_index < good_index }
-    invariant are_the_doomed_conflicts(conflicts, good[..good_index], doomed)
     invariant every known in reported { conflicts.any(conflict => conflict.sequence == known) }
     invariant every seen in good[..good_index] {
       if begins_with_any(seen, doomed) { reported.has(seen) }

@@ -37,17 +37,13 @@ pub fn Machine.explain(self, sequence: [Text]) -> Explanation {
 
   distances = @distances()
   proof dead_has_no_distance(self, distances, 0)
-  if distances[0] is none {
-    proof rejects_all_after(self, sequence, 0)
-    return :doomed(Doom { length: 0, alternatives: [] })
-  }
+  if distances[0] is none { return :doomed(Doom { length: 0, alternatives: [] }) }
 
   var state: Size = 0
   for at, event in sequence {
     invariant @walk(0, sequence[..at]) == state
       and state < @states.size
       and distances[state] is not none
-    invariant every length in 0..=at { not @dooms(sequence[..length]) }
 
     state = @safe_step(state, event, distances) else {
       proof rejects_all_after(self, sequence, at + 1)
@@ -114,11 +110,9 @@ fn Machine.ending(self, from: Size, distances: Distances) -> Sequence {
   var ending = List<Text>(), state = from
   for left in reverse 0..length {
     invariant @walk(from, ending) == state and state < @states.size and distances[state] == left
-    invariant ending.size == length - left
 
     next = @states[state].next
     column = next.find_where(target => distances[target] == left) else panic("some step is closer")
-    proof column_leads(self, state, column)
     ending.push(@events[column])
     state = next[column]
   }
@@ -142,11 +136,6 @@ fn Machine.distances(self) -> Distances {
   sources = @sources()
   var distances = Distances.filled(@states.size, none), level = List<Size>()
   for state, row in @states {
-    invariant distances.size == @states.size and is_level(level, distances, 0)
-    invariant every at in 0..@states.size {
-      distances[at] == if at < state and @states[at].is_accepting { some(0) } else { none }
-    }
-
     if row.is_accepting {
       distances[state] = 0
       level.push(state)
@@ -185,10 +174,6 @@ fn Machine.next_level(
 
   var next = List<Size>()
   for done, target in level {
-    invariant are_reachable(distances, self) and is_level(next, distances, distance)
-    invariant only_adds(old distances, distances, distance)
-    invariant every earlier in level[..done] { are_within(distances, sources[earlier], distance) }
-
     for at, source in sources[target] {
       invariant are_reachable(distances, self) and is_level(next, distances, distance)
       invariant only_adds(old distances, distances, distance)
@@ -214,13 +199,7 @@ fn Machine.sources(self) -> List<List<Size>> {
     invariant are_real_sources(sources, self)
     invariant every earlier in 0..state { is_source_of(earlier, @states[earlier].next, sources) }
 
-    for column, target in row.next {
-      invariant are_real_sources(sources, self)
-      invariant every earlier in 0..state { is_source_of(earlier, @states[earlier].next, sources) }
-      invariant is_source_of(state, row.next[..column], sources)
-
-      sources[target].push(state)
-    }
+    for target in row.next { sources[target].push(state) }
   }
 
   sources

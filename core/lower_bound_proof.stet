@@ -77,6 +77,7 @@ proof fn separated_lead_apart(
     if ending_dooms(accepted, a, beginning, b) {
       doom_leads_apart(machine, accepted, a, beginning, b)
     } else {
+      // Either prefix may be the good example's.
       doom_leads_apart(machine, accepted, b, beginning, a)
     }
   }
@@ -94,8 +95,6 @@ proof fn doom_leads_apart(
   claim lead_apart(machine, a, b)
 
   ending = accepted[a.size..]
-  prove accepted[..a.size] == a and doomed[..b.size] == b
-  prove doomed.is_prefix_of(b + ending)
   walk_in_two(machine, accepted, a.size)
   walk_in_two(machine, doomed, b.size)
   walk_on(machine, 0, b, ending)

@@ -289,7 +289,6 @@ inline fn Merger.hand_over_edges(edit self, first_edge: u32, into: u32, log_size
 
   var edge = first_edge
   while edge != 0 {
-    invariant has_same_states(@nodes, old @nodes)
     invariant every machine: Machine {
       if (old self).is_on_course(machine) and leaves(first_edge, into, @tree, machine) {
         @is_on_course(machine) and leaves(edge, into, @tree, machine)

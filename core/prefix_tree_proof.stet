@@ -92,7 +92,6 @@ proof fn solves_the_tree(
     stays_on_table(machine, sequence)
   }
 
-  prove every event in tree.events { machine.events.has(event) }
   prove every event in tree.events {
     lumped_target(machine, dead_end_of(machine), event) == dead_end_of(machine)
   } by {
@@ -102,7 +101,6 @@ proof fn solves_the_tree(
   prove every node: u32 {
     tree.state_of(machine, node) is some(state) and state < machine.states.size
   } by {
-    prove is_made_of(tree.prefixes.get(node) else [], machine.events)
     has_a_state(machine, tree, node)
   }
 
@@ -117,7 +115,6 @@ proof fn solves_the_tree(
   prove every at, node in tree.nodes {
     gives_label(machine, tree.state_of(machine, at), node.label)
   } by {
-    stays_on_table(machine, tree.prefixes[at])
     lumping_keeps_verdict(machine, machine.walk(0, tree.prefixes[at]))
     if node.label == :doomed { stays_dead(machine, machine.walk(0, tree.prefixes[at]), []) }
   }

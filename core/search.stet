@@ -166,6 +166,14 @@ fn Search.open_choice(edit self, detours: Int, plan: Plan) -> Bool {
   for merge in merges { moves.push(:merge_into(merge.state)) }
 
   choice = Choice { node, checkpoint: @merger.checkpoint(), moves, detours }
+
+  // Stating these first keeps the next step quick.
+  proof {
+    prove are_all_merges(merges, node, snapshot.states, snapshot)
+    prove every merge in merges { choice.moves.has(:merge_into(merge.state)) }
+    prove snapshot.states.size >= plan.max_states or choice.moves.has(:promote)
+  }
+
   prove every machine: Machine {
     if plan.covers(machine) and snapshot.allows(machine) { choice.leads_to(machine) }
   } by {
