@@ -1,7 +1,7 @@
 # Notes
 
 ## Open questions
-None.
+- The ticket for doomed examples asks for a second list in the one failure, and for old calls to work unedited. Calls do, and so does building a `LabeledBothWays`. But Stet makes a pattern name every field, so a caller's pattern `LabeledBothWays { conflicts }` now needs a `..`. Is that acceptable? A second type of failure would have broken more.
 
 ## What must always hold
 1. The machine accepts every one of my good examples, and rejects every bad one.
