@@ -1,7 +1,8 @@
 # Notes
 
 ## Open questions
-- The ticket for doomed examples asks for a second list in the one failure, and for old calls to work unedited. Calls do, and so does building a `LabeledBothWays`. But Stet makes a pattern name every field, so a caller's pattern `LabeledBothWays { conflicts }` now needs a `..`. Is that acceptable? A second type of failure would have broken more.
+- Rejecting an unseen event takes a dead end, which can cost a state. With good `[a]` and the list `b`, the machine has two states, though one that accepts everything fits. Listing labels nothing, so by rule 4 that machine isn't called smallest, and its `minimality` is `:unknown` at any effort. Should it have a case of its own? That would break callers who match on `minimality`.
+- With no good example, the questions can still end with an event unseen. With bad `[]`, doomed `[a]` and the list `b`, the machine has one state, and accepting `[b]` takes three, which rule 7 forbids a rival. Should rule 7 give way there?
 
 ## What must always hold
 1. The machine accepts every one of my good examples, and rejects every bad one.
@@ -14,15 +15,20 @@
 8. Neither my machine nor a rival accepts anything that begins with a sequence that I called doomed.
 9. If a good example begins with a doomed one, I'm told which, and nothing is built.
 10. When a machine explains a sequence as doomed, it accepts nothing with that beginning, and each shorter beginning can still be finished.
+11. Each event that I list has a column, in my machine and in its rival.
+12. My machine accepts no sequence with an event that none of my examples has.
 
 ## Other rules
 - An event is any text, compared exactly. The empty sequence is an example like any other.
 - A doomed example is bad, and so is every sequence that begins with it. A machine fits only if it rejects all of those. The empty sequence may be doomed.
 - A bad or doomed example that begins with another doomed one adds nothing but its events.
+- A listed event that's in no good, bad or doomed example is unseen. Listing labels nothing, so a machine that accepts an unseen event can fit, and can be a rival. It changes neither the conflicts nor the bounds.
+- With an unseen event, the learned machine has a dead end. It's one of the smallest size found, if such a one is found with the effort that's left over. Otherwise a dead end is added as its last state, and its rival has that many states too.
+- With a good example and an unseen event, the advice is never `:only_fit`, and the rival is never larger.
 - Two prefixes are separate if one ending makes the first a good example, and makes the second a bad one or begin with a doomed one.
-- A dead end counts as a state. A machine is deterministic, and each state has a transition for every event in the examples, doomed ones included. "Smallest" is among such machines, though a table that leaves out an event can fit with fewer states.
+- A dead end counts as a state. A machine is deterministic, and each state has a transition for every event in the examples, doomed ones included, and every listed one. "Smallest" is among such machines, though a table that leaves out an example's event can fit with fewer states.
 - The caller sets the effort. When it runs out, they get the smallest machine found so far. It doesn't limit the first greedy pass.
-- The result depends only on the sets of examples and the effort, and not on their order or repeats.
+- The result depends only on the sets of examples, the set of unseen events and the effort, and not on order or repeats.
 - A learned machine's events are sorted, and its states are numbered breadth first along the transitions that the examples take.
 - A state that no example ends in rejects. A transition that no example takes goes to a dead end if the machine has one, and otherwise stays where it is.
 - Conflicts are listed once each, in the order of the bad examples, with their first index in each list.
