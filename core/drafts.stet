@@ -83,7 +83,13 @@ pub fn Draft.complete(self, events: [Text], variant: Size = 0) -> Machine {
   machine
 }
 
-fn Draft.dead_end(self) -> Size? {
+// Adds a state that no example reaches. It's all blank, so it can serve as a dead end.
+pub fn Draft.with_spare_row(self) -> Draft {
+  spare = Row { label: :unlabeled, next: List.filled(@rows[0].next.size, none) }
+  Draft { rows: @rows + [spare] }
+}
+
+pub fn Draft.dead_end(self) -> Size? {
   for state, row in @rows {
     never_leaves = row.next.all(target => target is none or target == state)
     if row.label != :good and never_leaves { return state }

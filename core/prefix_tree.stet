@@ -231,6 +231,12 @@ pub fn PrefixTree.dead_end(self) -> u32? {
   u32(try @nodes.find_where(node => node.label == :doomed))
 }
 
+// Adds a doomed node that no prefix leads to, so that a search has to keep a state for a dead end.
+pub fn PrefixTree.with_dead_end(take self) -> PrefixTree {
+  @nodes.push(Node { label: :doomed })
+  self
+}
+
 pub fn PrefixTree.prefix(self, node: u32) -> Sequence {
   var events = List<Text>(), at = node
   while at != 0 {

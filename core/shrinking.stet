@@ -66,6 +66,37 @@ pub fn shrink(edit search: Search, take first: Draft, lower_bound: Size, effort:
   findings
 }
 
+// Returns drafts of one size, of which the first has a dead end. They have one more state than
+// those that `shrink` found, unless that size can have a dead end and the effort is enough to find
+// it.
+pub fn with_dead_end_first(take drafts: List<Draft>, tree: PrefixTree, effort: Int) -> List<Draft> {
+  if drafts.find_where(draft => draft.dead_end() is not none) is some(at) {
+    drafts.swap(0, at)
+    return drafts
+  }
+
+  // With fewer, `shrink` either found every draft of their size or ran out of effort.
+  if drafts.size == enough_drafts
+      and draft_with_dead_end(tree, drafts[0].rows.size, effort) is some(draft) {
+    drafts[0] = draft
+    return drafts
+  }
+
+  drafts.map(draft => draft.with_spare_row())
+}
+
+fn draft_with_dead_end(tree: PrefixTree, size: Size, effort: Int) -> Draft? {
+  if effort <= 0 { return none }
+  var search = Search.new(tree.with_dead_end())
+  plan = Plan { strategy: :exhaustive, max_states: size, max_work: effort }
+  :found(draft) = search.first(plan) else return none
+  if draft.rows.size != size {
+    panic("effort is only left once the smaller sizes are ruled out")
+  }
+
+  draft
+}
+
 fn Findings.search_each_size(edit self, edit search: Search, max_work: Int) {
   proved require not @has_every_draft
   claim if @has_every_draft { @are_all(search.tree()) }

@@ -1,4 +1,5 @@
-import ./helpers { Examples, noisy_examples }
+import ./helpers { Examples, all_spelled, noisy_examples }
+import ./plain_search { every_draft }
 
 test "the search uses all of its effort, and then takes less than one more greedy pass" {
   effort = each(0, 1000, 30_000, 300_000)
@@ -9,4 +10,42 @@ test "the search uses all of its effort, and then takes less than one more greed
   findings = shrink(edit search, first, 1, effort)
   expect not findings.is_finished()
   expect effort <= search.work() - one_pass < effort + one_pass
+}
+
+fn smallest_drafts(tree: PrefixTree) -> List<Draft> {
+  var search = Search.new(tree)
+  first = first_draft(edit search)
+  shrink(edit search, first, 1, 100_000_000).drafts
+}
+
+test "a dead end costs a state just when no draft of the smallest size has one" (seed: u64) {
+  examples = noisy_examples(seed, Size(seed % 30), 6)
+  tree = PrefixTree.new(examples.good, examples.bad)
+  smallest = smallest_drafts(tree)
+  size = smallest[0].rows.size
+  is_free = every_draft(examples, size).any(draft => draft.dead_end() is not none)
+
+  drafts = with_dead_end_first(smallest, tree, 100_000_000)
+  expect drafts[0].dead_end() is not none and Set.of(drafts).size == smallest.size
+  for draft in drafts {
+    expect draft.rows.size == if is_free { size } else { size + 1 }
+    expect draft.complete(tree.events).fits(examples.good, examples.bad)
+  }
+}
+
+// That's so for about one drawn input in 200, so these were picked from 3,000.
+test "a dead end that none of the drafts so far has is searched for, if there's effort left" {
+  (good, bad, size) = each(
+    (all_spelled(["b", "bbaaa"]), all_spelled(["", "abb"]), 3),
+    (all_spelled(["aaa", "baaba", "ba"]), all_spelled(["a", "abba", ""]), 4),
+  )
+
+  tree = PrefixTree.new(good, bad)
+  smallest = smallest_drafts(tree)
+  expect smallest.all(draft => draft.dead_end() is none)
+
+  found = with_dead_end_first(smallest, tree, 10_000)[0]
+  expect found.rows.size == size and found.dead_end() is not none
+  expect found.complete(tree.events).fits(good, bad)
+  expect with_dead_end_first(smallest, tree, each(-1, 0, 1))[0] == smallest[0].with_spare_row()
 }
