@@ -123,3 +123,17 @@ test "an explanation is the one that trying every ending gives" (seed: u64) {
     expect machine.fits([], [], [sequence]) == (plain is :doomed(_))
   }
 }
+
+test "an event is fatal only if it leads every state to a dead one, or has no column" {
+  machine = Machine.new(
+    ["go", "crash", "retry"],
+    [
+      State { is_accepting: true, next: [1, 2, 2] },
+      State { is_accepting: false, next: [0, 2, 1] },
+      State { is_accepting: false, next: [2, 2, 2] },
+    ],
+  )
+
+  expect are_fatal([], machine) and are_fatal(["crash", "unknown"], machine)
+  expect not are_fatal(["go"], machine) and not are_fatal(["crash", "retry"], machine)
+}

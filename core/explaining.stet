@@ -81,6 +81,17 @@ fn Machine.dooms_all(self, beginnings: [Sequence]) -> Bool {
   )
 }
 
+// Whether each of these events dooms a sequence, wherever it stands.
+pub fn are_fatal(events: [Text], machine: Machine) -> Bool {
+  if events.is_empty() { return true }  // That saves a pass over the table.
+  distances = machine.distances()
+  for state in 0..machine.states.size {
+    if events.any(event => machine.safe_step(state, event, distances) is not none) { return false }
+  }
+
+  true
+}
+
 // Returns none if nothing can be accepted after that step.
 fn Machine.safe_step(self, state: Size, event: Str, distances: Distances) -> Size? {
   proved require are_distances(distances, self)
