@@ -4,6 +4,7 @@ pub module
 
 import ./core/automaton
 import ./core/beginnings { begins_with_any }
+import ./core/columns { Columns }
 import ./core/compare
 import ./core/examples
 import ./core/growing
@@ -32,7 +33,8 @@ pub type Suggestion = suggesting.Suggestion
 // second or two, if it's all needed.
 pub const default_effort = 200_000_000
 
-// Why a machine is the smallest that fits. It's unknown if the effort ran out first.
+// Why a machine is the smallest that fits. It's unknown if the effort ran out first, or if it
+// took an extra state to reject the unseen events.
 pub type Minimality = meets_bound | smaller_ruled_out | unknown
 
 // What to do next. A rival has one more state than the machine only if the machine is smallest, and
@@ -58,11 +60,16 @@ pub fn Learned.is_smallest(self) -> Bool { @minimality != :unknown }
 // Returns the smallest machine that it can find with that much effort. The order of the examples
 // doesn't matter, and nor do repeats. A doomed example is bad, and so is every sequence that begins
 // with it.
+//
+// Each of `events` gets a column, even if it's unseen, which means that no example has it. The
+// machine rejects every sequence with an unseen event, but a rival needn't, so a suggestion can ask
+// about one.
 pub fn learn(
   good: [Sequence],
   bad: [Sequence],
   effort: Size = default_effort,
   doomed: [Sequence] = [],
+  events: [Text] = [],
 ) -> Learned fails LabeledBothWays {
   claim fails == good.any(sequence => bad.has(sequence) or begins_with_any(sequence, doomed))
   claim if fails LabeledBothWays(report) { examples.are_the_conflicts(report.conflicts, good, bad) }
@@ -141,9 +148,20 @@ pub fn learn(
   prefixes = lower_bound.separate_prefixes(tree, good, bad, doomed, first.rows.size, bound_effort)
   max_work = search.work() + effort - bound_effort
   findings = shrinking.shrink(edit search, first, prefixes.size, effort - bound_effort)
+  fewest_possible = findings.fewest_possible
+  var is_only_fit = findings.has_one_fit(), drafts = findings.drafts
 
-  machine = findings.drafts[0].complete(tree.events)
+  columns = Columns.new(tree.events, events)
+  if not columns.unseen.is_empty() {
+    // The machine needs a dead end for the unseen events. A rival can send them to any other state.
+    drafts = shrinking.with_dead_end_first(drafts, tree, max_work - search.work())
+    drafts = drafts.map(draft => columns.widen(draft))
+    if drafts[0].rows.size > 1 { is_only_fit = false }
+  }
+
+  machine = drafts[0].complete(columns.events)
   if not machine.fits(good, bad, doomed) { panic("the machine doesn't fit the examples") }
+  if not automaton.are_fatal(columns.unseen, machine) { panic("an unseen event can be accepted") }
 
   prove every sequence in bad { machine.walk(0, sequence) is not none } by {
     stays_on_table(machine, sequence)
@@ -155,9 +173,10 @@ pub fn learn(
 
   proof fit_rejects_all_doomed(machine, good, bad, doomed)
 
-  var suggestion = suggesting.suggest(machine, findings.drafts, good, bad, doomed)
-  if findings.has_one_fit() {
-    larger = growing.larger_drafts(edit search, tree, machine, max_work)
+  var suggestion = suggesting.suggest(machine, drafts, good, bad, doomed)
+  if is_only_fit {
+    var larger = growing.larger_drafts(edit search, tree, machine, max_work)
+    if not columns.unseen.is_empty() { larger = growing.with_unseen(larger, drafts[0], columns) }
     suggestion = suggesting.suggest(machine, larger, good, bad, doomed)
   }
 
@@ -165,15 +184,15 @@ pub fn learn(
 
   advice: Advice = match suggestion {
     some(found) => :ask(found)
-    none => if findings.has_one_fit() { :only_fit } else { :none_found }
+    none => if is_only_fit { :only_fit } else { :none_found }
   }
 
   Learned {
     advice,
-    minimality: minimality_of(machine.states.size, prefixes.size, findings.fewest_possible),
+    minimality: minimality_of(machine.states.size, prefixes.size, fewest_possible),
     machine,
     separate_prefixes: prefixes,
-    fewest_possible: findings.fewest_possible,
+    fewest_possible,
   }
 }
 

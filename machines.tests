@@ -484,9 +484,14 @@ test "it learns the rule for files from three doomed examples, and explains logs
 
 // Labels each suggestion as the rule explains it, and returns what's learned when the questions
 // end.
-fn explain_every_question(rule: Machine, take known: Examples, max_questions: Size) -> Learned {
+fn explain_every_question(
+  rule: Machine,
+  take known: Examples,
+  max_questions: Size,
+  events: [Text] = [],
+) -> Learned {
   for _ in 0..=max_questions {
-    learned = learn(known.good, known.bad, doomed: known.doomed)
+    learned = learn(known.good, known.bad, doomed: known.doomed, events: events)
     :ask(suggestion) = learned.advice else return learned
     expect not known.doomed.any(beginning => suggestion.sequence.starts_with(beginning))
     known.add_explained(suggestion.sequence, rule)
@@ -549,4 +554,84 @@ test "saying where each suggestion went wrong never leaves a machine that's one 
   if shortest_disagreement(learned.machine, hidden) is not none {
     expect learned.machine.states.size <= 3
   }
+}
+
+test "an unseen event leads to the dead end, and is asked about" {
+  learned = learn([["a"]], [], doomed: [["b"]], events: ["c", "a", "c"])
+  dead_end = State { is_accepting: false, next: [1, 1, 1] }
+  expect learned.machine.events == ["a", "b", "c"] and learned.minimality == :meets_bound
+  expect learned.machine.states == [State { is_accepting: true, next: [0, 1, 1] }, dead_end]
+  expect learned.advice is :ask(suggestion)
+    and suggestion.sequence == ["c"]
+    and suggestion.rival.events == ["a", "b", "c"]
+    and suggestion.rival.states == [State { is_accepting: true, next: [0, 1, 0] }, dead_end]
+  expect learn([["a"]], [], doomed: [["b"]], events: ["c"]) == learned
+}
+
+test "an unseen event gives the only fit a rival, and a seen one doesn't" {
+  (good, bad, doomed) = (all_spelled(["", "aa"]), all_spelled(["a"]), all_spelled(["aaa"]))
+  learned = learn(good, bad, doomed: doomed, events: ["b"])
+  expect learned.machine.states.size == 4 and learned.minimality == :meets_bound
+  expect labeled_by(learned.machine, every_sequence(["a", "b"], 8)).good == good
+  expect learned.extra_states() == 0
+  expect learned.advice is :ask(suggestion) and suggestion.sequence.has("b")
+
+  seen = learn(good, bad, doomed: doomed, events: ["a"])
+  expect seen.machine.events == ["a"] and seen.advice is :only_fit
+  expect seen == learn(good, bad, doomed: doomed)
+}
+
+test "bad examples can give the dead end for an unseen event" {
+  learned = learn([[]], all_spelled(["a", "aa"]), events: ["b"])
+  expect learned.minimality == :meets_bound and learned.extra_states() == 0
+  expect learned.machine.states
+    == [State { is_accepting: true, next: [1, 1] }, State { is_accepting: false, next: [1, 1] }]
+  expect learned.advice is :ask(suggestion) and all_spelled(["b", "ab"]).has(suggestion.sequence)
+}
+
+test "a log with an unseen event is doomed at that event" {
+  machine = learn(
+    [[], ["open", "close"], ["open", "read", "close"]],
+    [["open"]],
+    doomed: [["read"], ["close"], ["open", "open"]],
+    events: ["write", "flush"],
+  ).machine
+
+  expect machine.states.size == 3 and machine.events == ["close", "flush", "open", "read", "write"]
+  expect machine.explain(["open", "write", "close"])
+    == :doomed(Doom { length: 2, alternatives: ["close", "read"] })
+}
+
+test "if the empty sequence is doomed, there's nothing to ask about an unseen event" {
+  learned = learn([], [], doomed: [[]], events: ["a"])
+  expect learned.machine == Machine.new(["a"], [State { is_accepting: false, next: [0] }])
+  expect learned.advice is :only_fit
+}
+
+test "listing the events finds the rule for orders, though no example has \"add\"" {
+  start = Examples { good: [["create", "cancel"], ["create", "pay", "ship"]], doomed: [["pay"]] }
+  learned = explain_every_question(order_rule(), start, 49, order_rule().events)
+  expect learned.advice is :only_fit and learned.machine.states.size == 5
+  expect shortest_disagreement(learned.machine, order_rule()) is none
+
+  unlisted = explain_every_question(order_rule(), start, 49)
+  expect unlisted.advice is :only_fit and not unlisted.machine.accepts(["create", "add", "cancel"])
+}
+
+test "a machine that needs an extra state to reject an unseen event isn't called smallest" {
+  learned = learn(all_spelled(["", "a"]), [], each(0, default_effort), events: ["b"])
+  expect learned.machine.states
+    == [State { is_accepting: true, next: [0, 1] }, State { is_accepting: false, next: [1, 1] }]
+  expect learned.minimality == :unknown and learned.fewest_possible == 1
+  expect learned.extra_states() == 0
+  expect learned.advice is :ask(suggestion) and suggestion.sequence == ["b"]
+}
+
+test "a machine that accepts nothing has a rival whose extra state only an unseen event reaches" {
+  learned = learn([], each(all_spelled([""]), all_spelled(["", "b", "bb"])), events: ["a"])
+  expect learned.machine.states.size == 1 and learned.extra_states() == 1
+  expect learned.advice is :ask(suggestion) and suggestion.sequence == ["a"]
+
+  // A start that rejects, a dead end and a state that accepts are two more than the machine has.
+  expect learn([], [[]], doomed: [["b"]], events: ["a"]).advice is :only_fit
 }

@@ -252,11 +252,10 @@ pub fn PrefixTree.prefix(self, node: u32) -> Sequence {
 pub type Placement = List<Size>
 
 pub fn PrefixTree.placement(self, machine: Machine) -> Placement {
-  require machine.events == @events
-
+  columns = @events.map(event => machine.column(event) else panic("it knows the examples' events"))
   var states: Placement = [0]
   for node in @nodes[1..] {
-    states.push(machine.states[states[node.parent]].next[node.event])
+    states.push(machine.states[states[node.parent]].next[columns[node.event]])
   }
 
   states

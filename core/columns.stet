@@ -1,0 +1,34 @@
+// The columns of a learned machine. The search knows only the examples' events, so its drafts are
+// widened afterward with those that were only listed.
+
+import ./drafts { Draft, Row }
+
+pub type Columns {
+  // The examples' events and the listed ones, sorted together.
+  pub readonly events: List<Text>,
+  // The listed events that no example has.
+  pub readonly unseen: List<Text>,
+  // Each event's column in the search's drafts, or none if it's unseen.
+  sources: List<Size?>,
+}
+
+pub fn Columns.new(seen: [Text], listed: [Text]) -> Columns {
+  var sources = Map<Text, Size>()
+  for column, event in seen { sources[event] = column }
+
+  unseen = Set.of(listed).keys().filter(event => not sources.has(event))
+  events = (seen + unseen).sorted()
+  Columns { sources: events.map(event => sources.get(event)), events, unseen }
+}
+
+// An unseen event's transitions are blank, except that a doomed row is never left.
+pub fn Columns.widen(self, draft: Draft) -> Draft {
+  rows = List.filled_by(draft.rows.size, state => {
+    row = draft.rows[state]
+    if_unseen: Size? = if row.label == :doomed { state } else { none }
+    next = @sources.map(source => if source is some(column) { row.next[column] } else { if_unseen })
+    Row { label: row.label, next }
+  })
+
+  Draft { rows }
+}
