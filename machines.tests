@@ -529,7 +529,7 @@ test "order, repeats and examples that begin with a doomed one don't matter" (
   effort: u16,
 ) {
   examples = noisy_examples(seed, 30, 6).with_doomed(seed)
-  Examples { good, bad, doomed } = examples
+  Examples { good, bad, doomed, .. } = examples
   endings = every_sequence(examples.events(), 2)
   needless: List<Sequence> = doomed.flat_map(beginning => endings.map(ending => beginning + ending))
   learned = learn(good, bad, effort, doomed)
@@ -634,4 +634,97 @@ test "a machine that accepts nothing has a rival whose extra state only an unsee
 
   // A start that rejects, a dead end and a state that accepts are two more than the machine has.
   expect learn([], [[]], doomed: [["b"]], events: ["a"]).advice is :only_fit
+}
+
+fn Examples.learn(self, effort: Size = default_effort) -> Learned {
+  learn(@good, @bad, effort, @doomed, @listed)
+}
+
+test "whatever the effort, an unseen event dooms a log and leaves the bounds alone" (seed: u64) {
+  drawn = noisy_examples(seed, Size(seed % 20), 5)
+  unlisted = each(drawn, drawn.with_doomed(seed))
+  examples = Examples { ..unlisted, listed: ["z", "", "ab"] }
+  for effort in [0, 300, 3000, default_effort] {
+    learned = examples.learn(effort)
+    machine = learned.machine
+    expect machine.events == examples.events()
+    expect machine.fits(examples.good, examples.bad, examples.doomed)
+    for sequence in examples.good + every_sequence(["a", "b"], 2) {
+      expect examples.listed.all(event => machine.explain(sequence + [event]) is :doomed(_))
+    }
+
+    before = unlisted.learn(effort)
+    expect learned.separate_prefixes == before.separate_prefixes
+    expect learned.fewest_possible == before.fewest_possible
+    expect 0 <= machine.states.size - before.machine.states.size <= 1
+    if not examples.good.is_empty() { expect learned.extra_states() == 0 }
+    if learned.advice is :ask(suggestion) { expect suggestion.rival.events == machine.events }
+  }
+}
+
+test "the list's order, its repeats and the examples' own events don't matter" (
+  drawn: List<(List<Letter>, Bool)>,
+  effort: u16,
+) {
+  examples = examples_of(drawn)
+  seen = examples.events()
+  expect Examples { ..examples, listed: seen.reversed() }.learn(effort) == examples.learn(effort)
+  expect Examples { ..examples, listed: ["z"] + seen + ["ab", "z"] }.learn(effort)
+    == Examples { ..examples, listed: ["ab", "z"] }.learn(effort)
+}
+
+test "a plain search finds no smaller machine that rejects an unseen event" (seed: u64) {
+  // The last two need a dead end that none of the first 16 ways of merging has.
+  drawn = noisy_examples(seed, Size(seed % 25), 5)
+  examples =
+    each(drawn, drawn.with_doomed(seed), noisy_examples(9, 6, 5), noisy_examples(483, 6, 5))
+  learned = Examples { ..examples, listed: ["z"] }.learn()
+  smaller = learned.machine.states.size - 1
+  expect every_draft(Examples { ..examples, doomed: examples.doomed + [["z"]] }, smaller).is_empty()
+  expect learned.is_smallest() == every_draft(examples, smaller).is_empty()
+}
+
+// Each run of up to two a's gets any label or none.
+test "with an unseen event, the advice is what trying every table gives" {
+  var examples = Examples { listed: ["b"] }
+  for sequence in every_sequence(["a"], 2) {
+    match each("none", "good", "bad", "doomed") {
+      "good" if examples.doomed.is_empty() => examples.good.push(sequence)
+      "good" => return
+      "bad" => examples.bad.push(sequence)
+      "doomed" => examples.doomed.push(sequence)
+      else => {}
+    }
+  }
+
+  learned = examples.learn()
+  size = learned.machine.states.size
+  if has_rival_table(examples, learned.machine, size) {
+    expect learned.extra_states() == 0
+  } else if has_rival_table(examples, learned.machine, size + 1) {
+    expect learned.extra_states() == 1
+  } else {
+    expect learned.advice is :only_fit
+  }
+}
+
+test "from one good example, the questions end only when each listed event has come up" (
+  seed: u64,
+) {
+  var rng = random.new(seed)
+  hidden = random_protocol(edit rng, ["a", "b", "c"], 4)
+  shortest: Sequence = match hidden.explain([]) {
+    :accepted => []
+    :unfinished(ending) => ending
+    :doomed(_) => return
+  }
+
+  var known = Examples { good: [shortest], listed: hidden.events }
+  for _ in 0..200 {
+    :ask(suggestion) = known.learn().advice else break
+    known.add_explained(suggestion.sequence, hidden)
+  }
+
+  expect known.learn().advice is :only_fit
+  expect Examples { ..known, listed: [] }.events() == hidden.events
 }

@@ -13,6 +13,7 @@ pub data Examples {
   good: List<Sequence> = [],
   bad: List<Sequence> = [],
   doomed: List<Sequence> = [],
+  listed: List<Text> = [],
 }
 
 // A sequence keeps the first label that it's given.
@@ -22,7 +23,7 @@ pub fn Examples.add(edit self, sequence: Sequence, is_good: Bool) {
 }
 
 pub fn Examples.events(self) -> List<Text> {
-  Set.of((@good + @bad + @doomed).flat_map(sequence => sequence)).keys().sorted()
+  Set.of((@good + @bad + @doomed).flat_map(sequence => sequence) + @listed).keys().sorted()
 }
 
 // It tries each ending of a doomed example. A shortest one that's accepted visits no state twice.

@@ -46,7 +46,7 @@ test "two prefixes are told apart just when some two examples do so" (seed: u64)
 }
 
 test "a doomed example separates two prefixes just when some ending leads into it" (seed: u64) {
-  Examples { good, bad, doomed } = noisy_examples(seed, 10, 4).with_doomed(seed)
+  Examples { good, bad, doomed, .. } = noisy_examples(seed, 10, 4).with_doomed(seed)
   tree = PrefixTree.new(good, bad, doomed)
   prefixes = List.filled_by(tree.nodes.size, node => tree.prefix(u32(node)))
   var finder = Finder {}

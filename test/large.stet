@@ -12,7 +12,7 @@ fn hidden_machine(size: Size, event_count: Size) -> Machine {
   Machine.new(List.filled_by(event_count, number => "event {number}"), states)
 }
 
-fn learn_from(hidden: Machine, count: Size, max_length: Size) -> Learned {
+fn learn_from(hidden: Machine, count: Size, max_length: Size, listed: [Text] = []) -> Learned {
   var rng = random.new(2), good = List<Sequence>(), bad = List<Sequence>()
   events = hidden.events
   for _ in 0..count {
@@ -21,7 +21,7 @@ fn learn_from(hidden: Machine, count: Size, max_length: Size) -> Learned {
     if hidden.accepts(sequence) { good.push(sequence) } else { bad.push(sequence) }
   }
 
-  machines.learn(good, bad)
+  machines.learn(good, bad, events: listed)
 }
 
 // Only the last of the states accepts, and "tick" leads from each one to the next.
@@ -79,10 +79,28 @@ fn learn_from_long_doomed_logs() {
   panic("a good log began with a doomed one")
 }
 
+fn learn_with_unseen_events() {
+  // This machine has no dead end, so the learned one needs another state.
+  hidden = hidden_machine(20, 10)
+  unseen = List.filled_by(10_000, number => "unseen {number}")
+  learned = learn_from(hidden, 200_000, 10, unseen + hidden.events)
+  if learned.machine.events.size != 10_010
+      or learned.machine.states.size != 21
+      or machines.shortest_disagreement(learned.machine, hidden) is not none {
+    panic("each unseen event should have a column that leads to the dead end")
+  }
+
+  if not (learned.advice is :ask(suggestion)
+      and suggestion.sequence.any(event => unseen.has(event))) {
+    panic("only the unseen events are left to ask about")
+  }
+}
+
 fn main() {
   explain_long_logs()
   learn_from_doomed_logs()
   learn_from_long_doomed_logs()
+  learn_with_unseen_events()
 
   hidden = hidden_machine(20, 10)
   many = learn_from(hidden, 200_000, 10)
