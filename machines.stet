@@ -6,6 +6,7 @@ import ./core/automaton
 import ./core/beginnings { begins_with_any }
 import ./core/columns { Columns }
 import ./core/compare
+import ./core/drafts { lone_states_agree }
 import ./core/examples
 import ./core/growing
 import ./core/lower_bound
@@ -13,8 +14,8 @@ import ./core/prefix_tree { PrefixTree }
 import ./core/search { Search }
 import ./core/shrinking
 import ./core/solutions {
-  are_the_events, fit_rejects_all_doomed, is_lower_bound, is_only_solution, is_solution,
-  rejects_all_doomed, stays_on_table,
+  accepts_only_seen, are_seen, are_the_events, fit_rejects_all_doomed, is_lower_bound,
+  is_only_solution, is_solution, rejects_all_doomed, stays_on_table,
 }
 import ./core/suggesting
 
@@ -87,7 +88,16 @@ pub fn learn(
   }
 
   claim if succeeds { rejects_all_doomed(result.machine, doomed) }
-  claim if succeeds { are_the_events(result.machine.events, good, bad, doomed) }
+  claim if succeeds {
+    are_the_events(result.machine.events, good, bad, doomed, events)
+  }
+
+  claim if succeeds {
+    every sequence: Sequence {
+      if result.machine.accepts(sequence) { are_seen(sequence, good, bad, doomed) }
+    }
+  }
+
   claim if succeeds { is_solution(result.machine, good, bad, doomed) }
   claim if succeeds {
     lower_bound.are_separate(result.separate_prefixes, good, bad, doomed)
@@ -131,6 +141,11 @@ pub fn learn(
     rejects_all_doomed(suggestion.rival, doomed)
   }
 
+  // Once anything is known to be valid, the questions can't end without covering each listed event.
+  claim if succeeds and result.advice is :only_fit and not good.is_empty() {
+    are_seen(events, good, bad, doomed)
+  }
+
   // Nobody is asked to label a sequence again.
   claim if succeeds and result.advice is :ask(suggestion) {
     not good.has(suggestion.sequence)
@@ -150,6 +165,7 @@ pub fn learn(
   findings = shrinking.shrink(edit search, first, prefixes.size, effort - bound_effort)
   fewest_possible = findings.fewest_possible
   var is_only_fit = findings.has_one_fit(), drafts = findings.drafts
+  spec smallest = drafts
 
   columns = Columns.new(tree.events, events)
   if not columns.unseen.is_empty() {
@@ -172,6 +188,20 @@ pub fn learn(
   }
 
   proof fit_rejects_all_doomed(machine, good, bad, doomed)
+  proof accepts_only_seen(machine, good, bad, doomed)
+
+  // With an unseen event, the only fit is a lone dead end.
+  proof if is_only_fit and not columns.unseen.is_empty() {
+    automaton.fatal_event_dooms(machine, [columns.unseen[0]], 0)
+    prove not machine.is_accepting(0)
+    prove every other: Machine {
+      if is_solution(other, good, bad, doomed) and other.states.size == 1 {
+        solutions.agrees_with(other, machine)
+      }
+    } by {
+      lone_states_agree(smallest[0], tree.events, machine, other)
+    }
+  }
 
   var suggestion = suggesting.suggest(machine, drafts, good, bad, doomed)
   if is_only_fit {

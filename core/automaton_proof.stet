@@ -42,6 +42,17 @@ pub proof fn stays_doomed(machine: Machine, beginning: [Text], sequence: [Text])
   stays_dead(machine, machine.walk(0, beginning), sequence[beginning.size..])
 }
 
+pub proof fn fatal_event_dooms(machine: Machine, sequence: [Text], at: Int) {
+  require 0 <= at < sequence.size
+  require is_fatal(sequence[at], machine) or not machine.events.has(sequence[at])
+  claim not machine.is_accepting(machine.walk(0, sequence))
+
+  prove machine.is_dead(none)
+  prove machine.dooms(sequence[..at + 1])
+
+  stays_doomed(machine, sequence[..at + 1], sequence)
+}
+
 proof fn rejects_all_after(machine: Machine, sequence: [Text], length: Int) {
   require 0 <= length <= sequence.size, machine.dooms(sequence[..length])
   claim not machine.is_accepting(machine.walk(0, sequence))

@@ -2,6 +2,7 @@
 // widened afterward with those that were only listed.
 
 import ./drafts { Draft, Row }
+import ./solutions { is_made_of }
 
 pub type Columns {
   // The examples' events and the listed ones, sorted together.
@@ -12,17 +13,29 @@ pub type Columns {
   sources: List<Size?>,
 }
 
+// `seen` has the examples' events, already sorted.
 pub fn Columns.new(seen: [Text], listed: [Text]) -> Columns {
+  claim is_made_of(seen, result.events) and is_made_of(listed, result.events)
+  claim every event in result.events { seen.has(event) or result.unseen.has(event) }
+  claim is_made_of(result.unseen, listed)
+  claim if result.unseen.is_empty() { result.events == seen }
+
   var sources = Map<Text, Size>()
-  for column, event in seen { sources[event] = column }
+  for column, event in seen {
+    invariant every name, _ in sources { seen.has(name) }
+
+    sources[event] = column
+  }
 
   unseen = Set.of(listed).keys().filter(event => not sources.has(event))
-  events = (seen + unseen).sorted()
+  events: List<Text> = if unseen.is_empty() { seen } else { (seen + unseen).sorted() }
   Columns { sources: events.map(event => sources.get(event)), events, unseen }
 }
 
 // An unseen event's transitions are blank, except that a doomed row is never left.
 pub fn Columns.widen(self, draft: Draft) -> Draft {
+  claim result.rows.size == draft.rows.size
+
   rows = List.filled_by(draft.rows.size, state => {
     row = draft.rows[state]
     if_unseen: Size? = if row.label == :doomed { state } else { none }

@@ -50,3 +50,12 @@ proof fn stay_paired(
     )
   }
 }
+
+// Machines with one state can differ only in its verdict, whatever events they know.
+pub proof fn lone_states_agree(draft: Draft, events: [Text], machine: Machine, other: Machine) {
+  require not draft.has_blanks(), draft.describes(machine, events), draft.describes(other, events)
+  require machine.states.size == 1, other.states.size == 1, not machine.is_accepting(0)
+  claim agrees_with(other, machine)
+
+  prove not other.is_accepting(0)
+}

@@ -83,6 +83,10 @@ fn Machine.dooms_all(self, beginnings: [Sequence]) -> Bool {
 
 // Whether each of these events dooms a sequence, wherever it stands.
 pub fn are_fatal(events: [Text], machine: Machine) -> Bool {
+  claim if result {
+    every event in events { is_fatal(event, machine) }
+  }
+
   if events.is_empty() { return true }  // That saves a pass over the table.
   distances = machine.distances()
   for state in 0..machine.states.size {
@@ -90,6 +94,12 @@ pub fn are_fatal(events: [Text], machine: Machine) -> Bool {
   }
 
   true
+}
+
+pub spec fn is_fatal(event: Text, machine: Machine) -> Bool {
+  every state: Size {
+    if state < machine.states.size { machine.is_dead(machine.target(state, event)) }
+  }
 }
 
 // Returns none if nothing can be accepted after that step.

@@ -87,7 +87,7 @@ data Example { events: List<u32>, label: Label, index: u32 }
 
 // No sequence may be labeled both ways.
 pub fn PrefixTree.new(good: [Sequence], bad: [Sequence], doomed: [Sequence] = []) -> PrefixTree {
-  claim are_the_events(result.events, good, bad, doomed)
+  claim are_the_events(result.events, good, bad, doomed, [])
   claim every machine: Machine {
     if is_solution(machine, good, bad, doomed) { result.is_solved_by(machine) }
   }
@@ -127,7 +127,7 @@ pub fn PrefixTree.new(good: [Sequence], bad: [Sequence], doomed: [Sequence] = []
 }
 
 fn sorted_events(good: [Sequence], bad: [Sequence], doomed: [Sequence]) -> List<Text> {
-  claim are_the_events(result, good, bad, doomed)
+  claim are_the_events(result, good, bad, doomed, [])
 
   var names = Set<Text>()
   for at, sequence in good {

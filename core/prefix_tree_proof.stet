@@ -76,7 +76,7 @@ proof fn solves_the_tree(
   bad: [Sequence],
   doomed: [Sequence],
 ) {
-  require tree.is_drawn_from(good, bad, doomed), are_the_events(tree.events, good, bad, doomed)
+  require tree.is_drawn_from(good, bad, doomed), are_the_events(tree.events, good, bad, doomed, [])
   require is_solution(machine, good, bad, doomed)
   claim tree.is_solved_by(machine)
 

@@ -70,6 +70,11 @@ pub fn shrink(edit search: Search, take first: Draft, lower_bound: Size, effort:
 // those that `shrink` found, unless that size can have a dead end and the effort is enough to find
 // it.
 pub fn with_dead_end_first(take drafts: List<Draft>, tree: PrefixTree, effort: Int) -> List<Draft> {
+  proved require every draft in drafts { draft.rows.size == drafts[0].rows.size }
+  claim every draft in result { draft.rows.size == result[0].rows.size }
+  claim result.size == old drafts.size
+  claim every draft in result { draft.rows.size >= old drafts[0].rows.size }
+
   if drafts.find_where(draft => draft.dead_end() is not none) is some(at) {
     drafts.swap(0, at)
     return drafts
@@ -86,6 +91,8 @@ pub fn with_dead_end_first(take drafts: List<Draft>, tree: PrefixTree, effort: I
 }
 
 fn draft_with_dead_end(tree: PrefixTree, size: Size, effort: Int) -> Draft? {
+  claim if result is some(draft) { draft.rows.size == size }
+
   if effort <= 0 { return none }
   var search = Search.new(tree.with_dead_end())
   plan = Plan { strategy: :exhaustive, max_states: size, max_work: effort }

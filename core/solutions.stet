@@ -1,6 +1,6 @@
 // What it means for a machine to solve the examples, and to be the smallest or the only one.
 
-import ./automaton { Machine, Sequence, stays_doomed }
+import ./automaton { Machine, Sequence, fatal_event_dooms, is_fatal, stays_doomed }
 import ./beginnings { begins_with_any }
 
 // A machine with no column for some event could reject with that, and save its dead end.
@@ -53,19 +53,32 @@ pub spec fn agrees_with(other: Machine, machine: Machine) -> Bool {
   }
 }
 
-// Whether these are the events that occur in the examples, and no others.
+// Whether these are the events that occur in the examples or are listed, and no others.
 pub spec fn are_the_events(
   events: [Text],
   good: [Sequence],
   bad: [Sequence],
   doomed: [Sequence],
+  listed: [Text],
 ) -> Bool {
   good.all(sequence => is_made_of(sequence, events))
     and bad.all(sequence => is_made_of(sequence, events))
     and doomed.all(sequence => is_made_of(sequence, events))
-    and every event in events {
-      occurs_in(event, good) or occurs_in(event, bad) or occurs_in(event, doomed)
-    }
+    and is_made_of(listed, events)
+    and every event in events { is_seen(event, good, bad, doomed) or listed.has(event) }
+}
+
+pub spec fn is_seen(event: Text, good: [Sequence], bad: [Sequence], doomed: [Sequence]) -> Bool {
+  occurs_in(event, good) or occurs_in(event, bad) or occurs_in(event, doomed)
+}
+
+pub spec fn are_seen(
+  events: [Text],
+  good: [Sequence],
+  bad: [Sequence],
+  doomed: [Sequence],
+) -> Bool {
+  every event in events { is_seen(event, good, bad, doomed) }
 }
 
 pub spec fn is_made_of(sequence: [Text], events: [Text]) -> Bool {
@@ -98,5 +111,28 @@ pub proof fn fit_rejects_all_doomed(
     }
   } by {
     stays_doomed(machine, beginning, sequence)
+  }
+}
+
+pub proof fn accepts_only_seen(
+  machine: Machine,
+  good: [Sequence],
+  bad: [Sequence],
+  doomed: [Sequence],
+) {
+  require every event in machine.events {
+    is_seen(event, good, bad, doomed) or is_fatal(event, machine)
+  }
+
+  claim every sequence: Sequence {
+    if machine.accepts(sequence) { are_seen(sequence, good, bad, doomed) }
+  }
+
+  prove every sequence: Sequence {
+    every at, event in sequence {
+      if not is_seen(event, good, bad, doomed) { not machine.accepts(sequence) }
+    }
+  } by {
+    fatal_event_dooms(machine, sequence, at)
   }
 }
