@@ -47,9 +47,6 @@ pub proof fn fatal_event_dooms(machine: Machine, sequence: [Text], at: Int) {
   require is_fatal(sequence[at], machine) or not machine.events.has(sequence[at])
   claim not machine.is_accepting(machine.walk(0, sequence))
 
-  prove machine.is_dead(none)
-  prove machine.dooms(sequence[..at + 1])
-
   stays_doomed(machine, sequence[..at + 1], sequence)
 }
 

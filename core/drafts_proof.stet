@@ -56,6 +56,4 @@ pub proof fn lone_states_agree(draft: Draft, events: [Text], machine: Machine, o
   require not draft.has_blanks(), draft.describes(machine, events), draft.describes(other, events)
   require machine.states.size == 1, other.states.size == 1, not machine.is_accepting(0)
   claim agrees_with(other, machine)
-
-  prove not other.is_accepting(0)
 }
