@@ -26,7 +26,7 @@ state  verdict  close  open  read
 smallest: true
 label this next: close
 ```
-State 0 is the start. Each state has a transition for every event in the examples, so a dead end counts as a state. The machine is only as right as the examples make it, so label the suggested sequence and learn again. demo/main.stet does that until the advice is `:only_fit`. Even then, a real rule with two or more extra states can still be missed, and so can one with a single extra state if the effort ran out.
+State 0 is the start. Each state has a transition for every event that's in the examples or listed, so a dead end counts as a state. The machine is only as right as the examples make it, so label the suggested sequence and learn again. demo/main.stet does that until the advice is `:only_fit`. Even then, a real rule with two or more extra states can still be missed, and so can one with a single extra state if the effort ran out.
 
 ## Saying where a sequence went wrong
 In most protocols a wrong step is final. A **doomed** example says so: it's bad, and so is every sequence that begins with it. So when a suggestion has a step that nothing could make up for, give its events up to and including that step as doomed. Call it bad only if it could still be finished.
@@ -40,6 +40,18 @@ learned = machines.learn(good, bad, doomed: doomed)
 That saves most of the questions. A rule with 5 states and 5 events takes 27, where good and bad answers alone take about 430. demo/main.stet answers this way.
 
 A machine or a rival then fits only if it rejects everything that begins with a doomed example, and no suggestion begins with one. A bad or doomed example that begins with another doomed one adds nothing but its events. If the empty sequence is doomed, nothing is accepted.
+
+## Listing your events
+List every event that your protocol has, even those too rare to be in your logs. Otherwise the suggestions use only the examples' events, so the questions can end at `:only_fit` without ever asking about one, and the machine rejects the valid logs that have it.
+
+```stet
+learned = machines.learn(good, bad, doomed: doomed, events: ["open", "read", "write", "close"])
+```
+Each listed event gets a column, sorted among the others. One that's in no good, bad or doomed example is **unseen**. The machine rejects every sequence with an unseen event, since nobody has said that it's valid anywhere. But listing labels nothing, so a rival may accept it, and a suggestion may have it.
+
+- Give the list on every call. Its order and repeats don't matter, and listing an event that an example has changes nothing.
+- Give at least one good example. Then the advice is never `:only_fit` while an event is unseen.
+- An unseen event leads to a dead end. If none of the smallest machines that were found has one, it's added as an extra state. Then `is_smallest()` is false, since a smaller machine fits, though it accepts unseen events.
 
 ## Explaining a sequence
 Any machine, learned or handwritten, can say why it rejects a log.
@@ -67,7 +79,7 @@ Otherwise it returns these:
 | Name | What it is |
 |-|-|
 | `machine` | The transition table. `states[s].next[e]` is where `events[e]` leads from state `s`, and `states[s].is_accepting` is that state's verdict. |
-| `minimality` | `:meets_bound` or `:smaller_ruled_out`, and then `is_smallest()` is true. It's `:unknown` if the effort ran out first. |
+| `minimality` | `:meets_bound` or `:smaller_ruled_out`, and then `is_smallest()` is true. It's `:unknown` if the effort ran out first, or if a dead end was added for unseen events. |
 | `separate_prefixes` | Prefixes that can never share a state, since some ending makes one of each two good, and the other bad or doomed. `lower_bound()` is their number. |
 | `fewest_possible` | The lower bound, raised past each size that the search ruled out. |
 | `advice` | `:ask(suggestion)` if it found a different machine that fits, of the same size or with one more state. `:only_fit` if the machine is smallest, no other of its size fits, and no larger rival was found. `:none_found` if the effort ran out before another of its size was found or ruled out. |
@@ -78,12 +90,12 @@ A rival of the machine's own size comes first. One with one more state is offere
 
 Ruling out the larger rivals can take hundreds of questions, above all without doomed examples. To stop before those, stop when `suggestion.rival.states.size > learned.machine.states.size`.
 
-`machine.accepts(sequence)` rejects a sequence with an event that it has never seen, and `machine.state_after(sequence)` returns none for one. `machine.fits(good, bad, doomed)` checks it against examples. `Machine.new(events, states)` makes a machine from a saved or handwritten table, and `shortest_disagreement(a, b)` compares any two.
+`machine.accepts(sequence)` rejects a sequence with an event that has no column, and `machine.state_after(sequence)` returns none for one. `machine.fits(good, bad, doomed)` checks it against examples. `Machine.new(events, states)` makes a machine from a saved or handwritten table, and `shortest_disagreement(a, b)` compares any two.
 
 ## Effort
 Finding the smallest machine is NP-hard, so `learn(good, bad, effort: n)` limits the search to about `n` steps. The default takes a second or two, if it's all needed. The search for a larger rival gets only what's left over, so it changes nothing but the advice. Two costs come on top of that, whatever the effort:
 - One greedy pass always runs, so that there's a machine to return. It's slow if it needs hundreds of states for long examples, or thousands for short ones, even where a small rule fits. It's also slow with tens of thousands of different events.
-- Choosing a suggestion keeps up to 128 machines in memory. With 1,000 states and 3,000 events, that's about 3.5 GB.
+- Choosing a suggestion keeps up to 128 machines in memory. With 1,000 states and 3,000 events, seen or not, that's about 3.5 GB.
 
 So for a hard limit, call `learn` inside `tasks.isolated`, with `limits`. The search does best with short examples that share prefixes.
 
@@ -93,27 +105,32 @@ So for a hard limit, call `learn` inside `tasks.isolated`, with `limits`. The se
 | 200,000, from a machine with 20 states and 10 events | 20 states, the smallest | 2.1 s, mostly spent looking for a larger rival |
 | 20,000, from that machine | 372 states, not called smallest | 1.3 s |
 | 200,000, from such a machine with a dead end, a fifth of them doomed | 20 states, the smallest | 2.3 s |
+| 100, from a rule with 3 states, and a million unseen events | 3 states, the smallest | 3.1 s |
 | 100,000, labeled as if at random | 9,514 states, not called smallest | 27 s |
 | 100 of about 100 events each, from a rule with 3 states | 23 states, not called smallest. Five times the effort finds the 3 | 0.7 s |
 | 2 of 16,000 events each, of 10 kinds, that differ in one place | 233 states, not called smallest, where 2 would do | 17 s, or 2 s at half the length |
 | 100,000, each with an event of its own | 2 states | 25 s at no effort |
 
 ## What's proved
-These hold for any examples and any effort, whenever the call returns. Where they compare with other machines, they mean every machine that fits and knows each event in the examples. To fit, a machine also has to reject everything that begins with a doomed example.
+These hold for any examples, any list of events and any effort, whenever the call returns. Where they compare with other machines, they mean every machine that fits and knows each event in the examples. To fit, a machine also has to reject everything that begins with a doomed example.
 - `learn` fails exactly when a sequence is labeled both ways. It reports every sequence that's both good and bad and no other, once each, in the order of the bad examples, with its first index in each list.
 - Apart from those, it reports every good example that begins with a doomed one and no other, once each, in the order of the good examples. Each has the shortest such beginning, and the first index of both.
 - No machine has fewer states than `lower_bound()`. This rests on a check, made on every call, that the examples tell each two of the prefixes apart.
 - No machine has fewer states than `fewest_possible`, because the exhaustive search misses none. `is_smallest()` is true just when the machine has that many, so then no smaller one fits.
-- If the advice is `:only_fit`, or the rival is larger than the machine, the machine is smallest, and each other one of its size gives the same verdict on every sequence of the examples' events. This rests on a check, made on every call, that the exhaustive search finds machines of the size that it asked for.
+- If the advice is `:only_fit`, or the rival is larger than the machine, the machine is smallest, and each other one of its size gives the same verdict on every sequence of the machine's events. This rests on a check, made on every call, that the exhaustive search finds machines of the size that it asked for.
 - `shortest_disagreement` returns a sequence on which the machines disagree, and they agree on every shorter one. It returns none only if they always agree.
-- A suggested sequence is such a shortest one for the machine and its rival, and isn't an example already, nor begins with a doomed one. The rival has the machine's events, which are those in the examples, and as many states or one more.
+- A suggested sequence is such a shortest one for the machine and its rival, and isn't an example already, nor begins with a doomed one. The rival has as many states as the machine, or one more.
+- The machine and its rival have a column for each event that's in the examples or listed, and for no other.
+- If there's a good example, the advice is `:only_fit` only when each listed event is in some example. This rests on the checks below.
 - `explain` says `:accepted` just when the machine accepts. An unfinished sequence's ending gets it accepted, and no shorter one does. For a doomed one, the machine accepts nothing with that beginning, each shorter beginning can be finished, and the alternatives are just the events that wouldn't have doomed it, in the order of the columns.
 - `accepts`, `state_after` and `fits` follow the table in `states` and `events`. `Machine.new` accepts just the tables that have a state, no repeated event, and a full row of real states for each state.
 
-**Checked on every call:** the machine and its rival accept every good example, and reject every bad one and everything that begins with a doomed one. It's proved that neither is returned without that check. A check that failed would panic.
+**Checked on every call:** the machine and its rival accept every good example, and reject every bad one and everything that begins with a doomed one. The machine also accepts no sequence with an event that none of the examples has. It's proved that neither is returned without those checks. A check that failed would panic.
 
 **Only tested:** the proofs say that an answer is true, and would allow one that was always `:unknown` or `:none_found`, or that never had a larger rival. So these are left to the tests:
 - That `learn` ends without a panic, and with enough effort finds the smallest machine, and a rival of its size or with one more state if there is one. It's compared with trying every table of up to three states, and with a plain search on examples that need up to about a dozen.
+- That with an unseen event and enough effort, no smaller machine fits and rejects it, and that with a good example too, there's a rival of the machine's own size. The size is compared with the plain search.
+- That listing an event changes neither bound, and changes nothing at all if an example has it.
 - That the searches stop soon after their effort is spent, and how small a machine and how high a bound they reach with it.
 - That the search for a larger rival skips only tables with the machine's own verdicts. It's compared with the plain search too.
 - That the greedy pass takes the merge with the most evidence.
@@ -129,8 +146,9 @@ These hold for any examples and any effort, whenever the call returns. Where the
 | core/automaton.stet, explaining.stet, compare.stet | The transition table, explanations, and the shortest disagreement |
 | core/examples.stet, beginnings.stet, prefix_tree.stet | Conflicting labels, finding a doomed beginning, and the tree |
 | core/merging.stet, drafts.stet, search.stet | Merges that can be undone, the machines that they lead to, and the search through them |
+| core/columns.stet | The columns of unseen events, which are added after the search |
 | core/lower_bound.stet | Prefixes that can never merge |
-| core/shrinking.stet, growing.stet, suggesting.stet | How the effort is spent on smaller machines and then on larger rivals, and which example is suggested |
+| core/shrinking.stet, growing.stet, suggesting.stet | How the effort is spent on smaller machines and then on a dead end or on larger rivals, and which example is suggested |
 | core/solutions.stet | What the claims mean by smallest, and by the only fit |
 | core/dead_ends.stet | Why the search needs only one dead end |
 | core/*_proof.stet | The lemmas. search_proof.stet begins with why no machine is missed |
