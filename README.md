@@ -112,20 +112,29 @@ So for a hard limit, call `learn` inside `tasks.isolated`, with `limits`. The se
 | 100,000, each with an event of its own | 2 states | 25 s at no effort |
 
 ## What's proved
-These hold for any examples, any list of events and any effort, whenever the call returns. Where they compare with other machines, they mean every machine that fits and knows each event in the examples. To fit, a machine also has to reject everything that begins with a doomed example.
-- `learn` fails exactly when a sequence is labeled both ways. It reports every sequence that's both good and bad and no other, once each, in the order of the bad examples, with its first index in each list.
-- Apart from those, it reports every good example that begins with a doomed one and no other, once each, in the order of the good examples. Each has the shortest such beginning, and the first index of both.
-- No machine has fewer states than `lower_bound()`. This rests on a check, made on every call, that the examples tell each two of the prefixes apart.
-- No machine has fewer states than `fewest_possible`, because the exhaustive search misses none. `is_smallest()` is true just when the machine has that many, so then no smaller one fits.
-- If the advice is `:only_fit`, or the rival is larger than the machine, the machine is smallest, and each other one of its size gives the same verdict on every sequence of the machine's events. This rests on a check, made on every call, that the exhaustive search finds machines of the size that it asked for.
-- `shortest_disagreement` returns a sequence on which the machines disagree, and they agree on every shorter one. It returns none only if they always agree.
-- A suggested sequence is such a shortest one for the machine and its rival, and isn't an example already, nor begins with a doomed one. The rival has as many states as the machine, or one more.
-- The machine and its rival have a column for each event that's in the examples or listed, and for no other.
-- If there's a good example, the advice is `:only_fit` only when each listed event is in some example. This rests on the checks below.
-- `explain` says `:accepted` just when the machine accepts. An unfinished sequence's ending gets it accepted, and no shorter one does. For a doomed one, the machine accepts nothing with that beginning, each shorter beginning can be finished, and the alternatives are just the events that wouldn't have doomed it, in the order of the columns.
-- `accepts`, `state_after` and `fits` follow the table in `states` and `events`. `Machine.new` accepts just the tables that have a state, no repeated event, and a full row of real states for each state.
+These hold for any examples, any list of events and any effort, whenever the call returns. Nothing is proved about how long that takes.
 
-**Checked on every call:** the machine and its rival accept every good example, and reject every bad one and everything that begins with a doomed one. The machine also accepts no sequence with an event that none of the examples has. It's proved that neither is returned without those checks. A check that failed would panic.
+A machine **fits** if it accepts every good example, and rejects every bad one and everything that begins with a doomed one. Where these rules compare yours with others that fit, they mean those with a column for each event in the examples.
+- `learn` fails exactly when a good example is also bad, or equals or begins with a doomed one.
+- `conflicts` has just the sequences that are both good and bad, once each, in the order of the bad examples, with their first index in each list.
+- `doomed_conflicts` has just the good examples with a doomed beginning, once each, in the order of the good examples. Each has the shortest such beginning, and the first index of both.
+- No machine that fits has fewer states than `lower_bound()` or `fewest_possible`.
+- `is_smallest()` is true just when the machine has `fewest_possible` states, so then no smaller one fits.
+- If the advice is `:only_fit`, or the rival is larger than the machine, the machine is smallest. Every other one of its size that fits then agrees with it on all sequences of its events.
+- If there's a good example, the advice is never `:only_fit` while a listed event is in no example. A bad or doomed example is enough, so the questions can still end at a machine that rejects every log with that event.
+- `shortest_disagreement` returns a sequence on which the machines disagree, and they agree on every shorter one. It returns none only if they always agree.
+- A suggested sequence is a shortest one on which the machine and its rival disagree. It isn't an example already, and doesn't begin with a doomed one.
+- The rival has as many states as the machine, or one more.
+- The machine and its rival have a column for each event that's in the examples or listed, and for no other.
+- `explain` says `:accepted` just when the machine accepts. An unfinished sequence's ending gets it accepted, and no shorter one does.
+- When `explain` gives a doomed beginning, the machine accepts nothing that begins so, and each shorter beginning can be finished. The alternatives are just the events that could have stood last in it without dooming it, in the order of the columns.
+- `accepts`, `state_after` and `fits` follow the table in `states` and `events`. `Machine.new` accepts just the tables that have a state, no repeated event, and a transition to one of the states for each state and event.
+
+**Checked on every call:** `learn` tests these itself, and would panic if one failed. It's proved that no answer is returned without them, and the rules above on bounds and advice rest on them.
+- The machine and its rival fit.
+- The machine accepts no sequence with an event that none of the examples has.
+- The examples tell each two of the `separate_prefixes` apart.
+- The exhaustive search finds machines of the size that it asked for.
 
 **Only tested:** the proofs say that an answer is true, and would allow one that was always `:unknown` or `:none_found`, or that never had a larger rival. So these are left to the tests:
 - That `learn` ends without a panic, and with enough effort finds the smallest machine, and a rival of its size or with one more state if there is one. It's compared with trying every table of up to three states, and with a plain search on examples that need up to about a dozen.
@@ -137,7 +146,8 @@ These hold for any examples, any list of events and any effort, whenever the cal
 - Which machines a suggestion is chosen among, which one is chosen, and its `accepted_by` and `rejected_by`.
 - That `explain` ends without a panic, and which of several shortest endings it gives. It's compared with trying every ending.
 - That the lower bound finds the prefixes that a doomed example separates, and that an example that begins with a doomed one changes nothing.
-- That order and repeats don't matter, how events and states are ordered, and how blanks are filled in.
+- That order and repeats don't matter, how events and states are ordered, and what the table says where the examples say nothing.
+- The text of a printed table, and of a failure's message.
 
 ## Where things are
 | File | What it has |
