@@ -29,3 +29,34 @@ README.md or NOTES.md allows each of these, but each could hurt a user.
 3. **A rule that counts is slow.** Good `a` 4,096 times, and doomed `a` 4,097 times, took 114 s. It does need its 4,098 states, but they aren't called smallest. With 1,000 it takes 3 s.
 4. **`:unknown` doesn't say whether more effort would help** (NOTES.md's first question). Good `[a]` with the list `b` gives it at once, even at an effort of 2^56. A caller who raises the effort until `is_smallest()` never gets there.
 5. **`:only_fit` doesn't say whether the effort ran out,** as the owner chose. A test shows that at a tiny effort. It didn't come up at the default effort in these trials.
+
+## 2027-01-08, a second look, at 6a42ab2
+One more bug, which is about time too. No panic, and no answer that the spec or the documents rule out. The code hasn't changed since the review above, so its bug and its questions still stand.
+
+### What was tried
+This review looked at piles of long, varied logs, and at using the package from another project. The callers aren't committed. Times were taken with up to four calls running on four cores.
+- About 200 piles of up to 50,000 good logs, from rules with up to 2,000 different events. Some had only good logs, a long shared beginning, or one wrong label.
+- Answering the suggestions, starting from 100 to 5,000 logs.
+- 1,885 drawn sets at ten efforts each, against the package as it was before events could be listed. With no unseen event, the machine, bounds and advice were the same, and the total time was within 2%. With unseen events or without, more effort never gave a larger machine or a weaker bound, and the numbering and the blanks were as NOTES.md says.
+- `stet add` and README.md's first program, which prints what it shows. Limits on CPU time and memory by `tasks.isolated`, four calls in `tasks.map`, and a table saved as JSON and read back. Tables and messages with control characters, wide characters and quotes.
+
+### Bug: 1,200 ordinary logs of a rule with 5 states and 305 events take over three minutes
+**Input.** A database session is `connect`, then queries and transactions, and then `close`. A transaction is `begin`, then queries and updates, and then `commit` or `rollback`. The queries are `query0` to `query149`, and the updates are `update0` to `update149`. To draw a log, choose each event evenly among those that are allowed, but leave `close` out of the choice until the log has n events. The effort is the default, with no list.
+- Good: 1,000 such logs, each with an n from 50 to 100. They average about 420 events.
+- Bad: 100 logs with an n of 100, each cut short at a random place.
+- Doomed: 100 more that are cut at a random place, each followed by one random event that isn't allowed there.
+
+**Right answer.** A machine that fits, in seconds. Five states would do. With about 2,000 short examples added, which try each event in each state, `learn` takes 1 s over these same logs and returns just the rule. With the doomed logs called bad instead, it takes 2 s.
+
+**What it did.** Three draws took **207 s, 214 s and 237 s**, and returned 85 to 89 states, not called smallest. `effort: 0` took 217 s. A tenth of the logs takes 5 s, and three tenths take 35 s. Adding only the 765 short doomed examples, one for each wrong step, didn't help: 257 s.
+
+It doesn't need doomed examples. A drawn rule with 5 live states and 300 events, from 1,000 good logs and 1,000 bad ones of up to about 1,000 events, took 151 s at effort 0, for 55 states.
+
+README.md warns of slowness with hundreds of states or tens of thousands of different events, and these have neither. Unlike in the bug above, no log is repetitive, so try a fix on both.
+
+### For the owner to decide
+README.md allows both of these, but they happen at the default effort, and could hurt a user.
+1. **`:only_fit` can end the questions at a wrong machine that's one state short.** That's question 5 above, which hadn't been seen at the default effort. Should the caller be told that the effort ran out?
+   - Give only 1,000 good logs, each `login`, then 100 events drawn from `op0` to `op299`, and then `logout`. List all 302 events. In 1.2 s the advice is `:only_fit`, of one state that **accepts every sequence of those events**, and nothing is ever asked. Yet "it ends with `logout`" fits, with two states. It does ask with 100 logs, or with ten times the effort, which takes 2.3 s.
+   - A mail rule with 8 states and 10 events, from 100 good, 20 bad and 100 doomed logs of up to about 200 events, ended after 25 questions at `:only_fit`. The machine has 7 states, and wrongly accepts the empty log. Ten times the effort finds a rival.
+2. **More logs can mean no question at all.** With 10,000 of those `login` logs, the advice is `:none_found`, again with one state that accepts everything. Ten times the effort makes that `:only_fit`. The loop in demo/main.stet would stop on either, and print "It's the smallest". Should the default effort grow with the examples?
