@@ -1,0 +1,101 @@
+// Draws the inputs that README.md gives times for. The scripts in test/ use some of them too.
+
+import machines { Learned, Machine, Sequence, State }
+import random
+
+pub data Input {
+  good: List<Sequence> = [],
+  bad: List<Sequence> = [],
+  doomed: List<Sequence> = [],
+  listed: List<Text> = [],
+}
+
+pub fn Input.learn(self, effort: Size = machines.default_effort) -> Learned {
+  machines.learn(@good, @bad, effort, @doomed, @listed)
+}
+
+pub fn numbered(name: Str, count: Size) -> List<Text> {
+  List.filled_by(count, number => "{name}{number}")
+}
+
+pub fn random_log(edit rng: random.Rng, events: [Text], length: Size) -> Sequence {
+  List.filled_by(length, _ => events[rng.below(events.size)])
+}
+
+type Phase = new | connected | in_transaction | closed
+
+fn Phase.after(self, event: Str) -> Phase? {
+  match (self, event) {
+    (:new, "connect") | (:in_transaction, "commit" | "rollback") => :connected
+    (:connected, "begin") => :in_transaction
+    (:connected, "close") => :closed
+    (:connected | :in_transaction, _) if event.starts_with("query") => self
+    (:in_transaction, _) if event.starts_with("update") => self
+    else => none
+  }
+}
+
+// Each event is drawn evenly among those that are allowed, but "close" waits for that many events.
+fn database_session(edit rng: random.Rng, events: [Text], min_length: Size) -> Sequence {
+  var log: Sequence = [], phase = Phase.new
+  while phase != :closed {
+    event = events[rng.below(events.size)]
+    if event == "close" and log.size < min_length { continue }
+    phase = phase.after(event) else continue
+    log.push(event)
+  }
+
+  log
+}
+
+// Logs of a rule with 5 states and 305 events. For every ten good ones, there's a bad one that was
+// cut short, and a doomed one that ends with a wrong step.
+pub fn database_logs(count: Size, seed: u64 = 1) -> Input {
+  var rng = random.new(seed), input = Input {}
+  events = numbered("query", 150)
+    + numbered("update", 150)
+    + ["connect", "begin", "commit", "rollback", "close"]
+  for _ in 0..count {
+    input.good.push(database_session(edit rng, events, rng.between(50, 100)))
+  }
+
+  for at in 0..count / 5 {
+    var log = database_session(edit rng, events, 100), phase = Phase.new
+    log.truncate(rng.below(log.size))
+    if at % 2 == 0 {
+      input.bad.push(log)
+      continue
+    }
+
+    for event in log {
+      phase = phase.after(event) else panic("the session was valid")
+    }
+
+    wrong = events.filter(event => phase.after(event) is none)
+    input.doomed.push(log + random_log(edit rng, wrong, 1))
+  }
+
+  input
+}
+
+// Each transition is drawn evenly, and the first states accept.
+pub fn drawn_rule(size: Size, event_count: Size, accepting: Size, seed: u64 = 1) -> Machine {
+  var rng = random.new(seed)
+  states = List.filled_by(size, at => {
+    State { is_accepting: at < accepting, next: List.filled_by(event_count, _ => rng.below(size)) }
+  })
+
+  Machine.new(numbered("event", event_count), states)
+}
+
+// As many good logs as bad ones, with each length and each event drawn evenly.
+pub fn logs_of(rule: Machine, count: Size, min_length: Size, max_length: Size) -> Input {
+  var rng = random.new(2), input = Input {}
+  while input.good.size + input.bad.size < count {
+    log = random_log(edit rng, rule.events, rng.between(min_length, max_length))
+    edit kind = if rule.accepts(log) { input.good } else { input.bad }
+    if 2 * kind.size < count { kind.push(log) }
+  }
+
+  input
+}

@@ -1,0 +1,27 @@
+// Learns from long logs, each of which should take seconds.
+
+import machines { Learned }
+import tasks
+import ../bench/inputs { Input, database_logs, drawn_rule, logs_of }
+
+// The limit leaves room for a slow computer.
+fn learn_in_seconds(input: Input, effort: Size = machines.default_effort) -> Learned {
+  learned = tasks.isolated(limits: tasks.Limits { cpu: :total(30s) }, () => input.learn(effort))
+  if not learned.machine.fits(input.good, input.bad, input.doomed) {
+    panic("the machine should fit")
+  }
+
+  learned
+}
+
+fn learn_from_hundreds_of_events() {
+  sessions = database_logs(1000)
+  if learn_in_seconds(sessions).machine.states.size > 100 {
+    panic("a hundred states should be enough for the database")
+  }
+
+  _ = learn_in_seconds(sessions, effort: 0)
+  _ = learn_in_seconds(logs_of(drawn_rule(5, 300, 2), 2000, 1, 1000), effort: 0)
+}
+
+fn main() { learn_from_hundreds_of_events() }
