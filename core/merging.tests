@@ -1,5 +1,6 @@
+import random
 import sim
-import ./helpers { Examples, Letter, all_spelled, examples_of }
+import ./helpers { Examples, Letter, all_spelled, examples_of, random_sequence }
 
 test "a merge is refused if it confuses the two kinds further down, and can be undone" {
   var merger = Merger.new(PrefixTree.new(all_spelled(["aa", "aaaa"]), all_spelled(["aaa"])))
@@ -76,4 +77,25 @@ test "a bad or doomed example that meets the dead end is evidence" {
   (dead_end, b) = (u32(1), u32(2))
   merger.promote(dead_end)
   expect merger.merge(b, dead_end) == 3
+}
+
+// With only good examples, every merge succeeds, and each node is absorbed just once.
+test "merging takes a few steps for each node, however many events there are" (seed: u64) {
+  var rng = random.new(seed)
+  events = List.filled_by(rng.between(1, 400), number => "{number}")
+  logs = List.filled_by(rng.between(1, 200), _ => random_sequence(edit rng, events, rng.below(20)))
+  tree = PrefixTree.new(logs, [])
+  var merger = Merger.new(tree), work = 0
+  while rng.choice(merger.frontier()) is some(node) {
+    if rng.chance(0.01) {
+      merger.promote(node)
+      continue
+    }
+
+    before = merger.work
+    expect merger.merge(node, merger.states[rng.below(merger.states.size)]) is not none
+    work += merger.work - before
+  }
+
+  expect work <= 20 * tree.nodes.size
 }
