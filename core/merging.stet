@@ -15,6 +15,10 @@ import ./dead_ends { dead_end_of, lumped_target }
 import ./drafts { Draft, Pairing, Row }
 import ./prefix_tree { Label, Placement, PrefixTree, clashes, gives_label }
 
+// An edge is near if it's among this many at the front of its list, and is found by walking there.
+// The far ones are looked up, so that hundreds of events don't slow a merge down.
+const near_edge_count = 12
+
 // A node, and the edge that led to it in the tree. An edge has its node's number, and 0 ends a
 // list.
 data Node {
@@ -27,10 +31,14 @@ data Node {
   next_edge: u32,
 }
 
+// Each far edge, by the node whose list it's in and its event. The newest entries come last.
+type FarEdges = Map<(u32, u32), u32>
+
 pub type Merger {
   nodes: List<Node>,
   pub readonly states: List<u32>,
   dead_end: u32?,
+  far_edges: FarEdges,
   undo_log: List<(u32, Node)> = [],
   pending: List<(u32, u32)> = [],  // Scratch space for `merge`.
   pub readonly work: Int = 0,      // The nodes and edges that have been visited.
@@ -40,20 +48,29 @@ pub type Merger {
 pub type Checkpoint {
   log_size: Size,
   state_count: Size,
+  far_edge_count: Size,
   pub readonly snapshot: ProofOnly<Snapshot>,
 }
   claim @log_size == @snapshot.undo_log.size and @state_count == @snapshot.states.size
+  claim @far_edge_count == @snapshot.far_edges.size
 
 // All that backing up has to restore.
 pub spec type Snapshot {
   pub readonly tree: PrefixTree,
   pub readonly states: List<u32>,
   nodes: List<Node>,
+  far_edges: List<MapEntry<(u32, u32), u32>>,
   undo_log: List<(u32, Node)>,
 }
 
 pub spec fn Merger.snapshot(self) -> Snapshot {
-  Snapshot { tree: @tree, states: @states, nodes: @nodes, undo_log: @undo_log }
+  Snapshot {
+    tree: @tree,
+    states: @states,
+    nodes: @nodes,
+    far_edges: @far_edges.entry_list(),
+    undo_log: @undo_log,
+  }
 }
 
 // Whether it can be backed up to the earlier one.
@@ -62,6 +79,7 @@ pub spec fn Snapshot.follows(self, earlier: Snapshot) -> Bool {
 
   identical(@tree, earlier.tree)
     and earlier.states.is_prefix_of(@states)
+    and earlier.far_edges.is_prefix_of(@far_edges)
     and earlier.undo_log.is_prefix_of(@undo_log)
     and rewound(@nodes, @undo_log, earlier.undo_log.size) == earlier.nodes
 }
@@ -73,6 +91,7 @@ pub spec fn Snapshot.allows(self, machine: Machine) -> Bool {
 
   @tree.is_solved_by(machine)
     and are_right(@nodes, @tree, machine)
+    and are_filed_right(@far_edges, @tree, machine)
     and are_marked(@nodes, @states)
     and every j in 0..@states.size {
       every i in 0..j { not @tree.joins(machine, @states[i], @states[j]) }
@@ -99,7 +118,35 @@ pub fn Merger.new(tree: PrefixTree) -> Merger {
     }
   })
 
-  Merger { nodes, states: [0], dead_end, tree: proof_only(tree) }
+  Merger { nodes, states: [0], dead_end, far_edges: far_edges_of(tree), tree: proof_only(tree) }
+}
+
+fn far_edges_of(tree: PrefixTree) -> FarEdges {
+  claim every machine: Machine {
+    if tree.is_solved_by(machine) { are_filed_right(result.entry_list(), tree, machine) }
+  }
+
+  var far_edges = FarEdges()
+  for at, node in tree.nodes {
+    invariant every machine: Machine {
+      if tree.is_solved_by(machine) { are_filed_right(far_edges.entry_list(), tree, machine) }
+    }
+
+    var edge = node.first_child, passed = 0
+    while edge != 0 {
+      invariant every machine: Machine {
+        if tree.is_solved_by(machine) {
+          are_filed_right(far_edges.entry_list(), tree, machine) and leaves(edge, at, tree, machine)
+        }
+      }
+
+      if passed >= near_edge_count { far_edges[(u32(at), tree.nodes[edge].event)] = edge }
+      edge = tree.nodes[edge].next_sibling
+      passed += 1
+    }
+  }
+
+  far_edges
 }
 
 pub fn Merger.checkpoint(self) -> Checkpoint {
@@ -108,6 +155,7 @@ pub fn Merger.checkpoint(self) -> Checkpoint {
   Checkpoint {
     log_size: @undo_log.size,
     state_count: @states.size,
+    far_edge_count: @far_edges.size,
     snapshot: proof_only(@snapshot()),
   }
 }
@@ -120,6 +168,10 @@ pub fn Merger.back_up(edit self, to: Checkpoint) {
     invariant rewound(@nodes, @undo_log[..to.log_size + left], to.log_size) == to.snapshot.nodes
 
     @nodes[at] = node
+  }
+
+  while @far_edges.size > to.far_edge_count {
+    @far_edges.swap_remove(@far_edges.key_at(@far_edges.size - 1))
   }
 
   @undo_log.truncate(to.log_size)
@@ -211,6 +263,7 @@ pub fn Merger.merge(edit self, node: u32, state: u32) -> Size? {
   while @pending.pop() is some((from, into)) {
     invariant rewound(@nodes, @undo_log, old @undo_log.size) == old @nodes
     invariant has_same_states(@nodes, old @nodes)
+    invariant (old @far_edges).entry_list().is_prefix_of(@far_edges.entry_list())
     invariant every machine: Machine {
       if (old self).snapshot().allows(machine) and @tree.joins(machine, node, state) {
         @is_on_course(machine)
@@ -279,6 +332,7 @@ fn Merger.doom_both(edit self, from: u32, into: u32, log_size: ProofOnly<Int>) {
 // targets are queued to merge instead.
 inline fn Merger.hand_over_edges(edit self, first_edge: u32, into: u32, log_size: ProofOnly<Int>) {
   proved require 0 <= log_size < @undo_log.size and @undo_log[@undo_log.size - 1].0 == into
+  claim (old @far_edges).entry_list().is_prefix_of(@far_edges.entry_list())
   claim (old @undo_log).is_prefix_of(@undo_log) and has_same_states(@nodes, old @nodes)
   claim rewound(@nodes, @undo_log, log_size) == rewound(old @nodes, old @undo_log, log_size)
   claim every machine: Machine {
@@ -296,9 +350,15 @@ inline fn Merger.hand_over_edges(edit self, first_edge: u32, into: u32, log_size
     }
 
     moved = @nodes[edge]
-    if @follow(into, moved.event) is some(target) {
+    near = @walk_toward(into, moved.event)
+    if @target_from(near, into, moved.event) is some(target) {
       @pending.push((moved.target, target))
     } else {
+      // The new edge goes in front, which makes the last near one far.
+      if near != 0 {
+        _ = @far_edges.get_or_insert((into, @nodes[near].event), near)
+      }
+
       @save(edge)
       @nodes[edge].next_edge = @nodes[into].first_edge
 
@@ -312,25 +372,33 @@ inline fn Merger.hand_over_edges(edit self, first_edge: u32, into: u32, log_size
   }
 }
 
-inline fn Merger.follow(edit self, from: u32, event: u32) -> u32? {
+// Returns the near edge that has the event, or else the last near one. Returns 0 if the list ends
+// before that.
+inline fn Merger.walk_toward(edit self, from: u32, event: u32) -> u32 {
   claim every machine: Machine {
-    if are_right(@nodes, @tree, machine) and result is some(target) {
-      leads(from, event, target, @tree, machine)
-    }
+    if are_right(@nodes, @tree, machine) { leaves(result, from, @tree, machine) }
   }
 
-  var edge = @nodes[from].first_edge
+  var edge = @nodes[from].first_edge, passed = 0
   while edge != 0 {
     invariant every machine: Machine {
       if are_right(@nodes, @tree, machine) { leaves(edge, from, @tree, machine) }
     }
 
     @work += 1
-    if @nodes[edge].event == event { return @nodes[edge].target }
+    passed += 1
+    if @nodes[edge].event == event or passed == near_edge_count { break }
     edge = @nodes[edge].next_edge
   }
 
-  none
+  edge
+}
+
+// Where the event leads from a node, given the edge that the walk toward it stopped at.
+inline fn Merger.target_from(self, near: u32, from: u32, event: u32) -> u32? {
+  if near == 0 { return none }
+  edge = if @nodes[near].event == event { near } else { try @far_edges.get((from, event)) }
+  @nodes[edge].target
 }
 
 // The frontier has to be empty. States are numbered breadth first, so a machine gets the same

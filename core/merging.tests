@@ -68,7 +68,7 @@ test "work counts each edge that's passed over, so many events can't outrun the 
     PrefixTree.new(events.map(event => ["00", event]) + events.map(event => [event]), [])
   )
   _ = merger.merge(1, 0)
-  expect merger.work >= 100 * 101 / 2
+  expect merger.work >= List.filled_by(100, at => min(at + 1, near_edge_count)).sum()
 }
 
 test "a bad or doomed example that meets the dead end is evidence" {
@@ -98,4 +98,26 @@ test "merging takes a few steps for each node, however many events there are" (s
   }
 
   expect work <= 20 * tree.nodes.size
+}
+
+test "with many events, backing up forgets the far edges, and merges lead to a fit" (seed: u64) {
+  var rng = random.new(seed), examples = Examples {}
+  events = List.filled_by(rng.between(near_edge_count, 40), number => "{number}")
+  for _ in 0..200 {
+    examples.add(random_sequence(edit rng, events, rng.between(1, 4)), rng.chance(0.95))
+  }
+
+  tree = PrefixTree.new(examples.good, examples.bad)
+  var merger = Merger.new(tree)
+  while rng.choice(merger.frontier()) is some(node) {
+    checkpoint = merger.checkpoint()
+    far_edges = copy merger.far_edges
+    if merger.merge(node, merger.states[rng.below(merger.states.size)]) is none {
+      merger.back_up(checkpoint)
+      expect merger.far_edges == far_edges
+      merger.promote(node)
+    }
+  }
+
+  expect examples.are_fit_by(merger.draft(tree.events.size).complete(tree.events))
 }

@@ -86,6 +86,18 @@ spec fn leads(from: Int, event: Int, to: Int, tree: PrefixTree, machine: Machine
     and lumped_target(machine, tree.state_of(machine, from), name) == tree.state_of(machine, to)
 }
 
+spec fn are_filed_right(
+  far_edges: [MapEntry<(u32, u32), u32>],
+  tree: PrefixTree,
+  machine: Machine,
+) -> Bool {
+  every entry in far_edges {
+    leaves(entry.value, entry.key.0, tree, machine)
+      and tree.arrives_by(machine, entry.value, entry.key.1)
+      and entry.value != 0
+  }
+}
+
 spec fn are_marked(nodes: [Node], states: [u32]) -> Bool {
   every at, node in nodes {
     if node.is_state {
@@ -108,6 +120,7 @@ spec fn are_dead(a: u32, b: u32, tree: PrefixTree, machine: Machine) -> Bool {
 // Partway through a merge, the machine also joins each pair that's still to merge.
 spec fn Merger.is_on_course(self, machine: Machine) -> Bool {
   are_right(@nodes, @tree, machine)
+    and are_filed_right(@far_edges.entry_list(), @tree, machine)
     and every pair in @pending { @tree.joins(machine, pair.0, pair.1) }
 }
 
