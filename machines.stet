@@ -8,6 +8,7 @@ import ./core/columns { Columns }
 import ./core/compare
 import ./core/drafts { lone_states_agree }
 import ./core/examples
+import ./core/first_pass
 import ./core/growing
 import ./core/lower_bound
 import ./core/prefix_tree { PrefixTree }
@@ -155,14 +156,14 @@ pub fn learn(
 
   examples.check_labels(good, bad, doomed)
   tree = PrefixTree.new(good, bad, doomed)
-  var search = Search.new(tree)
-  first = shrinking.first_draft(edit search)
+  first = first_pass.first_draft(tree)
 
   // The bound is seldom tight unless it's found quickly, so it gets a small share.
   bound_effort = effort / 10
   prefixes = lower_bound.separate_prefixes(tree, good, bad, doomed, first.rows.size, bound_effort)
-  max_work = search.work() + effort - bound_effort
-  findings = shrinking.shrink(edit search, first, prefixes.size, effort - bound_effort)
+  max_work = effort - bound_effort
+  var search = Search.new(tree)
+  findings = shrinking.shrink(edit search, first, prefixes.size, max_work)
   fewest_possible = findings.fewest_possible
   var is_only_fit = findings.has_one_fit(), drafts = findings.drafts
   spec smallest = drafts

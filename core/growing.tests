@@ -1,6 +1,5 @@
 import ./automaton { State }
 import ./helpers { Examples, every_sequence, labeled_by }
-import ./shrinking
 
 test "the search uses the effort that's left, and then takes less than one more pass" {
   // It accepts when the number of a's is a multiple of 4, and these examples leave it no rival.
@@ -10,7 +9,7 @@ test "the search uses the effort that's left, and then takes less than one more 
   tree = PrefixTree.new(good, bad)
 
   var search = Search.new(tree)
-  _ = shrinking.first_draft(edit search)
+  _ = search.first(Plan { strategy: :greedy(0), max_states: 4, max_work: Int.max_value() })
   one_pass = search.work()
   expect larger_drafts(edit search, tree, machine, Int.max_value()).is_empty()
 

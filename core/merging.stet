@@ -178,10 +178,15 @@ pub fn Merger.back_up(edit self, to: Checkpoint) {
   @states.truncate(to.state_count)
 }
 
+// A node may be listed more than once.
+pub fn Merger.changed_since(self, checkpoint: Checkpoint) -> List<u32> {
+  @undo_log[checkpoint.log_size..].map(entry => entry.0)
+}
+
 inline fn Merger.save(edit self, at: u32) { @undo_log.push((at, @nodes[at])) }
 
 pub fn Merger.frontier(edit self) -> List<u32> {
-  if @dead_end is some(node) and @is_undecided(node) { return [node] }
+  if @undecided_dead_end() is some(node) { return [node] }
 
   var frontier = List<u32>()
   for state in @states {
@@ -196,8 +201,23 @@ pub fn Merger.frontier(edit self) -> List<u32> {
   frontier
 }
 
-inline fn Merger.is_undecided(self, node: u32) -> Bool {
+pub fn Merger.undecided_dead_end(self) -> u32? {
+  if @dead_end is some(node) and @is_undecided(node) { node } else { none }
+}
+
+pub inline fn Merger.is_undecided(self, node: u32) -> Bool {
   @nodes[node].target == node and not @nodes[node].is_state
+}
+
+// A node's edges, from the newest, for as long as they pass the test.
+pub fn Merger.edges_while(self, node: u32, is_wanted: fn(u32) -> Bool) -> List<u32> {
+  var edges = List<u32>(), edge = @nodes[node].first_edge
+  while edge != 0 and is_wanted(edge) {
+    edges.push(edge)
+    edge = @nodes[edge].next_edge
+  }
+
+  edges
 }
 
 // Whether the states so far only repeat those of the machine that the placement is from. Then each
@@ -293,6 +313,19 @@ pub fn Merger.merge(edit self, node: u32, state: u32) -> Size? {
     @hand_over_edges(absorbed.first_edge, into, proof_only(old @undo_log.size))
   }
 
+  evidence
+}
+
+// Returns what `merge` would, and leaves the nodes as they were.
+pub inline fn Merger.try_merge(edit self, node: u32, state: u32) -> Size? {
+  claim identical(@snapshot(), (old self).snapshot())
+  claim every machine: Machine {
+    if @snapshot().allows(machine) and @tree.joins(machine, node, state) { result is not none }
+  }
+
+  before = @checkpoint()
+  evidence = @merge(node, state)
+  @back_up(before)
   evidence
 }
 

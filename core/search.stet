@@ -209,15 +209,14 @@ fn Search.possible_merges(edit self, node: u32, enough: Size) -> List<Merge> {
     are_all_merges(result, node, @merger.states, @merger.snapshot())
   }
 
-  checkpoint = @merger.checkpoint()
+  spec snapshot = @merger.snapshot()
   var merges = List<Merge>()
   for at in reverse 0..@merger.states.size {
-    invariant identical(@merger.snapshot(), checkpoint.snapshot)
-    invariant are_all_merges(merges, node, @merger.states[at..], checkpoint.snapshot)
+    invariant identical(@merger.snapshot(), snapshot)
+    invariant are_all_merges(merges, node, @merger.states[at..], snapshot)
 
     state = @merger.states[at]
-    if @merger.merge(node, state) is some(evidence) { merges.push(Merge { state, evidence }) }
-    @merger.back_up(checkpoint)
+    if @merger.try_merge(node, state) is some(evidence) { merges.push(Merge { state, evidence }) }
     if merges.size == enough { break }
   }
 

@@ -1,11 +1,13 @@
+import random
 import ./automaton { Machine, State }
+import ./first_pass { first_draft }
 import ./helpers {
   Examples, all_spelled, every_fitting_machine, every_sequence, labeled_by, noisy_examples,
+  random_protocol, random_sequence,
 }
 import ./plain_search {
   doomed_examples_with_only_fit, every_draft, every_rival_draft, examples_with_only_fit,
 }
-import ./shrinking { first_draft }
 
 fn all_drafts(tree: PrefixTree, strategy: Strategy, max_states: Size) -> List<Draft> {
   plan = Plan { strategy, max_states, max_work: Int.max_value() }
@@ -153,9 +155,19 @@ test "a greedy pass merges the busiest node into the oldest of the best states" 
   tree = PrefixTree.new(good, bad)
   plain = plain_greedy_draft(tree)
   expect all_drafts(tree, :greedy(0), tree.nodes.size) == [plain]
+  expect first_draft(tree) == plain
+}
 
-  var search = Search.new(tree)
-  expect first_draft(edit search) == plain
+test "the first pass is the greedy one with doomed examples and many events too" (seed: u64) {
+  var rng = random.new(seed), examples = Examples {}
+  events = List.filled_by(rng.between(1, 30), number => "{number}")
+  rule = random_protocol(edit rng, events, rng.between(2, 12))
+  for _ in 0..rng.below(80) {
+    examples.add_explained(random_sequence(edit rng, events, rng.below(8)), rule)
+  }
+
+  tree = PrefixTree.new(examples.good, examples.bad, examples.doomed)
+  expect first_draft(tree) == plain_greedy_draft(tree)
 }
 
 test "a greedy search finds more drafts as it's allowed more detours" {

@@ -45,13 +45,6 @@ pub spec fn are_ruled_out(from: Int, to: Int, tree: PrefixTree) -> Bool {
   }
 }
 
-// One greedy pass. It isn't limited by the effort, so that there's always a machine to return.
-pub fn first_draft(edit search: Search) -> Draft {
-  plan = Plan { strategy: :greedy(0), max_states: Size.largest(), max_work: Int.max_value() }
-  :found(draft) = search.first(plan) else panic("a node that can't merge can always be promoted")
-  draft
-}
-
 // An exhaustive search gets half of the effort. If that isn't enough, greedy searches get the rest,
 // since they can still find a small machine where nothing can be ruled out.
 pub fn shrink(edit search: Search, take first: Draft, lower_bound: Size, effort: Size) -> Findings {

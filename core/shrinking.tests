@@ -1,3 +1,4 @@
+import ./first_pass { first_draft }
 import ./helpers { Examples, all_spelled, noisy_examples }
 import ./plain_search { every_draft }
 
@@ -5,7 +6,8 @@ test "the search uses all of its effort, and then takes less than one more greed
   effort = each(0, 1000, 30_000, 300_000)
   Examples { good, bad, .. } = noisy_examples(each(1, 2, 3), 200, 12)
   var search = Search.new(PrefixTree.new(good, bad))
-  first = first_draft(edit search)
+  plan = Plan { strategy: :greedy(0), max_states: Size.largest(), max_work: Int.max_value() }
+  :found(first) = search.first(plan) else panic("a node can always be promoted")
   one_pass = search.work()
   findings = shrink(edit search, first, 1, effort)
   expect not findings.is_finished()
@@ -14,8 +16,7 @@ test "the search uses all of its effort, and then takes less than one more greed
 
 fn smallest_drafts(tree: PrefixTree) -> List<Draft> {
   var search = Search.new(tree)
-  first = first_draft(edit search)
-  shrink(edit search, first, 1, 100_000_000).drafts
+  shrink(edit search, first_draft(tree), 1, 100_000_000).drafts
 }
 
 test "a dead end costs a state just when no draft of the smallest size has one" (seed: u64) {
