@@ -99,3 +99,17 @@ pub fn logs_of(rule: Machine, count: Size, min_length: Size, max_length: Size) -
 
   input
 }
+
+pub fn repeated(round: [Text], count: Size) -> Sequence {
+  List.filled_by(count * round.size, at => round[at % round.size])
+}
+
+// A good log opens and closes a file that many times, and a doomed one opens it twice, halfway.
+pub fn file_loop(count: Size) -> Input {
+  round: Sequence = ["open", "close"]
+  Input { good: [repeated(round, count)], doomed: [repeated(round, count / 2) + ["open", "open"]] }
+}
+
+pub fn repeat_limit(limit: Size) -> Input {
+  Input { good: [repeated(["a"], limit)], doomed: [repeated(["a"], limit + 1)] }
+}

@@ -2,7 +2,7 @@
 
 import machines { Learned }
 import tasks
-import ../bench/inputs { Input, database_logs, drawn_rule, logs_of }
+import ../bench/inputs { Input, database_logs, drawn_rule, file_loop, logs_of, repeat_limit }
 
 // The limit leaves room for a slow computer.
 fn learn_in_seconds(input: Input, effort: Size = machines.default_effort) -> Learned {
@@ -24,4 +24,19 @@ fn learn_from_hundreds_of_events() {
   _ = learn_in_seconds(logs_of(drawn_rule(5, 300, 2), 2000, 1, 1000), effort: 0)
 }
 
-fn main() { learn_from_hundreds_of_events() }
+fn learn_from_repetitive_logs() {
+  learned = learn_in_seconds(file_loop(4000))
+  if learned.machine.states.size != 3 or not learned.is_smallest() {
+    panic("a file is open, closed or misused")
+  }
+
+  _ = learn_in_seconds(file_loop(4000), effort: 0)
+  if learn_in_seconds(repeat_limit(4096)).machine.states.size != 4098 {
+    panic("each count and the dead end should have a state")
+  }
+}
+
+fn main() {
+  learn_from_repetitive_logs()
+  learn_from_hundreds_of_events()
+}
