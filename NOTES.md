@@ -5,7 +5,7 @@
 - With no good example, the questions can still end with an event unseen. With bad `[]`, doomed `[a]` and the list `b`, the machine has one state, and accepting `[b]` takes three, which rule 7 forbids a rival. Should rule 7 give way there?
 
 ## What must always hold
-1. The machine accepts every one of my good examples, and rejects every bad one.
+1. However little effort I give, the machine accepts every one of my good examples, and rejects every bad one.
 2. If I label a sequence both ways, I'm told which, and nothing is built. Otherwise I get a machine. A good example that begins with a doomed one is labeled both ways.
 3. No machine that fits my examples has fewer states than the lower bound.
 4. A machine is called smallest only if no smaller one fits.
@@ -27,7 +27,7 @@
 - With a good example and an unseen event, the advice is never `:only_fit`, and the rival is never larger.
 - Two prefixes are separate if one ending makes the first a good example, and makes the second a bad one or begin with a doomed one.
 - A dead end counts as a state. A machine is deterministic, and each state has a transition for every event in the examples, doomed ones included, and every listed one. "Smallest" is among such machines, though a table that leaves out an example's event can fit with fewer states.
-- The caller sets the effort. When it runs out, they get the smallest machine found so far. It doesn't limit the first greedy pass.
+- The caller sets the effort. When it runs out, they get the smallest machine found so far. The first greedy pass has an allowance of its own, which grows with the examples and not with the effort. It hurries once that's spent, and the machine still fits.
 - The result depends only on the sets of examples, the set of unseen events and the effort, and not on order or repeats.
 - A learned machine's events are sorted, and its states are numbered breadth first along the transitions that the examples take.
 - A state that no example ends in rejects. A transition that no example takes goes to a dead end if the machine has one, and otherwise stays where it is.

@@ -1,5 +1,5 @@
 import random
-import ./helpers { Examples, noisy_examples, random_sequence }
+import ./helpers { Examples, all_spelled, noisy_examples, random_sequence }
 
 // A round of events is repeated, and the rejected log goes on differently from somewhere in it.
 fn repetitive_examples(seed: u64) -> Examples {
@@ -24,7 +24,30 @@ test "whatever the examples, the steps are in proportion to the tree, and the dr
     each(repetitive_examples(seed), noisy, noisy.with_doomed(seed))
   tree = PrefixTree.new(good, bad, doomed)
   var merger = Merger.new(tree)
-  decide_all(edit merger, tree.nodes.size)
+  decide_all(edit merger, tree.nodes.size, Pace { fixed: 0, per_node: each(0, 1, 10) })
   expect merger.work <= 50 * tree.nodes.size
   expect merger.draft(tree.events.size).complete(tree.events).fits(good, bad, doomed)
+}
+
+test "a pass takes the oldest state, the newest once it hurries, and a new one with no steps left" {
+  // "a" needs a state of its own. "b" is decided last, and can share either state.
+  tree = PrefixTree.new(all_spelled(["a", "ac", "acc", "bd"]), all_spelled([""]))
+  var targets = List<Size?>()
+  for fixed in reverse 0..100 {
+    var merger = Merger.new(tree)
+    decide_all(edit merger, tree.nodes.size, Pace { fixed, per_node: 0 })
+    targets.push(merger.draft(tree.events.size).rows[0].next[1])
+  }
+
+  targets.dedup()
+  expect targets == [0, 1, 2]
+}
+
+test "a pass that has spent its allowance on a long count still merges the other examples" {
+  count = List<Text>.filled(200, "a")
+  others = List.filled_by(20, number => List<Text>.filled(50, "{number}"))
+  tree = PrefixTree.new([count] + others, [], [count + ["a"]])
+  var merger = Merger.new(tree)
+  decide_all(edit merger, tree.nodes.size, Pace { fixed: 0, per_node: 50 })
+  expect merger.work > 100 * tree.nodes.size and merger.states.size < 250
 }
