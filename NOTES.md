@@ -1,9 +1,5 @@
 # Notes
 
-## Open questions
-- Rejecting an unseen event takes a dead end, which can cost a state. With good `[a]` and the list `b`, the machine has two states, though one that accepts everything fits. Listing labels nothing, so by rule 4 that machine isn't called smallest, and its `minimality` is `:unknown` at any effort. Should it have a case of its own? That would break callers who match on `minimality`.
-- With no good example, the questions can still end with an event unseen. With bad `[]`, doomed `[a]` and the list `b`, the machine has one state, and accepting `[b]` takes three, which rule 7 forbids a rival. Should rule 7 give way there?
-
 ## What must always hold
 1. However little effort I give, the machine accepts every one of my good examples, and rejects every bad one.
 2. If I label a sequence both ways, I'm told which, and nothing is built. Otherwise I get a machine. A good example that begins with a doomed one is labeled both ways.
@@ -11,19 +7,21 @@
 4. A machine is called smallest only if no smaller one fits.
 5. A suggested sequence tells apart two machines that both fit my examples, and no shorter sequence tells those two apart.
 6. If I'm shown a larger rival, or told `:only_fit`, then my machine is the smallest, and no other of its size fits.
-7. A rival has at most one more state than my machine.
+7. A rival has at most one more state than my machine, even if I gave no good example.
 8. Neither my machine nor a rival accepts anything that begins with a sequence that I called doomed.
 9. If a good example begins with a doomed one, I'm told which, and nothing is built.
 10. When a machine explains a sequence as doomed, it accepts nothing with that beginning, and each shorter beginning can still be finished.
 11. Each event that I list has a column, in my machine and in its rival.
 12. My machine accepts no sequence with an event that none of my examples has.
+13. If I'm told that more effort can't help, and that my machine is the only fit, then every machine that fits with at most one more state agrees with mine on all sequences of its events.
+14. I'm told just those of my machine's events that are in no good example.
 
 ## Other rules
 - An event is any text, compared exactly. The empty sequence is an example like any other.
 - A doomed example is bad, and so is every sequence that begins with it. A machine fits only if it rejects all of those. The empty sequence may be doomed.
 - A bad or doomed example that begins with another doomed one adds nothing but its events.
 - A listed event that's in no good, bad or doomed example is unseen. Listing labels nothing, so a machine that accepts an unseen event can fit, and can be a rival. It changes neither the conflicts nor the bounds.
-- With an unseen event, the learned machine has a dead end. It's one of the smallest size found, if such a one is found with the effort that's left over. Otherwise a dead end is added as its last state, and its rival has that many states too.
+- With an unseen event, the learned machine has a dead end. It's one of the smallest size found, if such a one is found with the effort that's left over. Otherwise a dead end is added as its last state, and its rival has that many states too. Such a machine is never called smallest.
 - With a good example and an unseen event, the advice is never `:only_fit`, and the rival is never larger.
 - Two prefixes are separate if one ending makes the first a good example, and makes the second a bad one or begin with a doomed one.
 - A dead end counts as a state. A machine is deterministic, and each state has a transition for every event in the examples, doomed ones included, and every listed one. "Smallest" is among such machines, though a table that leaves out an example's event can fit with fewer states.
@@ -35,6 +33,8 @@
 - Good examples that begin with a doomed one are listed apart from those, once each, in the order of the good examples. Each has its first index, the shortest doomed example that it begins with, and that one's first index. A sequence can be in both lists.
 - A rival of the machine's own size comes first. Once those are ruled out, a rival has exactly one more state, and the same events. A table with a needless state and the same verdicts is no rival.
 - The search for a larger rival uses only the effort that's left over, and changes nothing but the advice. With enough effort, it finds one whenever there is one. If it finds none, the advice is `:only_fit`, even if the effort ran out.
+- If the result says that more effort can't help, then no greater effort gives a smaller machine, calls it smallest where it wasn't, or finds a rival where there was none. With enough effort it says so, even of a machine with an added dead end. More effort may still change which rival is offered.
+- The events that are in no good example are given once each, in the order of the columns, whatever the effort.
 - Each rival gives a shortest sequence on which it disagrees with the machine. The example that helps most is the one that splits the machines found most evenly, and then the shortest.
 - No suggestion begins with a doomed example.
 - A suggestion is chosen among at most 128 machines, however large the table: 16 ways of merging, with 8 ways of filling in the blanks of each. For a larger rival, they're the machine and at most 127 rivals.
