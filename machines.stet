@@ -16,7 +16,7 @@ import ./core/search { Search }
 import ./core/shrinking
 import ./core/solutions {
   accepts_only_seen, are_seen, are_the_events, fit_rejects_all_doomed, is_lower_bound,
-  is_only_solution, is_solution, rejects_all_doomed, stays_on_table,
+  is_only_solution, is_solution, occurs_in, rejects_all_doomed, stays_on_table,
 }
 import ./core/suggesting
 
@@ -53,6 +53,9 @@ pub type Learned {
   // The lower bound, raised past each size that the search ruled out.
   pub readonly fewest_possible: Size,
   pub readonly advice: Advice,
+  // The machine's events that are in no good example, in the order of its columns. The questions
+  // can end without finding where one of them is valid.
+  pub readonly events_without_good_example: List<Text>,
 }
 
 pub fn Learned.lower_bound(self) -> Size { @separate_prefixes.size }
@@ -147,6 +150,11 @@ pub fn learn(
     are_seen(events, good, bad, doomed)
   }
 
+  claim if succeeds {
+    result.events_without_good_example
+      == result.machine.events.filter(event => not occurs_in(event, good))
+  }
+
   // Nobody is asked to label a sequence again.
   claim if succeeds and result.advice is :ask(suggestion) {
     not good.has(suggestion.sequence)
@@ -221,6 +229,7 @@ pub fn learn(
   Learned {
     advice,
     minimality: minimality_of(machine.states.size, prefixes.size, fewest_possible),
+    events_without_good_example: examples.events_missing_from(good, machine.events),
     machine,
     separate_prefixes: prefixes,
     fewest_possible,

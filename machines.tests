@@ -486,7 +486,7 @@ test "it learns the rule for files from three doomed examples, and explains logs
 // end.
 fn explain_every_question(
   rule: Machine,
-  take known: Examples,
+  edit known: Examples,
   max_questions: Size,
   events: [Text] = [],
 ) -> Learned {
@@ -501,7 +501,8 @@ fn explain_every_question(
 }
 
 test "saying where each suggestion went wrong finds the rule for orders in under 50 questions" {
-  learned = explain_every_question(order_rule(), Examples { good: good_orders }, 49)
+  var known = Examples { good: good_orders }
+  learned = explain_every_question(order_rule(), edit known, 49)
   expect learned.advice is :only_fit and learned.machine.states.size == 5
   expect shortest_disagreement(learned.machine, order_rule()) is none
 }
@@ -549,7 +550,7 @@ test "saying where each suggestion went wrong never leaves a machine that's one 
   var rng = random.new(seed), start = Examples {}
   hidden = random_protocol(edit rng, ["a", "b"], 5)
   for sequence in every_sequence(hidden.events, 1) { start.add_explained(sequence, hidden) }
-  learned = explain_every_question(hidden, start, 200)
+  learned = explain_every_question(hidden, edit start, 200)
   expect learned.advice is :only_fit
   if shortest_disagreement(learned.machine, hidden) is not none {
     expect learned.machine.states.size <= 3
@@ -610,11 +611,13 @@ test "if the empty sequence is doomed, there's nothing to ask about an unseen ev
 
 test "listing the events finds the rule for orders, though no example has \"add\"" {
   start = Examples { good: [["create", "cancel"], ["create", "pay", "ship"]], doomed: [["pay"]] }
-  learned = explain_every_question(order_rule(), start, 49, order_rule().events)
+  var known = copy start
+  learned = explain_every_question(order_rule(), edit known, 49, order_rule().events)
   expect learned.advice is :only_fit and learned.machine.states.size == 5
   expect shortest_disagreement(learned.machine, order_rule()) is none
 
-  unlisted = explain_every_question(order_rule(), start, 49)
+  known = copy start
+  unlisted = explain_every_question(order_rule(), edit known, 49)
   expect unlisted.advice is :only_fit and not unlisted.machine.accepts(["create", "add", "cancel"])
 }
 
@@ -727,4 +730,49 @@ test "from one good example, the questions end only when each listed event has c
 
   expect known.learn().advice is :only_fit
   expect Examples { ..known, listed: [] }.events() == hidden.events
+}
+
+// An order is valid just when it's "create cancel" or "create pay pack ship".
+fn packing_rule() -> Machine {
+  (created, paid, packed, done, invalid) = (1, 2, 3, 4, 5)
+  Machine.new(
+    ["create", "cancel", "pay", "pack", "ship"],
+    [
+      State { is_accepting: false, next: [created, invalid, invalid, invalid, invalid] },
+      State { is_accepting: false, next: [invalid, done, paid, invalid, invalid] },
+      State { is_accepting: false, next: [invalid, invalid, invalid, packed, invalid] },
+      State { is_accepting: false, next: [invalid, invalid, invalid, invalid, done] },
+      State { is_accepting: true, next: [invalid, invalid, invalid, invalid, invalid] },
+      State { is_accepting: false, next: [invalid, invalid, invalid, invalid, invalid] },
+    ],
+  )
+}
+
+test "when the questions end too soon, a valid log with the missing events finds the rule" {
+  rule = packing_rule()
+  var known = Examples { good: [["create", "cancel"]] }
+  early = explain_every_question(rule, edit known, 49, rule.events)
+  expect early.advice is :only_fit and early.machine.states.size == 4
+  expect early.events_without_good_example == ["pack", "pay", "ship"]
+
+  known.good.push(["create", "pay", "pack", "ship"])
+  learned = explain_every_question(rule, edit known, 99, rule.events)
+  expect learned.machine.states.size == 6 and shortest_disagreement(learned.machine, rule) is none
+  expect learned.events_without_good_example.is_empty()
+}
+
+test "with no good example, each event lacks one, and is given once" {
+  examples = Examples {
+    bad: [[]],
+    doomed: [["add"]],
+    listed: ["ship", "pay", "create", "cancel", "pay"],
+  }
+
+  expect examples.learn(each(0, default_effort)).events_without_good_example
+    == ["add", "cancel", "create", "pay", "ship"]
+}
+
+test "only a good example takes an event off the list, and what follows a doomed one counts" {
+  learned = learn([["c"]], [["c", "d"]], doomed: [["b"], ["b", "e"]], events: ["c", "a"])
+  expect learned.events_without_good_example == ["a", "b", "d", "e"]
 }

@@ -1,7 +1,9 @@
-// Finds sequences that are labeled both ways, which no machine could fit.
+// Finds sequences that are labeled both ways, which no machine could fit, and events that lack an
+// example.
 
 import ./automaton { Sequence }
 import ./beginnings { Beginnings, begins_with_any, is_first, is_shortest_beginning }
+import ./solutions { occurs_in }
 
 // A sequence that's in both lists, and the first place that it has in each.
 pub data Conflict { sequence: Sequence, good_index: Size, bad_index: Size }
@@ -96,6 +98,23 @@ fn find_doomed_conflicts(good: [Sequence], doomed: [Sequence]) -> List<DoomedCon
   }
 
   conflicts
+}
+
+// Those of the events that none of the sequences has.
+pub fn events_missing_from(sequences: [Sequence], events: [Text]) -> List<Text> {
+  claim result == events.filter(event => not occurs_in(event, sequences))
+
+  var present = Set<Text>()
+  for at, sequence in sequences {
+    invariant every event in present { occurs_in(event, sequences) }
+    invariant every earlier in sequences[..at] {
+      every event in earlier { present.has(event) }
+    }
+
+    present.extend(sequence)
+  }
+
+  events.filter(event => not present.has(event))
 }
 
 pub spec fn are_the_conflicts(conflicts: [Conflict], good: [Sequence], bad: [Sequence]) -> Bool {
