@@ -53,6 +53,9 @@ pub type Learned {
   // The lower bound, raised past each size that the search ruled out.
   pub readonly fewest_possible: Size,
   pub readonly advice: Advice,
+  // If it's false, no greater effort gives a smaller machine, calls it smallest where it wasn't, or
+  // finds a rival where there was none. With enough effort, it's false.
+  pub readonly more_effort_could_help: Bool,
   // The machine's events that are in no good example, in the order of its columns. The questions
   // can end without finding where one of them is valid.
   pub readonly events_without_good_example: List<Text>,
@@ -227,6 +230,7 @@ pub fn learn(
   }
 
   Learned {
+    more_effort_could_help: machine.states.size != fewest_possible or advice is :none_found,
     advice,
     minimality: minimality_of(machine.states.size, prefixes.size, fewest_possible),
     events_without_good_example: examples.events_missing_from(good, machine.events),

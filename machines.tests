@@ -164,12 +164,14 @@ test "a machine with two more states is no rival" {
   expect learn(good, all_spelled(["a", "aaa", "aaaa"])).machine.states.size == 4
 }
 
-test "if the effort runs out before a larger rival is found, it's the only fit" {
+test "if the effort runs out before a larger rival is found, it's the only fit, but more could help" {
   good = all_spelled(["", "aaa"])
   bad = all_spelled(["a", "aa", "aaaa"])
   var stages = List<Text>()
   for effort in 0..1000 {
-    stages.push(match learn(good, bad, effort).advice {
+    learned = learn(good, bad, effort)
+    expect learned.more_effort_could_help == (learned.advice is not :ask(_))
+    stages.push(match learned.advice {
       :none_found => "none found"
       :only_fit => "only fit"
       :ask(suggestion) => "a rival of {suggestion.rival.states.size}"
@@ -427,6 +429,7 @@ test "a doomed example says more than a bad one" {
   expect learned.machine.states.map(state => state.next[0]) == [1, 2, 3, 3]
   expect learned.machine.states.map(state => state.is_accepting) == [true, false, true, false]
   expect learned.lower_bound() == 4 and learned.advice is :only_fit
+  expect not learned.more_effort_could_help and learned.events_without_good_example.is_empty()
   expect learn(good, all_spelled(["a", "aaa"])).machine.states.size == 2
 }
 
@@ -775,4 +778,17 @@ test "with no good example, each event lacks one, and is given once" {
 test "only a good example takes an event off the list, and what follows a doomed one counts" {
   learned = learn([["c"]], [["c", "d"]], doomed: [["b"], ["b", "e"]], events: ["c", "a"])
   expect learned.events_without_good_example == ["a", "b", "d", "e"]
+}
+
+test "more effort can't help a machine that has to have an added dead end" {
+  learned = learn([["a"]], [], events: ["b"])
+  expect learned.machine.states.size == 2 and not learned.is_smallest()
+  expect not learned.more_effort_could_help and learned.events_without_good_example == ["b"]
+}
+
+test "more effort can't help where accepting anything would take two more states" {
+  listed: List<Text> = ["ship", "pay", "create", "cancel", "pay"]
+  learned = learn([], [[]], doomed: [["add"]], events: listed)
+  expect learned.machine.states == [State { is_accepting: false, next: [0, 0, 0, 0, 0] }]
+  expect learned.advice is :only_fit and not learned.more_effort_could_help
 }

@@ -113,3 +113,11 @@ pub fn file_loop(count: Size) -> Input {
 pub fn repeat_limit(limit: Size) -> Input {
   Input { good: [repeated(["a"], limit)], doomed: [repeated(["a"], limit + 1)] }
 }
+
+// Only good logs, so one state that accepts everything fits.
+pub fn login_logs(count: Size) -> Input {
+  var rng = random.new(1)
+  operations = numbered("op", 300)
+  good = List.filled_by(count, _ => ["login"] + random_log(edit rng, operations, 100) + ["logout"])
+  Input { good, listed: operations + ["login", "logout"] }
+}

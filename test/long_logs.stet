@@ -2,7 +2,9 @@
 
 import machines { Learned }
 import tasks
-import ../bench/inputs { Input, database_logs, drawn_rule, file_loop, logs_of, repeat_limit }
+import ../bench/inputs {
+  Input, database_logs, drawn_rule, file_loop, login_logs, logs_of, repeat_limit,
+}
 
 // The limit leaves room for a slow computer.
 fn learn_in_seconds(input: Input, effort: Size = machines.default_effort) -> Learned {
@@ -20,7 +22,10 @@ fn learn_from_hundreds_of_events() {
     panic("a hundred states should be enough for the database")
   }
 
-  _ = learn_in_seconds(sessions, effort: 0)
+  if not learn_in_seconds(sessions, effort: 0).more_effort_could_help {
+    panic("no search has had any effort")
+  }
+
   _ = learn_in_seconds(logs_of(drawn_rule(5, 300, 2), 2000, 1, 1000), effort: 0)
 }
 
@@ -36,7 +41,20 @@ fn learn_from_repetitive_logs() {
   }
 }
 
+fn learn_from_logins(count: Size) {
+  logins = login_logs(count)
+  for factor in [0, 1, 10, 100] {
+    learned = learn_in_seconds(logins, factor * machines.default_effort)
+    if learned.machine.states.size != 1 { panic("one state accepts everything") }
+    if learned.advice is :ask(suggestion) and suggestion.rival.states.size == 2 { continue }
+    if factor == 100 { panic("that's enough effort to find a rival") }
+    if not learned.more_effort_could_help { panic("a rival could accept only after a logout") }
+  }
+}
+
 fn main() {
+  learn_from_logins(1000)
+  learn_from_logins(10_000)
   learn_from_repetitive_logs()
   learn_from_hundreds_of_events()
 }
