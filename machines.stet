@@ -15,7 +15,7 @@ import ./core/prefix_tree { PrefixTree }
 import ./core/search { Search }
 import ./core/shrinking
 import ./core/solutions {
-  accepts_only_seen, are_seen, are_the_events, fit_rejects_all_doomed, is_lower_bound,
+  accepts_only_seen, are_seen, are_the_events, fit_rejects_all_doomed, has_no_rival, is_lower_bound,
   is_only_solution, is_solution, occurs_in, rejects_all_doomed, stays_on_table,
 }
 import ./core/suggesting
@@ -126,6 +126,18 @@ pub fn learn(
 
   claim if succeeds and result.advice is :only_fit {
     result.is_smallest() and is_only_solution(result.machine, good, bad, doomed)
+  }
+
+  claim if succeeds and result.advice is :only_fit and not result.more_effort_could_help {
+    has_no_rival(result.machine, result.machine.states.size + 1, good, bad, doomed)
+  }
+
+  // There's nothing left to find, unless it took an extra state to reject the unseen events.
+  claim if succeeds and not result.more_effort_could_help {
+    result.advice is not :none_found
+      and (result.is_smallest()
+        or (result.machine.states.size == result.fewest_possible + 1
+          and not are_seen(events, good, bad, doomed)))
   }
 
   claim if succeeds and result.advice is :ask(suggestion) {

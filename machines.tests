@@ -792,3 +792,41 @@ test "more effort can't help where accepting anything would take two more states
   expect learned.machine.states == [State { is_accepting: false, next: [0, 0, 0, 0, 0] }]
   expect learned.advice is :only_fit and not learned.more_effort_could_help
 }
+
+// What more effort could improve.
+fn Learned.progress(self) -> (Size, Bool, Bool) {
+  (@machine.states.size, @is_smallest(), @advice is :ask(_))
+}
+
+// Raises the effort by about a fifth at a time, and ends with far more than enough.
+fn expect_no_gain_once_told_so(examples: Examples) {
+  best = examples.learn(Size.largest())
+  expect not best.more_effort_could_help
+
+  var effort: Size = 0, is_settled = false
+  while effort < 30_000 {
+    learned = examples.learn(effort)
+    if not learned.more_effort_could_help { is_settled = true }
+    if is_settled { expect learned.progress() == best.progress() }
+    effort += effort / 5 + 7
+  }
+}
+
+test "once more effort can't help, none does, and with enough it can't" (seed: u64) {
+  drawn = noisy_examples(seed, Size(seed % 16), 5)
+  unlisted = each(
+    drawn,
+    drawn.with_doomed(seed),
+    Examples { ..drawn.with_doomed(seed), good: [] },
+    examples_with_only_fit(seed).0,
+    doomed_examples_with_only_fit(seed).0,
+  )
+
+  listed: List<Text> = if seed % 3 == 0 { ["z"] } else { [] }
+  expect_no_gain_once_told_so(Examples { ..unlisted, listed })
+}
+
+test "more effort could help while the search for a dead end has been cut short" {
+  // These need a dead end that none of the first 16 ways of merging has.
+  expect_no_gain_once_told_so(Examples { ..noisy_examples(each(9, 483), 6, 5), listed: ["z"] })
+}

@@ -40,8 +40,19 @@ pub spec fn is_only_solution(
   bad: [Sequence],
   doomed: [Sequence],
 ) -> Bool {
+  has_no_rival(machine, machine.states.size, good, bad, doomed)
+}
+
+// The same, of each solution with up to that many states.
+pub spec fn has_no_rival(
+  machine: Machine,
+  max_states: Int,
+  good: [Sequence],
+  bad: [Sequence],
+  doomed: [Sequence],
+) -> Bool {
   every other: Machine {
-    if is_solution(other, good, bad, doomed) and other.states.size <= machine.states.size {
+    if is_solution(other, good, bad, doomed) and other.states.size <= max_states {
       agrees_with(other, machine)
     }
   }
