@@ -188,14 +188,14 @@ pub fn learn(
   var search = Search.new(tree)
   findings = shrinking.shrink(edit search, first, prefixes.size, max_work)
   fewest_possible = findings.fewest_possible
-  var is_only_fit = findings.has_one_fit(), drafts = findings.drafts
-  spec smallest = drafts
+  var is_only_fit = findings.has_one_fit(), drafts = findings.drafts, needs_extra_state = false
 
   columns = Columns.new(tree.events, events)
   if not columns.unseen.is_empty() {
     // The machine needs a dead end for the unseen events. A rival can send them to any other state.
-    drafts = shrinking.with_dead_end_first(drafts, tree, max_work - search.work())
-    drafts = drafts.map(draft => columns.widen(draft))
+    found = findings.with_dead_end_first(tree, max_work - search.work())
+    drafts = found.drafts.map(draft => columns.widen(draft))
+    needs_extra_state = found.needs_extra_state
     if drafts[0].rows.size > 1 { is_only_fit = false }
   }
 
@@ -223,15 +223,20 @@ pub fn learn(
         solutions.agrees_with(other, machine)
       }
     } by {
-      lone_states_agree(smallest[0], tree.events, machine, other)
+      lone_states_agree(findings.drafts[0], tree.events, machine, other)
     }
   }
 
   var suggestion = suggesting.suggest(machine, drafts, good, bad, doomed)
+  var are_rivals_ruled_out = false
   if is_only_fit {
     var larger = growing.larger_drafts(edit search, tree, machine, max_work)
-    if not columns.unseen.is_empty() { larger = growing.with_unseen(larger, drafts[0], columns) }
-    suggestion = suggesting.suggest(machine, larger, good, bad, doomed)
+    if not columns.unseen.is_empty() {
+      larger.drafts = growing.with_unseen(larger.drafts, drafts[0], columns)
+    }
+
+    suggestion = suggesting.suggest(machine, larger.drafts, good, bad, doomed)
+    are_rivals_ruled_out = larger.are_ruled_out
   }
 
   proof if suggestion is some(found) { fit_rejects_all_doomed(found.rival, good, bad, doomed) }
@@ -241,8 +246,10 @@ pub fn learn(
     none => if is_only_fit { :only_fit } else { :none_found }
   }
 
+  is_size_settled = machine.states.size == fewest_possible or needs_extra_state
+  is_advice_settled = advice is :ask(_) or are_rivals_ruled_out
   Learned {
-    more_effort_could_help: machine.states.size != fewest_possible or advice is :none_found,
+    more_effort_could_help: not (is_size_settled and is_advice_settled),
     advice,
     minimality: minimality_of(machine.states.size, prefixes.size, fewest_possible),
     events_without_good_example: examples.events_missing_from(good, machine.events),

@@ -7,14 +7,20 @@ import ./prefix_tree { PrefixTree }
 import ./search { Plan, Search }
 import ./shrinking { enough_drafts }
 
-// Each of them can be filled in so that it disagrees with the machine.
+pub data Larger {
+  // Each of them can be filled in so that it disagrees with the machine.
+  drafts: List<Draft>,
+  // Whether the search ended without finding any.
+  are_ruled_out: Bool,
+}
+
 pub fn larger_drafts(
   edit search: Search,
   tree: PrefixTree,
   machine: Machine,
   max_work: Int,
-) -> List<Draft> {
-  claim every draft in result { draft.rows.size == machine.states.size + 1 }
+) -> Larger {
+  claim every draft in result.drafts { draft.rows.size == machine.states.size + 1 }
 
   size = machine.states.size + 1
   plan = Plan { strategy: :unlike(tree.placement(machine)), max_states: size, max_work }
@@ -26,7 +32,7 @@ pub fn larger_drafts(
     outcome = search.next(plan)
   }
 
-  drafts
+  Larger { are_ruled_out: outcome is :exhausted and drafts.is_empty(), drafts }
 }
 
 // The search finds only states that the examples reach, but an unseen event can reach a new one. So

@@ -3,7 +3,7 @@
 import ./automaton { Machine }
 import ./drafts { Draft }
 import ./prefix_tree { PrefixTree }
-import ./search { Plan, Search }
+import ./search { Outcome, Plan, Search }
 
 // This many drafts of one size are enough to choose a suggestion from.
 pub const enough_drafts = 16
@@ -59,42 +59,58 @@ pub fn shrink(edit search: Search, take first: Draft, lower_bound: Size, effort:
   findings
 }
 
-// Returns drafts of one size, of which the first has a dead end. They have one more state than
-// those that `shrink` found, unless that size can have a dead end and the effort is enough to find
-// it.
-pub fn with_dead_end_first(take drafts: List<Draft>, tree: PrefixTree, effort: Int) -> List<Draft> {
-  proved require every draft in drafts { draft.rows.size == drafts[0].rows.size }
-  claim every draft in result { draft.rows.size == result[0].rows.size }
-  claim result.size == old drafts.size
-  claim every draft in result { draft.rows.size >= old drafts[0].rows.size }
+pub data WithDeadEnd {
+  // Drafts of one size, of which the first has a dead end.
+  drafts: List<Draft>,
+  // Whether they have an extra state because the smallest size can't have a dead end, and not just
+  // because the effort ran out.
+  needs_extra_state: Bool = false,
+}
 
+// The drafts get one more state than those that were found, unless that size can have a dead end
+// and the effort is enough to find it.
+pub fn Findings.with_dead_end_first(self, tree: PrefixTree, effort: Int) -> WithDeadEnd {
+  claim every draft in result.drafts { draft.rows.size == result.drafts[0].rows.size }
+  claim result.drafts.size == @drafts.size
+  claim every draft in result.drafts { draft.rows.size >= @drafts[0].rows.size }
+  claim if result.needs_extra_state { result.drafts[0].rows.size == @fewest_possible + 1 }
+
+  var drafts = @drafts
   if drafts.find_where(draft => draft.dead_end() is not none) is some(at) {
     drafts.swap(0, at)
-    return drafts
+    return WithDeadEnd { drafts }
   }
 
   // With fewer, `shrink` either found every draft of their size or ran out of effort.
-  if drafts.size == enough_drafts
-      and draft_with_dead_end(tree, drafts[0].rows.size, effort) is some(draft) {
-    drafts[0] = draft
-    return drafts
+  var is_ruled_out = @has_every_draft
+  if drafts.size == enough_drafts {
+    match search_for_dead_end(tree, @size(), effort) {
+      :found(draft) => {
+        drafts[0] = draft
+        return WithDeadEnd { drafts }
+      }
+      :exhausted => is_ruled_out = true
+      :out_of_effort => {}
+    }
   }
 
-  drafts.map(draft => draft.with_spare_row())
+  WithDeadEnd {
+    drafts: drafts.map(draft => draft.with_spare_row()),
+    needs_extra_state: is_ruled_out and @size() == @fewest_possible,
+  }
 }
 
-fn draft_with_dead_end(tree: PrefixTree, size: Size, effort: Int) -> Draft? {
-  claim if result is some(draft) { draft.rows.size == size }
+fn search_for_dead_end(tree: PrefixTree, size: Size, effort: Int) -> Outcome {
+  claim if result is :found(draft) { draft.rows.size == size }
 
-  if effort <= 0 { return none }
+  if effort <= 0 { return :out_of_effort }
   var search = Search.new(tree.with_dead_end())
-  plan = Plan { strategy: :exhaustive, max_states: size, max_work: effort }
-  :found(draft) = search.first(plan) else return none
-  if draft.rows.size != size {
+  outcome = search.first(Plan { strategy: :exhaustive, max_states: size, max_work: effort })
+  if outcome is :found(draft) and draft.rows.size != size {
     panic("effort is only left once the smaller sizes are ruled out")
   }
 
-  draft
+  outcome
 }
 
 fn Findings.search_each_size(edit self, edit search: Search, max_work: Int) {

@@ -14,20 +14,21 @@ test "the search uses all of its effort, and then takes less than one more greed
   expect effort <= search.work() - one_pass < effort + one_pass
 }
 
-fn smallest_drafts(tree: PrefixTree) -> List<Draft> {
+fn smallest_of(tree: PrefixTree) -> Findings {
   var search = Search.new(tree)
-  shrink(edit search, first_draft(tree), 1, 100_000_000).drafts
+  shrink(edit search, first_draft(tree), 1, 100_000_000)
 }
 
 test "a dead end costs a state just when no draft of the smallest size has one" (seed: u64) {
   examples = noisy_examples(seed, Size(seed % 30), 6)
   tree = PrefixTree.new(examples.good, examples.bad)
-  smallest = smallest_drafts(tree)
-  size = smallest[0].rows.size
+  smallest = smallest_of(tree)
+  size = smallest.size()
   is_free = every_draft(examples, size).any(draft => draft.dead_end() is not none)
 
-  drafts = with_dead_end_first(smallest, tree, 100_000_000)
-  expect drafts[0].dead_end() is not none and Set.of(drafts).size == smallest.size
+  WithDeadEnd { drafts, needs_extra_state } = smallest.with_dead_end_first(tree, 100_000_000)
+  expect needs_extra_state == not is_free
+  expect drafts[0].dead_end() is not none and Set.of(drafts).size == smallest.drafts.size
   for draft in drafts {
     expect draft.rows.size == if is_free { size } else { size + 1 }
     expect draft.complete(tree.events).fits(examples.good, examples.bad)
@@ -42,11 +43,13 @@ test "a dead end that none of the drafts so far has is searched for, if there's 
   )
 
   tree = PrefixTree.new(good, bad)
-  smallest = smallest_drafts(tree)
-  expect smallest.all(draft => draft.dead_end() is none)
+  smallest = smallest_of(tree)
+  expect smallest.drafts.all(draft => draft.dead_end() is none)
 
-  found = with_dead_end_first(smallest, tree, 10_000)[0]
+  found = smallest.with_dead_end_first(tree, 10_000).drafts[0]
   expect found.rows.size == size and found.dead_end() is not none
   expect found.complete(tree.events).fits(good, bad)
-  expect with_dead_end_first(smallest, tree, each(-1, 0, 1))[0] == smallest[0].with_spare_row()
+
+  hurried = smallest.with_dead_end_first(tree, each(-1, 0, 1))
+  expect hurried.drafts[0] == smallest.drafts[0].with_spare_row() and not hurried.needs_extra_state
 }
