@@ -196,6 +196,7 @@ pub fn learn(
     found = findings.with_dead_end_first(tree, max_work - search.work())
     drafts = found.drafts.map(draft => columns.widen(draft))
     needs_extra_state = found.needs_extra_state
+    prove not solutions.is_seen(columns.unseen[0], good, bad, doomed)
     if drafts[0].rows.size > 1 { is_only_fit = false }
   }
 
@@ -218,6 +219,8 @@ pub fn learn(
   proof if is_only_fit and not columns.unseen.is_empty() {
     automaton.fatal_event_dooms(machine, [columns.unseen[0]], 0)
     prove not machine.is_accepting(0)
+    prove every sequence in good { not machine.accepts(sequence) }
+    prove good.is_empty()
     prove every other: Machine {
       if is_solution(other, good, bad, doomed) and other.states.size == 1 {
         solutions.agrees_with(other, machine)
@@ -227,16 +230,36 @@ pub fn learn(
     }
   }
 
+  prove if columns.unseen.is_empty() { are_seen(events, good, bad, doomed) }
+
   var suggestion = suggesting.suggest(machine, drafts, good, bad, doomed)
   var are_rivals_ruled_out = false
   if is_only_fit {
-    var larger = growing.larger_drafts(edit search, tree, machine, max_work)
+    var larger = growing.larger_drafts(edit search, tree, findings.drafts[0], max_work)
     if not columns.unseen.is_empty() {
       larger.drafts = growing.with_unseen(larger.drafts, drafts[0], columns)
     }
 
     suggestion = suggesting.suggest(machine, larger.drafts, good, bad, doomed)
-    are_rivals_ruled_out = larger.are_ruled_out
+
+    // With no doomed example, a rival can have a state that only an unseen event reaches.
+    are_rivals_ruled_out =
+      larger.are_ruled_out and (columns.unseen.is_empty() or not doomed.is_empty())
+  }
+
+  prove every other: Machine {
+    if are_rivals_ruled_out
+        and is_solution(other, good, bad, doomed)
+        and other.states.size <= machine.states.size + 1 {
+      solutions.agrees_with(other, machine)
+    }
+  } by {
+    solutions.knows_the_events(other, tree.events, good, bad, doomed)
+    if not columns.unseen.is_empty() {
+      prove other.accepts([]) == machine.accepts([])
+      solutions.accepts_nothing(other, doomed[0])
+      solutions.accepts_nothing(machine, doomed[0])
+    }
   }
 
   proof if suggestion is some(found) { fit_rejects_all_doomed(found.rival, good, bad, doomed) }

@@ -17,12 +17,13 @@ pub type Columns {
 pub fn Columns.new(seen: [Text], listed: [Text]) -> Columns {
   claim is_made_of(seen, result.events) and is_made_of(listed, result.events)
   claim every event in result.events { seen.has(event) or result.unseen.has(event) }
-  claim is_made_of(result.unseen, listed)
+  claim every event in result.unseen { listed.has(event) and not seen.has(event) }
   claim if result.unseen.is_empty() { result.events == seen }
 
   var sources = Map<Text, Size>()
   for column, event in seen {
     invariant every name, _ in sources { seen.has(name) }
+    invariant every name in seen[..column] { sources.has(name) }
 
     sources[event] = column
   }

@@ -6,6 +6,7 @@ import ./drafts { Draft }
 import ./prefix_tree { PrefixTree }
 import ./search { Plan, Search }
 import ./shrinking { enough_drafts }
+import ./solutions { agrees_with, is_made_of }
 
 pub data Larger {
   // Each of them can be filled in so that it disagrees with the machine.
@@ -14,20 +15,37 @@ pub data Larger {
   are_ruled_out: Bool,
 }
 
-pub fn larger_drafts(
-  edit search: Search,
-  tree: PrefixTree,
-  machine: Machine,
-  max_work: Int,
-) -> Larger {
-  claim every draft in result.drafts { draft.rows.size == machine.states.size + 1 }
+// `own` is the only fit's draft.
+pub fn larger_drafts(edit search: Search, tree: PrefixTree, own: Draft, max_work: Int) -> Larger {
+  proved require identical(search.tree(), tree), not own.has_blanks()
+  claim every draft in result.drafts { draft.rows.size == own.rows.size + 1 }
+  claim every other: Machine {
+    if result.are_ruled_out
+        and other.states.size <= own.rows.size + 1
+        and tree.is_solved_by(other)
+        and is_made_of(tree.events, other.events) {
+      agrees_with(other, own.complete(tree.events))
+    }
+  }
 
-  size = machine.states.size + 1
-  plan = Plan { strategy: :unlike(tree.placement(machine)), max_states: size, max_work }
+  size = own.rows.size + 1
+  placement = tree.placement(own.complete(tree.events))
+  plan = Plan { strategy: :unlike(placement), max_states: size, max_work }
   var drafts = List<Draft>(), outcome = search.first(plan)
   while outcome is :found(draft) {
+    invariant every other: Machine {
+      if drafts.is_empty() and plan.covers(other, tree) and tree.is_solved_by(other) {
+        search.has_not_missed(other, outcome)
+      }
+    }
+
     // The search comes across the machine's own draft too.
-    if draft.rows.size == size { drafts.push(draft) }
+    if draft.rows.size == size {
+      drafts.push(draft)
+    } else if draft != own {
+      panic("no other draft is as small as the only fit")
+    }
+
     if drafts.size == enough_drafts { break }
     outcome = search.next(plan)
   }

@@ -8,12 +8,16 @@
 // them. That one is decided first. It's promoted, unless nothing is accepted and the start is the
 // dead end.
 
-part merging_proof
+part merging_proof, repeats, repeats_proof
 
-import ./automaton { Machine }
-import ./dead_ends { dead_end_of, lumped_target }
+import ./automaton { Machine, Sequence }
+import ./dead_ends {
+  dead_end_of, lumped, lumped_target, lumping_keeps_step, lumping_keeps_verdict,
+  lumping_stays_on_table,
+}
 import ./drafts { Draft, Pairing, Row }
 import ./prefix_tree { Label, Placement, PrefixTree, clashes, gives_label }
+import ./solutions { agrees_with, is_made_of }
 
 // An edge is near if it's among this many at the front of its list, and is found by walking there.
 // The far ones are looked up, so that hundreds of events don't slow a merge down.
@@ -93,6 +97,7 @@ pub spec fn Snapshot.allows(self, machine: Machine) -> Bool {
     and are_right(@nodes, @tree, machine)
     and are_filed_right(@far_edges, @tree, machine)
     and are_marked(@nodes, @states)
+    and @states.first() == 0
     and every j in 0..@states.size {
       every i in 0..j { not @tree.joins(machine, @states[i], @states[j]) }
     }
@@ -218,32 +223,6 @@ pub fn Merger.edges_while(self, node: u32, is_wanted: fn(u32) -> Bool) -> List<u
   }
 
   edges
-}
-
-// Whether the states so far only repeat those of the machine that the placement is from. Then each
-// merge has joined nodes that it joins too, and no blank is left that could change a verdict.
-pub fn Merger.only_repeats(edit self, placement: Placement, event_count: Size) -> Bool {
-  label = @nodes[0].label
-  var has_blank_transition = false, has_both_labels = false
-  for state in @states {
-    if @nodes[state].label == :unlabeled { return false }
-    if clashes(@nodes[state].label, label) { has_both_labels = true }
-    if @nodes[state].label == :doomed { continue }  // All its transitions lead back to it.
-
-    var edge = @nodes[state].first_edge, edge_count = 0
-    while edge != 0 {
-      node = @nodes[edge]
-      if placement[node.target] != placement[edge] { return false }
-      edge = node.next_edge
-      edge_count += 1
-      @work += 1
-    }
-
-    if edge_count < event_count { has_blank_transition = true }
-  }
-
-  // Where every state has the same verdict, it doesn't matter where a transition leads.
-  not (has_blank_transition and has_both_labels)
 }
 
 pub fn Merger.weight(self, node: u32) -> Int { @nodes[node].weight }

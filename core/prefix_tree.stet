@@ -7,7 +7,9 @@ import ./dead_ends {
   dead_end_is_never_left, dead_end_of, lumped, lumped_target, lumping_keeps_step,
   lumping_keeps_verdict,
 }
-import ./solutions { are_the_events, is_made_of, is_solution, occurs_in, stays_on_table }
+import ./solutions {
+  are_the_events, is_made_of, is_solution, knows_the_events, occurs_in, stays_on_table,
+}
 
 pub type Label = unlabeled | good | bad | doomed
 
@@ -248,15 +250,34 @@ pub fn PrefixTree.prefix(self, node: u32) -> Sequence {
   events
 }
 
-// The state that some machine is in at each node.
-pub type Placement = List<Size>
+// A smallest machine for the tree, and the state that it's in at each node.
+pub data Placement { machine: Machine, states: List<Size> }
 
-pub fn PrefixTree.placement(self, machine: Machine) -> Placement {
-  columns = @events.map(event => machine.column(event) else panic("it knows the examples' events"))
-  var states: Placement = [0]
+pub spec fn Placement.at(self, node: Int) -> Size? { @states.get(node) }
+
+// Whether it was made for that tree, and the other machine knows the tree's events too.
+pub spec fn Placement.is_comparable(self, other: Machine, tree: PrefixTree) -> Bool {
+  @is_for(tree) and is_made_of(tree.events, other.events)
+}
+
+pub spec fn Placement.is_for(self, tree: PrefixTree) -> Bool {
+  @machine.events == tree.events
+    and @at(0) == 0
+    and (@machine.states.size == 1 or tree.has_both_verdicts())
+}
+
+pub fn PrefixTree.has_both_verdicts(self) -> Bool {
+  @nodes.any(node => node.label == :good) and @nodes.any(node => clashes(node.label, :good))
+}
+
+pub fn PrefixTree.placement(self, take machine: Machine) -> Placement {
+  require machine.events == @events, machine.states.size == 1 or @has_both_verdicts()
+  claim result.is_for(self) and identical(result.machine, old machine)
+
+  var states: List<Size> = [0]
   for node in @nodes[1..] {
-    states.push(machine.states[states[node.parent]].next[columns[node.event]])
+    states.push(machine.states[states[node.parent]].next[node.event])
   }
 
-  states
+  Placement { machine, states }
 }

@@ -80,18 +80,7 @@ proof fn solves_the_tree(
   require is_solution(machine, good, bad, doomed)
   claim tree.is_solved_by(machine)
 
-  prove every sequence in good { is_made_of(sequence, machine.events) } by {
-    stays_on_table(machine, sequence)
-  }
-
-  prove every sequence in bad { is_made_of(sequence, machine.events) } by {
-    stays_on_table(machine, sequence)
-  }
-
-  prove every sequence in doomed { is_made_of(sequence, machine.events) } by {
-    stays_on_table(machine, sequence)
-  }
-
+  knows_the_events(machine, tree.events, good, bad, doomed)
   prove every event in tree.events {
     lumped_target(machine, dead_end_of(machine), event) == dead_end_of(machine)
   } by {

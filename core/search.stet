@@ -6,6 +6,7 @@ import ./automaton { Machine }
 import ./drafts { Draft }
 import ./merging { Checkpoint, Merger, Snapshot, has_room }
 import ./prefix_tree { Placement, PrefixTree }
+import ./solutions { agrees_with }
 
 type Move = merge_into(u32) | promote
 
@@ -26,8 +27,13 @@ pub type Strategy = greedy(Size) | exhaustive | unlike(Placement)
 pub data Plan { strategy: Strategy, max_states: Size, max_work: Int }
 
 // Whether a search by this plan has to come across the machine, if it's a solution.
-pub spec fn Plan.covers(self, machine: Machine) -> Bool {
-  @strategy is :exhaustive and machine.states.size <= @max_states
+pub spec fn Plan.covers(self, machine: Machine, tree: PrefixTree) -> Bool {
+  machine.states.size <= @max_states and match @strategy {
+    :greedy(_) => false
+    :exhaustive => true
+    :unlike(placement) =>
+      placement.is_comparable(machine, tree) and not agrees_with(machine, placement.machine)
+  }
 }
 
 pub type Outcome = found(Draft) | exhausted | out_of_effort
@@ -79,7 +85,9 @@ pub fn Search.work(self) -> Int { @merger.work }
 pub fn Search.first(edit self, plan: Plan) -> Outcome {
   require plan.max_states >= 1
   claim every machine: Machine {
-    if plan.covers(machine) and @tree().is_solved_by(machine) { @has_not_missed(machine, result) }
+    if plan.covers(machine, @tree()) and @tree().is_solved_by(machine) {
+      @has_not_missed(machine, result)
+    }
   }
 
   @merger.back_up(@start)
@@ -90,12 +98,14 @@ pub fn Search.first(edit self, plan: Plan) -> Outcome {
 // Looks for another draft, by the plan that `first` was given.
 pub fn Search.next(edit self, plan: Plan) -> Outcome {
   claim every machine: Machine {
-    if plan.covers(machine) and (old self).is_ahead(machine) { @has_not_missed(machine, result) }
+    if plan.covers(machine, @tree()) and (old self).is_ahead(machine) {
+      @has_not_missed(machine, result)
+    }
   }
 
   loop {
     invariant every machine: Machine {
-      if plan.covers(machine) and (old self).is_ahead(machine) { @is_ahead(machine) }
+      if plan.covers(machine, @tree()) and (old self).is_ahead(machine) { @is_ahead(machine) }
     }
 
     edit choice = @choices.last() else return :exhausted
@@ -133,15 +143,17 @@ fn Search.open_choice(edit self, detours: Int, plan: Plan) -> Bool {
   }
 
   claim every machine: Machine {
-    if result and plan.covers(machine) and @merger.snapshot().allows(machine) { @is_ahead(machine) }
+    if result and plan.covers(machine, @tree()) and @merger.snapshot().allows(machine) {
+      @is_ahead(machine)
+    }
   }
 
   spec snapshot = @merger.snapshot()
   var frontier = @merger.frontier()
   if plan.strategy is :unlike(placement)
       and @merger.states.size == plan.max_states
-      and @merger.only_repeats(placement, @event_count) {
-    stray = @stray_node(frontier, placement, plan.max_work) else return true
+      and @merger.only_repeats(placement) is some(undecided) {
+    stray = @stray_node(undecided, placement, plan.max_work) else return true
     frontier = [stray]
   }
 
@@ -175,7 +187,7 @@ fn Search.open_choice(edit self, detours: Int, plan: Plan) -> Bool {
   }
 
   prove every machine: Machine {
-    if plan.covers(machine) and snapshot.allows(machine) { choice.leads_to(machine) }
+    if plan.covers(machine, @tree()) and snapshot.allows(machine) { choice.leads_to(machine) }
   } by {
     some_move_suits(choice, merges, plan.max_states, machine)
   }
@@ -189,12 +201,25 @@ fn Search.open_choice(edit self, detours: Int, plan: Plan) -> Bool {
 // frontier can't grow once each state has all its transitions.
 fn Search.stray_node(edit self, frontier: [u32], placement: Placement, max_work: Int) -> u32? {
   claim identical(@merger.snapshot(), old @merger.snapshot())
+  claim every other: Machine {
+    if result is none and @merger.snapshot().allows(other) {
+      every node in frontier { @merger.snapshot().keeps_in_place(other, placement, node) }
+    }
+  }
 
-  for node in frontier {
+  spec snapshot = @merger.snapshot()
+  for at, node in frontier {
+    invariant identical(@merger.snapshot(), snapshot)
+    invariant every other: Machine {
+      if snapshot.allows(other) {
+        every done in frontier[..at] { snapshot.keeps_in_place(other, placement, done) }
+      }
+    }
+
     // Deciding any node keeps the search complete, so it's safe to stop here too.
     if @merger.work > max_work { return node }
     merges = @possible_merges(node, @merger.states.size)
-    if merges.any(merge => placement[merge.state] != placement[node]) { return node }
+    if merges.any(merge => placement.states[merge.state] != placement.states[node]) { return node }
   }
 
   none

@@ -125,7 +125,7 @@ fn Findings.search_each_size(edit self, edit search: Search, max_work: Int) {
     // A search that misses nothing can only be exhausted if there's no solution of its size.
     invariant are_ruled_out(@fewest_possible, plan.max_states, search.tree())
     invariant every machine: Machine {
-      if plan.covers(machine) and search.tree().is_solved_by(machine) {
+      if plan.covers(machine, search.tree()) and search.tree().is_solved_by(machine) {
         search.has_not_missed(machine, outcome)
       }
     }
@@ -138,7 +138,7 @@ fn Findings.search_each_size(edit self, edit search: Search, max_work: Int) {
   @fewest_possible = plan.max_states
   while outcome is :found(draft) {
     invariant every machine: Machine {
-      if plan.covers(machine) and search.tree().is_solved_by(machine) {
+      if plan.covers(machine, search.tree()) and search.tree().is_solved_by(machine) {
         search.has_not_missed(machine, outcome) or @describes(machine, search.tree())
       }
     }

@@ -1,6 +1,6 @@
 // What it means for a machine to solve the examples, and to be the smallest or the only one.
 
-import ./automaton { Machine, Sequence, fatal_event_dooms, is_fatal, stays_doomed }
+import ./automaton { Machine, Sequence, dead_rejects, fatal_event_dooms, is_fatal, stays_doomed }
 import ./beginnings { begins_with_any }
 
 // A machine with no column for some event could reject with that, and save its dead end.
@@ -145,5 +145,39 @@ pub proof fn accepts_only_seen(
     }
   } by {
     fatal_event_dooms(machine, sequence, at)
+  }
+}
+
+pub proof fn knows_the_events(
+  machine: Machine,
+  events: [Text],
+  good: [Sequence],
+  bad: [Sequence],
+  doomed: [Sequence],
+) {
+  require is_solution(machine, good, bad, doomed), are_the_events(events, good, bad, doomed, [])
+  claim is_made_of(events, machine.events)
+
+  prove every sequence in good { is_made_of(sequence, machine.events) } by {
+    stays_on_table(machine, sequence)
+  }
+
+  prove every sequence in bad { is_made_of(sequence, machine.events) } by {
+    stays_on_table(machine, sequence)
+  }
+
+  prove every sequence in doomed { is_made_of(sequence, machine.events) } by {
+    stays_on_table(machine, sequence)
+  }
+}
+
+// A start that rejects and a dead end leave no third state to accept in.
+pub proof fn accepts_nothing(machine: Machine, doomed: [Text]) {
+  require machine.states.size <= 2, not machine.accepts([])
+  require machine.dooms(doomed), machine.walk(0, doomed) is not none
+  claim every sequence: Sequence { not machine.accepts(sequence) } by {
+    stays_on_table(machine, doomed)
+    dead_rejects(machine, machine.walk(0, doomed), [])
+    dead_rejects(machine, machine.walk(0, doomed), sequence)
   }
 }
