@@ -15,6 +15,11 @@ data Pace { fixed: Size, per_node: Size }
 // That's enough for 150,000 short examples with random labels, which need 10,000 states.
 const usual_pace = Pace { fixed: 200_000_000, per_node: 1500 }
 
+// A hurried decision tries this many of the newest states while any steps are left. For the others
+// it gets just one share of those, or a few nodes that can't merge anywhere would use them all up.
+const recent_count = 2
+const share_count = 10_000
+
 pub fn first_draft(tree: PrefixTree) -> Draft {
   var merger = Merger.new(tree)
   decide_all(edit merger, tree.nodes.size, usual_pace)
@@ -60,8 +65,11 @@ fn best_state(edit merger: Merger, node: u32, max_work: Int) -> u32? {
 // The newest state that the node can merge into, among those that there's time to try. A new state
 // has had the least merged into it, so a merge there is quick, and seldom fails.
 fn newest_state(edit merger: Merger, node: u32, max_work: Int) -> u32? {
+  end_of_share = merger.work + (max_work - merger.work) / share_count
   for at in reverse 0..merger.states.size {
-    if merger.work >= max_work { break }
+    is_recent = at >= merger.states.size - recent_count
+    limit = if is_recent { max_work } else { end_of_share }
+    if merger.work >= limit { break }
     state = merger.states[at]
     if merger.try_merge(node, state) is not none { return state }
   }

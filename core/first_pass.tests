@@ -51,3 +51,12 @@ test "a pass that has spent its allowance on a long count still merges the other
   decide_all(edit merger, tree.nodes.size, Pace { fixed: 0, per_node: 50 })
   expect merger.work > 100 * tree.nodes.size and merger.states.size < 250
 }
+
+test "in a hurry, nodes that can't merge anywhere leave steps for those that can" {
+  // Counting 100 rounds takes 102 states, and four of each five nodes can merge.
+  log = List.filled_by(500, at => "{at % 5}")
+  tree = PrefixTree.new([log], [], [log + ["0"]])
+  var merger = Merger.new(tree)
+  decide_all(edit merger, tree.nodes.size, Pace { fixed: 400_000, per_node: 0 })
+  expect merger.work > 400_000 and merger.states.size == 102
+}
