@@ -121,3 +121,18 @@ pub fn login_logs(count: Size) -> Input {
   good = List.filled_by(count, _ => ["login"] + random_log(edit rng, operations, 100) + ["logout"])
   Input { good, listed: operations + ["login", "logout"] }
 }
+
+// A good log of ten kinds of event, and a bad one that differs only in the middle.
+pub fn twin_logs(length: Size) -> Input {
+  var rng = random.new(1)
+  good = random_log(edit rng, numbered("event", 10), length)
+  var bad = good
+  bad[length / 2] = if good[length / 2] == "event0" { "event1" } else { "event0" }
+  Input { good: [good], bad: [bad] }
+}
+
+// Each log is an event of its own, and half of them are good.
+pub fn lone_events(count: Size) -> Input {
+  logs: List<Sequence> = numbered("event", count).map(event => [event])
+  Input { good: logs[..count / 2], bad: logs[count / 2..] }
+}
