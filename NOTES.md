@@ -32,7 +32,7 @@
 - Conflicts are listed once each, in the order of the bad examples, with their first index in each list.
 - Good examples that begin with a doomed one are listed apart from those, once each, in the order of the good examples. Each has its first index, the shortest doomed example that it begins with, and that one's first index. A sequence can be in both lists.
 - A rival of the machine's own size comes first. Once those are ruled out, a rival has exactly one more state, and the same events. A table with a needless state and the same verdicts is no rival.
-- The search for a larger rival uses only the effort that's left over, and changes nothing but the advice. With enough effort, it finds one whenever there is one. If it finds none, the advice is `:only_fit`, even if the effort ran out.
+- The search for a larger rival uses only the effort that's left over, and changes nothing but the advice, and whether more effort could help. With enough effort, it finds one whenever there is one. If it finds none, the advice is `:only_fit`, even if the effort ran out.
 - If the result says that more effort can't help, then no greater effort gives a smaller machine, calls it smallest where it wasn't, or finds a rival where there was none. With enough effort it says so, even of a machine with an added dead end. More effort may still change which rival is offered.
 - The events that are in no good example are given once each, in the order of the columns, whatever the effort.
 - Each rival gives a shortest sequence on which it disagrees with the machine. The example that helps most is the one that splits the machines found most evenly, and then the shortest.

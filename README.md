@@ -26,7 +26,24 @@ state  verdict  close  open  read
 smallest: true
 label this next: close
 ```
-State 0 is the start. Each state has a transition for every event that's in the examples or listed, so a dead end counts as a state. The machine is only as right as the examples make it, so label the suggested sequence and learn again. demo/main.stet does that until the advice is `:only_fit`. Even then, a real rule with two or more extra states can still be missed, and so can one with a single extra state if the effort ran out.
+State 0 is the start. Each state has a transition for every event that's in the examples or listed, so a dead end counts as a state. The machine is only as right as the examples make it, so label the suggested sequence and learn again.
+
+## When the questions end
+No suggestion doesn't mean that the machine is right. Check two things, and go on asking after either. demo/main.stet does both.
+
+```stet
+if learned.advice is :ask(suggestion) {
+  // Label suggestion.sequence.
+} else if not learned.events_without_good_example.is_empty() {
+  // Add a valid log for each of these events that's ever valid.
+} else if learned.more_effort_could_help {
+  effort *= 10
+}
+```
+1. **Supply a valid log for each of `events_without_good_example`.** Those are the machine's events that are in no good example, so it may never accept them. From good `create cancel` alone, with all five events listed, the questions end at a machine that rejects `create pay pack ship`. That takes two more states, and no question looks so far ahead. An event that's never valid stays on the list.
+2. **Raise the effort while `more_effort_could_help`.** The advice is `:only_fit` even if the search for a larger rival just gave up, as it does with the login logs below, at one state that accepts everything. Ruling everything out can take too long, so choose a limit, and if you reach it, treat the machine as a guess.
+
+Once the advice is `:only_fit` and more effort can't help, every machine that fits with at most one more state agrees with yours. A real rule with two or more extra states can still be missed.
 
 ## Saying where a sequence went wrong
 In most protocols a wrong step is final. A **doomed** example says so: it's bad, and so is every sequence that begins with it. So when a suggestion has a step that nothing could make up for, give its events up to and including that step as doomed. Call it bad only if it could still be finished.
@@ -51,7 +68,7 @@ Each listed event gets a column, sorted among the others. One that's in no good,
 
 - Give the list on every call. Its order and repeats don't matter, and listing an event that an example has changes nothing.
 - Give at least one good example. Then the advice is never `:only_fit` while an event is unseen.
-- An unseen event leads to a dead end. If none of the smallest machines that were found has one, it's added as an extra state. Then `is_smallest()` is false, since a smaller machine fits, though it accepts unseen events.
+- An unseen event leads to a dead end. If none of the smallest machines that were found has one, it's added as an extra state. Then `is_smallest()` is false, since a smaller machine fits, though it accepts unseen events. So to decide whether to raise the effort, go by `more_effort_could_help`.
 
 ## Explaining a sequence
 Any machine, learned or handwritten, can say why it rejects a log.
@@ -83,33 +100,53 @@ Otherwise it returns these:
 | `separate_prefixes` | Prefixes that can never share a state, since some ending makes one of each two good, and the other bad or doomed. `lower_bound()` is their number. |
 | `fewest_possible` | The lower bound, raised past each size that the search ruled out. |
 | `advice` | `:ask(suggestion)` if it found a different machine that fits, of the same size or with one more state. `:only_fit` if the machine is smallest, no other of its size fits, and no larger rival was found. `:none_found` if the effort ran out before another of its size was found or ruled out. |
+| `more_effort_could_help` | If it's false, no greater effort gives a smaller machine, calls it smallest where it wasn't, or finds a rival where there was none. With enough effort it's false, even if a dead end was added. True only means that a search gave up. |
+| `events_without_good_example` | The events that have a column but are in no good example, once each, in the order of the columns. The effort doesn't change them. |
 
 A suggestion has the other machine as `rival`, and a shortest `sequence` on which the two disagree. `accepted_by` and `rejected_by` say how that sequence splits all the machines that were found, yours included.
 
-A rival of the machine's own size comes first. One with one more state is offered only when the machine is smallest and no other of its size fits. A table with a needless state and the same verdicts is no rival. `:only_fit` doesn't promise that there's no larger rival, since the effort may have run out.
+A rival of the machine's own size comes first. One with one more state is offered only when the machine is smallest and no other of its size fits. A table with a needless state and the same verdicts is no rival. `:only_fit` promises that there's no rival with one more state only if `more_effort_could_help` is false.
 
 Ruling out the larger rivals can take hundreds of questions, above all without doomed examples. To stop before those, stop when `suggestion.rival.states.size > learned.machine.states.size`.
 
 `machine.accepts(sequence)` rejects a sequence with an event that has no column, and `machine.state_after(sequence)` returns none for one. `machine.fits(good, bad, doomed)` checks it against examples. `Machine.new(events, states)` makes a machine from a saved or handwritten table, and `shortest_disagreement(a, b)` compares any two.
 
 ## Effort
-Finding the smallest machine is NP-hard, so `learn(good, bad, effort: n)` limits the search to about `n` steps. The default takes a second or two, if it's all needed. The search for a larger rival gets only what's left over, so it changes nothing but the advice. Two costs come on top of that, whatever the effort:
-- One greedy pass always runs, so that there's a machine to return. It's slow if it needs hundreds of states for long examples, or thousands for short ones, even where a small rule fits. It's also slow with tens of thousands of different events.
+Finding the smallest machine is NP-hard, so `learn(good, bad, effort: n)` limits the search to about `n` steps. The default takes a second or two, if it's all needed. The search for a larger rival gets only what's left over, so it changes nothing but the advice and `more_effort_could_help`. Two costs come on top of that, whatever the effort:
+- One greedy pass always runs, so that there's a machine to return. It has an allowance of 200 million steps, and 1,500 more for each different prefix of the examples. Once that's spent it hurries, and it ends within about three times as many. The machine still fits, but may be far larger than it has to be.
 - Choosing a suggestion keeps up to 128 machines in memory. With 1,000 states and 3,000 events, seen or not, that's about 3.5 GB.
 
-So for a hard limit, call `learn` inside `tasks.isolated`, with `limits`. The search does best with short examples that share prefixes.
+So for a hard limit, call `learn` inside `tasks.isolated`, with `limits`. Only steps are counted, so the result never depends on the computer's speed. The search does best with short examples that share prefixes. From long logs alone, it seldom finds the smallest machine.
+
+These times are at the default effort. `stet build bench/main.stet` builds a program that draws each input and times it. In a **drawn rule**, each transition is chosen evenly among the states, and half of the states accept, rounded down. Half of its logs are good and half are bad, and each length and each event is chosen evenly.
 
 | Examples | Result | Time |
 |-|-|-|
-| 200, from a machine with 2 events | 13 states, the smallest | 0.3 s |
-| 200,000, from a machine with 20 states and 10 events | 20 states, the smallest | 2.1 s, mostly spent looking for a larger rival |
-| 20,000, from that machine | 372 states, not called smallest | 1.3 s |
-| 200,000, from such a machine with a dead end, a fifth of them doomed | 20 states, the smallest | 2.3 s |
-| 100, from a rule with 3 states, and a million unseen events | 3 states, the smallest | 3.1 s |
-| 100,000, labeled as if at random | 9,514 states, not called smallest | 27 s |
-| 100 of about 100 events each, from a rule with 3 states | 23 states, not called smallest. Five times the effort finds the 3 | 0.7 s |
-| 2 of 16,000 events each, of 10 kinds, that differ in one place | 233 states, not called smallest, where 2 would do | 17 s, or 2 s at half the length |
-| 100,000, each with an event of its own | 2 states | 25 s at no effort |
+| 200 logs of 0 to 14 events, from a drawn rule with 20 states and 2 events | 16 states, the smallest | 0.1 s |
+| 200,000 logs of 0 to 10 events, from a drawn rule with 20 states and 10 events | 20 states, the smallest | 1.7 s |
+| 100 logs of 50 to 150 events, from a drawn rule with 3 states and 10 events | 14 states | 0.5 s |
+| 2,000 logs of 1 to 1,000 events, from a drawn rule with 5 states and 300 events | 51 states | 3.3 s |
+| 1,000 good database logs, 100 bad and 100 doomed, as described below | 51 states, where 5 would do | 2.4 s |
+| 10,000 good logs, each `login`, 100 events drawn from `op0` to `op299`, and `logout` | 1 state, the only fit. Ten times the effort finds a rival | 0.8 s |
+| Good `open close` 4,000 times over. Doomed `open close` 2,000 times over, and then `open open` | 3 states, the smallest | 0.8 s |
+| Good `a` 4,096 times, and doomed `a` 4,097 times | 4,098 states, not called smallest | 1.7 s |
+| A good log of 16,000 events drawn from 10, and a bad one that differs only in its middle event | 67 states | 1.3 s |
+| 100,000 logs of one event each, all different, and half of them good | 2 states, the smallest | 0.7 s |
+
+A database log is `connect`, then queries and transactions, and then `close`. A transaction is `begin`, then queries and updates, and then `commit` or `rollback`. There are 150 different queries and 150 updates. Each event is drawn evenly among those that are allowed, but `close` is left out until the log has n events. A good log has an n from 50 to 100, and averages about 420 events. The others have an n of 100 and are cut at a random place, and a doomed one then has one event that isn't allowed there.
+
+### What's still slow
+- **Millions of events in all,** unless the greedy pass finds a small machine early. Its time grows in proportion to them.
+- **Examples that follow no small rule,** and so need many thousands of states.
+- **A table with millions of cells,** which takes gigabytes too. Besides long lists of events, a hurried pass can make one, from a very long repetitive log with hundreds of different events.
+
+| Examples | Result | Time |
+|-|-|-|
+| 10,000 good database logs, 1,000 bad and 1,000 doomed | 112 states | 27 s |
+| Good `open close` 500,000 times over. Doomed `open close` 250,000 times over, and then `open open` | 3 states, the smallest | 14 s |
+| 150,000 logs of 0 to 40 events, from a drawn rule with 100,000 states and 2 events | 10,855 states | 22 s |
+| Good `open close open close`, doomed `open close open open`, and a million unseen events | 3 states, the smallest | 5.3 s |
+| Good `a` 4,096 times, doomed `a` 4,097 times, and 10,000 unseen events | 4,098 states | 11 s, and 3.8 GB |
 
 ## What's proved
 These hold for any examples, any list of events and any effort, whenever the call returns. Nothing is proved about how long that takes.
@@ -121,6 +158,9 @@ A machine **fits** if it accepts every good example, and rejects every bad one a
 - No machine that fits has fewer states than `lower_bound()` or `fewest_possible`.
 - `is_smallest()` is true just when the machine has `fewest_possible` states, so then no smaller one fits.
 - If the advice is `:only_fit`, or the rival is larger than the machine, the machine is smallest. Every other one of its size that fits then agrees with it on all sequences of its events.
+- If the advice is `:only_fit` and more effort can't help, every machine that fits with at most one more state agrees with yours on all sequences of its events.
+- If more effort can't help, the advice isn't `:none_found`. And the machine is smallest, or else a listed event is unseen and the machine has just one state more than `fewest_possible`.
+- `events_without_good_example` has just the machine's events that are in no good example, in the order of its columns.
 - If there's a good example, the advice is never `:only_fit` while a listed event is in no example. A bad or doomed example is enough, so the questions can still end at a machine that rejects every log with that event.
 - `shortest_disagreement` returns a sequence on which the machines disagree, and they agree on every shorter one. It returns none only if they always agree.
 - A suggested sequence is a shortest one on which the machine and its rival disagree. It isn't an example already, and doesn't begin with a doomed one.
@@ -134,15 +174,18 @@ A machine **fits** if it accepts every good example, and rejects every bad one a
 - The machine and its rival fit.
 - The machine accepts no sequence with an event that none of the examples has.
 - The examples tell each two of the `separate_prefixes` apart.
-- The exhaustive search finds machines of the size that it asked for.
+- The exhaustive search finds machines of the size that it asked for, and the search for a larger rival finds no smaller one but yours.
+- The examples of an only fit with several states have both verdicts.
 
-**Only tested:** the proofs say that an answer is true, and would allow one that was always `:unknown` or `:none_found`, or that never had a larger rival. So these are left to the tests:
+**Only tested:** the proofs say that an answer is true, and would allow one that was always `:unknown` or `:none_found`, or that never had a larger rival, or always said that more effort could help. So these are left to the tests:
 - That `learn` ends without a panic, and with enough effort finds the smallest machine, and a rival of its size or with one more state if there is one. It's compared with trying every table of up to three states, and with a plain search on examples that need up to about a dozen.
 - That with an unseen event and enough effort, no smaller machine fits and rejects it, and that with a good example too, there's a rival of the machine's own size. The size is compared with the plain search.
+- That with enough effort, more can't help. And that once it can't, no greater effort does without an added dead end. Results at rising efforts are compared.
 - That listing an event changes neither bound, and changes nothing at all if an example has it.
 - That the searches stop soon after their effort is spent, and how small a machine and how high a bound they reach with it.
-- That the search for a larger rival skips only tables with the machine's own verdicts. It's compared with the plain search too.
-- That the greedy pass takes the merge with the most evidence.
+- That the search for a larger rival offers each table that can differ from the machine, and no others. It's compared with the plain search too.
+- That the greedy pass takes the merge with the most evidence until it has to hurry, and that its steps are in proportion to the examples.
+- That long logs take seconds, whether they're repetitive or have hundreds of different events.
 - Which machines a suggestion is chosen among, which one is chosen, and its `accepted_by` and `rejected_by`.
 - That `explain` ends without a panic, and which of several shortest endings it gives. It's compared with trying every ending.
 - That the lower bound finds the prefixes that a doomed example separates, and that an example that begins with a doomed one changes nothing.
@@ -156,6 +199,8 @@ A machine **fits** if it accepts every good example, and rejects every bad one a
 | core/automaton.stet, explaining.stet, compare.stet | The transition table, explanations, and the shortest disagreement |
 | core/examples.stet, beginnings.stet, prefix_tree.stet | Conflicting labels, finding a doomed beginning, and the tree |
 | core/merging.stet, drafts.stet, search.stet | Merges that can be undone, the machines that they lead to, and the search through them |
+| core/first_pass.stet, frontier_queue.stet | The greedy pass, which gives a machine at any effort |
+| core/repeats.stet | Which branches the search for a larger rival can skip |
 | core/columns.stet | The columns of unseen events, which are added after the search |
 | core/lower_bound.stet | Prefixes that can never merge |
 | core/shrinking.stet, growing.stet, suggesting.stet | How the effort is spent on smaller machines and then on a dead end or on larger rivals, and which example is suggested |
@@ -163,3 +208,4 @@ A machine **fits** if it accepts every good example, and rejects every bad one a
 | core/dead_ends.stet | Why the search needs only one dead end |
 | core/*_proof.stet | The lemmas. search_proof.stet begins with why no machine is missed |
 | core/plain_search.tests | The plain search that the real one is compared with |
+| bench/ | The inputs that are timed above |

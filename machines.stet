@@ -41,8 +41,8 @@ pub type Minimality = meets_bound | smaller_ruled_out | unknown
 
 // What to do next. A rival has one more state than the machine only if the machine is smallest, and
 // no other of its size fits. `only_fit` means that too, and that no such rival was found, though
-// there may be one if the effort ran out. `none_found` means that the effort ran out before another
-// of the machine's size was found or ruled out.
+// there may be one if more effort could help. `none_found` means that the effort ran out before
+// another of the machine's size was found or ruled out.
 pub type Advice = ask(Suggestion) | only_fit | none_found
 
 pub type Learned {
