@@ -66,8 +66,3 @@ pub proof fn dead_end_is_never_left(machine: Machine, event: Text) {
 
   if dead_end_of(machine) is some(first) { stays_dead(machine, first, [event]) }
 }
-
-pub proof fn lumping_stays_on_table(machine: Machine, state: Size?, event: Text) {
-  require state is some(at) and at < machine.states.size, machine.events.has(event)
-  claim lumped_target(machine, state, event) is some(target) and target < machine.states.size
-}

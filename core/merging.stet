@@ -11,10 +11,7 @@
 part merging_proof, repeats, repeats_proof
 
 import ./automaton { Machine, Sequence }
-import ./dead_ends {
-  dead_end_of, lumped, lumped_target, lumping_keeps_step, lumping_keeps_verdict,
-  lumping_stays_on_table,
-}
+import ./dead_ends { dead_end_of, lumped, lumped_target, lumping_keeps_step, lumping_keeps_verdict }
 import ./drafts { Draft, Pairing, Row }
 import ./prefix_tree { Label, Placement, PrefixTree, clashes, gives_label }
 import ./solutions { agrees_with, is_made_of }
@@ -133,10 +130,6 @@ fn far_edges_of(tree: PrefixTree) -> FarEdges {
 
   var far_edges = FarEdges()
   for at, node in tree.nodes {
-    invariant every machine: Machine {
-      if tree.is_solved_by(machine) { are_filed_right(far_edges.entry_list(), tree, machine) }
-    }
-
     var edge = node.first_child, passed = 0
     while edge != 0 {
       invariant every machine: Machine {
@@ -260,9 +253,9 @@ pub fn Merger.merge(edit self, node: u32, state: u32) -> Size? {
 
   var evidence: Size = 0
   while @pending.pop() is some((from, into)) {
+    // Each change so far can be undone.
     invariant rewound(@nodes, @undo_log, old @undo_log.size) == old @nodes
     invariant has_same_states(@nodes, old @nodes)
-    invariant (old @far_edges).entry_list().is_prefix_of(@far_edges.entry_list())
     invariant every machine: Machine {
       if (old self).snapshot().allows(machine) and @tree.joins(machine, node, state) {
         @is_on_course(machine)

@@ -22,7 +22,6 @@ pub fn Merger.only_repeats(edit self, placement: Placement) -> List<u32>? {
   label = @nodes[0].label
   var frontier = List<u32>(), has_blank_transition = false, has_both_labels = false
   for at in 0..@states.size {
-    invariant identical(@snapshot(), snapshot)
     invariant has_both_labels or every done in @states[..at] {
       done < @nodes.size
         and @nodes[done].label != :unlabeled

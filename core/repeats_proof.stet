@@ -100,7 +100,6 @@ proof fn one_verdict_repeats(snapshot: Snapshot, other: Machine, placement: Plac
       snapshot.repeats_step(other, placement, node, event)
     }
   } by {
-    lumping_stays_on_table(other, snapshot.tree.state_of(other, node), snapshot.tree.events[event])
     is_promoted(
       snapshot,
       other,

@@ -207,15 +207,7 @@ fn Search.stray_node(edit self, frontier: [u32], placement: Placement, max_work:
     }
   }
 
-  spec snapshot = @merger.snapshot()
-  for at, node in frontier {
-    invariant identical(@merger.snapshot(), snapshot)
-    invariant every other: Machine {
-      if snapshot.allows(other) {
-        every done in frontier[..at] { snapshot.keeps_in_place(other, placement, done) }
-      }
-    }
-
+  for node in frontier {
     // Deciding any node keeps the search complete, so it's safe to stop here too.
     if @merger.work > max_work { return node }
     merges = @possible_merges(node, @merger.states.size)

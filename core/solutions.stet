@@ -1,6 +1,6 @@
 // What it means for a machine to solve the examples, and to be the smallest or the only one.
 
-import ./automaton { Machine, Sequence, dead_rejects, fatal_event_dooms, is_fatal, stays_doomed }
+import ./automaton { Machine, Sequence, fatal_event_dooms, is_fatal, stays_doomed }
 import ./beginnings { begins_with_any }
 
 // A machine with no column for some event could reject with that, and save its dead end.
@@ -175,9 +175,5 @@ pub proof fn knows_the_events(
 pub proof fn accepts_nothing(machine: Machine, doomed: [Text]) {
   require machine.states.size <= 2, not machine.accepts([])
   require machine.dooms(doomed), machine.walk(0, doomed) is not none
-  claim every sequence: Sequence { not machine.accepts(sequence) } by {
-    stays_on_table(machine, doomed)
-    dead_rejects(machine, machine.walk(0, doomed), [])
-    dead_rejects(machine, machine.walk(0, doomed), sequence)
-  }
+  claim every sequence: Sequence { not machine.accepts(sequence) }
 }
