@@ -34,13 +34,15 @@ No suggestion doesn't mean that the machine is right. Check two things, and go o
 ```stet
 if learned.advice is :ask(suggestion) {
   // Label suggestion.sequence.
-} else if not learned.events_without_good_example.is_empty() {
-  // Add a valid log for each of these events that's ever valid.
-} else if learned.more_effort_could_help {
+} else if learned.events_without_good_example.filter_map(find_valid_log) is [log, ..] {
+  good.push(log)
+} else if learned.more_effort_could_help and effort < max_effort {
   effort *= 10
+} else {
+  return learned
 }
 ```
-1. **Supply a valid log for each of `events_without_good_example`.** Those are the machine's events that are in no good example, so it may never accept them. From good `create cancel` alone, with all five events listed, the questions end at a machine that rejects `create pay pack ship`. That takes two more states, and no question looks so far ahead. An event that's never valid stays on the list.
+1. **Supply a valid log for each of `events_without_good_example`.** Those are the machine's events that are in no good example, so it may never accept them. From good `create cancel` alone, with all five events listed, the questions end at a machine that rejects `create pay pack ship`. That takes two more states, and no question looks so far ahead. An event that's never valid stays on the list, so have `find_valid_log` return none for it.
 2. **Raise the effort while `more_effort_could_help`.** The advice is `:only_fit` even if the search for a larger rival just gave up, as it does with the login logs below, at one state that accepts everything. Ruling everything out can take too long, so choose a limit, and if you reach it, treat the machine as a guess.
 
 Once the advice is `:only_fit` and more effort can't help, every machine that fits with at most one more state agrees with yours. A real rule with two or more extra states can still be missed.
@@ -180,7 +182,7 @@ A machine **fits** if it accepts every good example, and rejects every bad one a
 **Only tested:** the proofs say that an answer is true, and would allow one that was always `:unknown` or `:none_found`, or that never had a larger rival, or always said that more effort could help. So these are left to the tests:
 - That `learn` ends without a panic, and with enough effort finds the smallest machine, and a rival of its size or with one more state if there is one. It's compared with trying every table of up to three states, and with a plain search on examples that need up to about a dozen.
 - That with an unseen event and enough effort, no smaller machine fits and rejects it, and that with a good example too, there's a rival of the machine's own size. The size is compared with the plain search.
-- That with enough effort, more can't help. And that once it can't, no greater effort does without an added dead end. Results at rising efforts are compared.
+- That with enough effort, `more_effort_could_help` is false, and that a dead end that was added was then really needed. Results at rising efforts are compared.
 - That listing an event changes neither bound, and changes nothing at all if an example has it.
 - That the searches stop soon after their effort is spent, and how small a machine and how high a bound they reach with it.
 - That the search for a larger rival offers each table that can differ from the machine, and no others. It's compared with the plain search too.
