@@ -830,3 +830,75 @@ test "more effort could help while the search for a dead end has been cut short"
   // These need a dead end that none of the first 16 ways of merging has.
   expect_no_gain_once_told_so(Examples { ..noisy_examples(each(9, 483), 6, 5), listed: ["z"] })
 }
+
+test "the empty sequence alone gives one state and no columns" {
+  is_good = each(true, false)
+  learned = if is_good { learn([[]], []) } else { learn([], [[]]) }
+  expect learned.machine == Machine.new([], [State { is_accepting: is_good, next: [] }])
+  expect learned.is_smallest() and learned.advice is :only_fit
+  expect not learned.more_effort_could_help and learned.events_without_good_example.is_empty()
+  expect learned.machine.explain(["a"])
+    == :doomed(Doom { length: if is_good { 1 } else { 0 }, alternatives: [] })
+}
+
+test "events that differ only in case have their own columns" {
+  learned = learn([[], ["open"]], [["Open"]], events: ["OPEN"])
+  expect learned.machine.events == ["OPEN", "Open", "open"] and learned.minimality == :meets_bound
+  expect learned.machine.states == [
+    State { is_accepting: true, next: [1, 1, 0] },
+    State { is_accepting: false, next: [1, 1, 1] },
+  ]
+
+  expect learned.advice is :ask(suggestion) and suggestion.sequence == ["OPEN"]
+  expect learned.events_without_good_example == ["OPEN", "Open"]
+}
+
+test "the machine can accept an event that lacks a good example" {
+  learned = learn(all_spelled(["", "aa"]), all_spelled(["a", "ab"]))
+  expect learned.machine.states
+    == [State { is_accepting: true, next: [1, 0] }, State { is_accepting: false, next: [0, 1] }]
+  expect learned.machine.accepts(["b"]) and learned.events_without_good_example == ["b"]
+  expect learned.advice is :ask(suggestion)
+    and suggestion.sequence == ["b"]
+    and (suggestion.accepted_by, suggestion.rejected_by) == (1, 1)
+}
+
+test "it takes effort to call a table the only fit, and an unseen event gives it a rival" {
+  input = Examples { good: [["a"]], bad: [[]], doomed: [["a", "a"]] }
+  learned = input.learn()
+  expect learned.machine.states.size == 3 and learned.minimality == :meets_bound
+  expect labeled_by(learned.machine, every_sequence(["a"], 6)).good == input.good
+  expect learned.advice is :only_fit and not learned.more_effort_could_help
+
+  hurried = input.learn(effort: 0)
+  expect hurried.machine == learned.machine and not hurried.is_smallest()
+  expect hurried.advice is :none_found and hurried.more_effort_could_help
+
+  listed = Examples { ..input, listed: ["b"] }.learn()
+  expect listed.machine.states.size == 3 and listed.minimality == :meets_bound
+  expect listed.advice is :ask(suggestion)
+    and suggestion.sequence == ["b"]
+    and suggestion.rival.states.size == 3
+}
+
+test "a sequence can be in both lists of conflicts" {
+  sequence = spelled("ab")
+  _ = learn([sequence], [sequence], doomed: [sequence, ["a"]], events: ["z"]) catch e {
+    expect e.conflicts == [Conflict { sequence, good_index: 0, bad_index: 0 }]
+    expect e.doomed_conflicts
+      == [DoomedConflict { sequence, good_index: 0, doomed: ["a"], doomed_index: 1 }]
+    return
+  }
+
+  panic("a machine was built")
+}
+
+test "with only a list of events, it asks about the empty sequence" {
+  learned = learn([], [], events: ["b", "a"])
+  expect learned.machine == Machine.new(["a", "b"], [State { is_accepting: false, next: [0, 0] }])
+  expect learned.is_smallest() and not learned.more_effort_could_help
+  expect learned.advice is :ask(suggestion)
+    and suggestion.sequence.is_empty()
+    and suggestion.rival.states == [State { is_accepting: true, next: [0, 0] }]
+  expect learned.events_without_good_example == ["a", "b"]
+}
