@@ -1,10 +1,14 @@
 import random
 import ./core/helpers {
-  Examples, Letter, all_spelled, every_fitting_machine, every_sequence, examples_of, labeled_by,
+  Input, Letter, all_spelled, every_fitting_machine, every_sequence, examples_of, labeled_by,
   noisy_examples, random_machine, random_protocol, random_sequence, spelled, tiny_examples,
 }
 import ./core/plain_search {
   doomed_examples_with_only_fit, every_draft, every_rival_draft, examples_with_only_fit,
+}
+
+fn Input.learn(self, effort: Size = default_effort) -> Learned {
+  learn(@good, @bad, effort, @doomed, @listed)
 }
 
 test "it learns to count to three, and that meets the bound" {
@@ -47,35 +51,34 @@ test "states are numbered along the examples' transitions, and not the filled-in
 }
 
 test "whatever the effort, no machine fits in a size that was ruled out" (seed: u64) {
-  examples = each(tiny_examples(seed), tiny_examples(seed).with_doomed(seed))
-  best = learn(examples.good, examples.bad, doomed: examples.doomed)
+  input = each(tiny_examples(seed), tiny_examples(seed).with_doomed(seed))
+  best = input.learn()
   size = best.machine.states.size
   expect best.is_smallest()
   if size > 1 {
-    expect every_fitting_machine(examples, min(size - 1, 3)).is_empty()
+    expect every_fitting_machine(input, min(size - 1, 3)).is_empty()
   }
 
   for effort in 0..3000 by 100 {
-    learned = learn(examples.good, examples.bad, effort, examples.doomed)
+    learned = input.learn(effort)
     expect learned.lower_bound() <= learned.fewest_possible <= size <= learned.machine.states.size
     expect learned.is_smallest() == (learned.machine.states.size == learned.fewest_possible)
   }
 }
 
 test "order and repeats don't matter" (drawn: List<(List<Letter>, Bool)>, effort: u16) {
-  Examples { good, bad, .. } = examples_of(drawn)
+  Input { good, bad, .. } = examples_of(drawn)
   expect learn(good, bad, effort) == learn(good.reversed() + good, bad.reversed(), effort)
 }
 
 test "it recovers a hidden machine from all the short sequences" (seed: u64) {
   var rng = random.new(seed)
   hidden = random_machine(edit rng, ["a", "b"], 5)
-  Examples { good, bad, .. } = labeled_by(hidden, every_sequence(hidden.events, 8))
-  learned = learn(good, bad)
+  learned = labeled_by(hidden, every_sequence(hidden.events, 8)).learn()
   expect learned.is_smallest() and shortest_disagreement(learned.machine, hidden) is none
 }
 
-fn sparse_examples(seed: u64, size: Size, count: Size) -> Examples {
+fn sparse_examples(seed: u64, size: Size, count: Size) -> Input {
   var rng = random.new(seed)
   hidden = random_machine(edit rng, ["a", "b"], size)
   labeled_by(
@@ -85,16 +88,15 @@ fn sparse_examples(seed: u64, size: Size, count: Size) -> Examples {
 }
 
 test "it needs no more states than the machine that labeled the examples" (seed: u64) {
-  Examples { good, bad, .. } = sparse_examples(seed, 7, 60)
-  learned = learn(good, bad)
+  learned = sparse_examples(seed, 7, 60).learn()
   expect learned.is_smallest() and learned.machine.states.size <= 7
 }
 
 test "effort shrinks the machine even where it can't show that it's smallest" {
-  Examples { good, bad, .. } = sparse_examples(1, 40, 200)
-  learned = learn(good, bad, effort: 1_000_000)
+  input = sparse_examples(1, 40, 200)
+  learned = input.learn(effort: 1_000_000)
   expect not learned.is_smallest()
-  expect learned.machine.states.size < learn(good, bad, effort: 0).machine.states.size
+  expect learned.machine.states.size < input.learn(effort: 0).machine.states.size
 }
 
 // A worse search still gives true answers, so no proof would notice one. These are the results that
@@ -109,8 +111,7 @@ test "the same effort gets as far as it used to" {
     (5, 30, 600, 1_000_000, 16, 22, 25),
   )
 
-  Examples { good, bad, .. } = sparse_examples(u64(seed), size, count)
-  learned = learn(good, bad, effort)
+  learned = sparse_examples(u64(seed), size, count).learn(effort)
   expect learned.lower_bound() >= bound and learned.fewest_possible >= fewest
   expect learned.machine.states.size <= states
 }
@@ -200,27 +201,27 @@ test "a rival of the machine's own size comes first, as in README.md" {
 }
 
 // Two machines of up to three states that differ at all differ within four events.
-fn has_rival_table(examples: Examples, machine: Machine, size: Size) -> Bool {
+fn has_rival_table(input: Input, machine: Machine, size: Size) -> Bool {
   sequences = every_sequence(machine.events, 4)
-  every_fitting_machine(examples, size).any(other => {
+  every_fitting_machine(input, size).any(other => {
     sequences.any(sequence => other.accepts(sequence) != machine.accepts(sequence))
   })
 }
 
 test "a machine is the only fit just when trying every table finds no other" (seed: u64) {
-  examples = each(tiny_examples(seed), tiny_examples(seed).with_doomed(seed))
-  best = learn(examples.good, examples.bad, doomed: examples.doomed)
+  input = each(tiny_examples(seed), tiny_examples(seed).with_doomed(seed))
+  best = input.learn()
   size = best.machine.states.size
   if size > 3 { return }  // There would be a million tables to try.
 
-  has_rival = has_rival_table(examples, best.machine, size)
+  has_rival = has_rival_table(input, best.machine, size)
   expect if has_rival { best.extra_states() == 0 } else { best.rules_out_its_size() }
   if not has_rival and size < 3 {
-    expect (best.advice is :ask(_)) == has_rival_table(examples, best.machine, size + 1)
+    expect (best.advice is :ask(_)) == has_rival_table(input, best.machine, size + 1)
   }
 
   for effort in 0..3000 by 100 {
-    learned = learn(examples.good, examples.bad, effort, examples.doomed)
+    learned = input.learn(effort)
     if learned.rules_out_its_size() {
       expect learned.is_smallest() and not has_rival
     } else {
@@ -229,23 +230,23 @@ test "a machine is the only fit just when trying every table finds no other" (se
   }
 }
 
-fn expect_the_plain_answer(examples: Examples) {
-  best = learn(examples.good, examples.bad, doomed: examples.doomed)
+fn expect_the_plain_answer(input: Input) {
+  best = input.learn()
   size = best.machine.states.size
-  expect best.is_smallest() and every_draft(examples, size - 1).is_empty()
+  expect best.is_smallest() and every_draft(input, size - 1).is_empty()
 
-  is_only_fit = every_draft(examples, size) is [only]
+  is_only_fit = every_draft(input, size) is [only]
     and only.rows.all(row => row.label != :unlabeled and not row.next.has(none))
   if not is_only_fit {
     expect best.extra_states() == 0
-  } else if every_rival_draft(examples, best.machine).is_empty() {
+  } else if every_rival_draft(input, best.machine).is_empty() {
     expect best.advice is :only_fit
   } else {
     expect best.extra_states() == 1
   }
 
   for effort in [0, 1000, 3000, 10_000, 30_000] {
-    learned = learn(examples.good, examples.bad, effort, examples.doomed)
+    learned = input.learn(effort)
     expect learned.fewest_possible <= size <= learned.machine.states.size
     expect not learned.is_smallest() or learned.machine.states.size == size
     expect not learned.rules_out_its_size() or (is_only_fit and learned.machine == best.machine)
@@ -265,11 +266,11 @@ test "a larger rival is found just when a plain search finds one" (seed: u64) {
 // tried only five merges for each node got them wrong.
 test "a rival or a smaller machine is found, even if it takes an unlikely merge" {
   has_rival = noisy_examples(16_931, 40, 9)
-  expect learn(has_rival.good, has_rival.bad).extra_states() == 0
+  expect has_rival.learn().extra_states() == 0
   expect_the_plain_answer(has_rival)
 
   needs_seven = noisy_examples(23_816, 35, 9)
-  expect learn(needs_seven.good, needs_seven.bad).machine.states.size == 7
+  expect needs_seven.learn().machine.states.size == 7
   expect_the_plain_answer(needs_seven)
 }
 
@@ -277,7 +278,7 @@ test "a suggestion is chosen among 16 ways of merging, with 8 ways of filling in
   // Counting to 19 takes 20 states. "b" may lead to any of them, and most moves are left blank.
   good = all_spelled(["a".repeat(19), "bc"])
   bad = List.filled_by(19, length => List<Text>.filled(length, "a"))
-  expect every_draft(Examples { good, bad }, 20).size == 20
+  expect every_draft(Input { good, bad }, 20).size == 20
   expect learn(good, bad).advice is :ask(suggestion)
     and suggestion.accepted_by + suggestion.rejected_by == 128
 }
@@ -285,17 +286,17 @@ test "a suggestion is chosen among 16 ways of merging, with 8 ways of filling in
 test "a larger rival is chosen among at most 127 of them and the machine" {
   // "a" adds 1, "b" adds 2 and so on, and a multiple of 8 is good. All but "a" occur at most once
   // in an example, so a new state can have blanks, and many transitions can lead to it.
-  var examples = Examples {}
+  var input = Input {}
   for at, event in ["a", "b", "c", "d", "e", "f", "g"] {
     for before in 0..8 {
       for after in 0..=8 {
         word = "a".repeat(before) + event + "a".repeat(after)
-        examples.add(spelled(word), (before + at + 1 + after) % 8 == 0)
+        input.add(spelled(word), (before + at + 1 + after) % 8 == 0)
       }
     }
   }
 
-  learned = learn(examples.good, examples.bad)
+  learned = input.learn()
   expect learned.machine.states.size == 8 and learned.extra_states() == 1
   expect learned.advice is :ask(suggestion)
     and suggestion.accepted_by + suggestion.rejected_by == 128
@@ -308,14 +309,14 @@ fn ruled_out_by(sequence: Sequence, candidates: [Machine]) -> Int {
 }
 
 test "with up to 16 ways of merging, no rival's sequence splits them all better" (seed: u64) {
-  examples = each(noisy_examples(seed, Size(seed % 30), 5), examples_with_only_fit(seed).0)
-  learned = learn(examples.good, examples.bad)
+  input = each(noisy_examples(seed, Size(seed % 30), 5), examples_with_only_fit(seed).0)
+  learned = input.learn()
   :ask(suggestion) = learned.advice else return
   is_larger = learned.extra_states() == 1
   drafts = if is_larger {
-    every_rival_draft(examples, learned.machine)
+    every_rival_draft(input, learned.machine)
   } else {
-    every_draft(examples, learned.machine.states.size)
+    every_draft(input, learned.machine.states.size)
   }
 
   if drafts.size > 16 { return }  // Which of them are used is up to the search.
@@ -323,7 +324,7 @@ test "with up to 16 ways of merging, no rival's sequence splits them all better"
   var candidates: List<Machine> = if is_larger { [learned.machine] } else { [] }
   for draft in drafts {
     for variant in 0..8 {
-      other = draft.complete(examples.events(), variant)
+      other = draft.complete(input.events(), variant)
       if is_larger and shortest_disagreement(learned.machine, other) is none { continue }
       candidates.push_unique(other)
     }
@@ -348,17 +349,17 @@ test "answering the suggestions leaves one machine" (seed: u64) {
   var known =
     labeled_by(hidden, List.filled_by(8, _ => random_sequence(edit rng, hidden.events, 5)))
   for _ in 0..60 {
-    :ask(suggestion) = learn(known.good, known.bad).advice else break
+    :ask(suggestion) = known.learn().advice else break
     known.add(suggestion.sequence, hidden.accepts(suggestion.sequence))
   }
 
-  expect learn(known.good, known.bad).advice is :only_fit
+  expect known.learn().advice is :only_fit
 }
 
 // Labels each suggestion by the rule, and returns what's learned when the questions end.
-fn answer_every_question(rule: Machine, take known: Examples, max_questions: Size) -> Learned {
+fn answer_every_question(rule: Machine, take known: Input, max_questions: Size) -> Learned {
   for _ in 0..=max_questions {
-    learned = learn(known.good, known.bad)
+    learned = known.learn()
     :ask(suggestion) = learned.advice else return learned
     known.add(suggestion.sequence, rule.accepts(suggestion.sequence))
   }
@@ -406,7 +407,7 @@ test "answering the suggestions finds the rule for orders, even from no bad exam
     ["create", "pay"],
     ["create", "pay", "cancel"],
   ]
-  start = each(Examples { good: good_orders, bad }, Examples { good: good_orders })
+  start = each(Input { good: good_orders, bad }, Input { good: good_orders })
   learned = answer_every_question(order_rule(), start, 999)
   expect learned.advice is :only_fit and learned.machine.states.size == 5
   expect shortest_disagreement(learned.machine, order_rule()) is none
@@ -489,7 +490,7 @@ test "it learns the rule for files from three doomed examples, and explains logs
 // end.
 fn explain_every_question(
   rule: Machine,
-  edit known: Examples,
+  edit known: Input,
   max_questions: Size,
   events: [Text] = [],
 ) -> Learned {
@@ -504,7 +505,7 @@ fn explain_every_question(
 }
 
 test "saying where each suggestion went wrong finds the rule for orders in under 50 questions" {
-  var known = Examples { good: good_orders }
+  var known = Input { good: good_orders }
   learned = explain_every_question(order_rule(), edit known, 49)
   expect learned.advice is :only_fit and learned.machine.states.size == 5
   expect shortest_disagreement(learned.machine, order_rule()) is none
@@ -520,21 +521,21 @@ test "with doomed examples, the smallest size and the rivals are those of a plai
 test "whatever the effort, nothing that begins with a doomed example is accepted or suggested" (
   seed: u64,
 ) {
-  examples = noisy_examples(seed, Size(seed % 20), 5).with_doomed(seed)
-  learned = learn(examples.good, examples.bad, each(0, 300, 3000, default_effort), examples.doomed)
-  expect examples.are_fit_by(learned.machine)
+  input = noisy_examples(seed, Size(seed % 20), 5).with_doomed(seed)
+  learned = input.learn(each(0, 300, 3000, default_effort))
+  expect input.are_fit_by(learned.machine)
   :ask(suggestion) = learned.advice else return
-  expect examples.are_fit_by(suggestion.rival)
-  expect not examples.doomed.any(beginning => suggestion.sequence.starts_with(beginning))
+  expect input.are_fit_by(suggestion.rival)
+  expect not input.doomed.any(beginning => suggestion.sequence.starts_with(beginning))
 }
 
 test "order, repeats and examples that begin with a doomed one don't matter" (
   seed: u64,
   effort: u16,
 ) {
-  examples = noisy_examples(seed, 30, 6).with_doomed(seed)
-  Examples { good, bad, doomed, .. } = examples
-  endings = every_sequence(examples.events(), 2)
+  input = noisy_examples(seed, 30, 6).with_doomed(seed)
+  Input { good, bad, doomed, .. } = input
+  endings = every_sequence(input.events(), 2)
   needless: List<Sequence> = doomed.flat_map(beginning => endings.map(ending => beginning + ending))
   learned = learn(good, bad, effort, doomed)
   expect learn(good, needless + bad, effort, doomed.reversed() + doomed) == learned
@@ -550,7 +551,7 @@ test "an event gets a column even if it only occurs after a doomed beginning" {
 test "saying where each suggestion went wrong never leaves a machine that's one state short" (
   seed: u64,
 ) {
-  var rng = random.new(seed), start = Examples {}
+  var rng = random.new(seed), start = Input {}
   hidden = random_protocol(edit rng, ["a", "b"], 5)
   for sequence in every_sequence(hidden.events, 1) { start.add_explained(sequence, hidden) }
   learned = explain_every_question(hidden, edit start, 200)
@@ -613,7 +614,7 @@ test "if the empty sequence is doomed, there's nothing to ask about an unseen ev
 }
 
 test "listing the events finds the rule for orders, though no example has \"add\"" {
-  start = Examples { good: [["create", "cancel"], ["create", "pay", "ship"]], doomed: [["pay"]] }
+  start = Input { good: [["create", "cancel"], ["create", "pay", "ship"]], doomed: [["pay"]] }
   var known = copy start
   learned = explain_every_question(order_rule(), edit known, 49, order_rule().events)
   expect learned.advice is :only_fit and learned.machine.states.size == 5
@@ -642,28 +643,24 @@ test "a machine that accepts nothing has a rival whose extra state only an unsee
   expect learn([], [[]], doomed: [["b"]], events: ["a"]).advice is :only_fit
 }
 
-fn Examples.learn(self, effort: Size = default_effort) -> Learned {
-  learn(@good, @bad, effort, @doomed, @listed)
-}
-
 test "whatever the effort, an unseen event dooms a log and leaves the bounds alone" (seed: u64) {
   drawn = noisy_examples(seed, Size(seed % 20), 5)
   unlisted = each(drawn, drawn.with_doomed(seed))
-  examples = Examples { ..unlisted, listed: ["z", "", "ab"] }
+  input = Input { ..unlisted, listed: ["z", "", "ab"] }
   for effort in [0, 300, 3000, default_effort] {
-    learned = examples.learn(effort)
+    learned = input.learn(effort)
     machine = learned.machine
-    expect machine.events == examples.events()
-    expect machine.fits(examples.good, examples.bad, examples.doomed)
-    for sequence in examples.good + every_sequence(["a", "b"], 2) {
-      expect examples.listed.all(event => machine.explain(sequence + [event]) is :doomed(_))
+    expect machine.events == input.events()
+    expect machine.fits(input.good, input.bad, input.doomed)
+    for sequence in input.good + every_sequence(["a", "b"], 2) {
+      expect input.listed.all(event => machine.explain(sequence + [event]) is :doomed(_))
     }
 
     before = unlisted.learn(effort)
     expect learned.separate_prefixes == before.separate_prefixes
     expect learned.fewest_possible == before.fewest_possible
     expect 0 <= machine.states.size - before.machine.states.size <= 1
-    if not examples.good.is_empty() { expect learned.extra_states() == 0 }
+    if not input.good.is_empty() { expect learned.extra_states() == 0 }
     if learned.advice is :ask(suggestion) { expect suggestion.rival.events == machine.events }
   }
 }
@@ -672,42 +669,41 @@ test "the list's order, its repeats and the examples' own events don't matter" (
   drawn: List<(List<Letter>, Bool)>,
   effort: u16,
 ) {
-  examples = examples_of(drawn)
-  seen = examples.events()
-  expect Examples { ..examples, listed: seen.reversed() }.learn(effort) == examples.learn(effort)
-  expect Examples { ..examples, listed: ["z"] + seen + ["ab", "z"] }.learn(effort)
-    == Examples { ..examples, listed: ["ab", "z"] }.learn(effort)
+  input = examples_of(drawn)
+  seen = input.events()
+  expect Input { ..input, listed: seen.reversed() }.learn(effort) == input.learn(effort)
+  expect Input { ..input, listed: ["z"] + seen + ["ab", "z"] }.learn(effort)
+    == Input { ..input, listed: ["ab", "z"] }.learn(effort)
 }
 
 test "a plain search finds no smaller machine that rejects an unseen event" (seed: u64) {
   // The last two need a dead end that none of the first 16 ways of merging has.
   drawn = noisy_examples(seed, Size(seed % 25), 5)
-  examples =
-    each(drawn, drawn.with_doomed(seed), noisy_examples(9, 6, 5), noisy_examples(483, 6, 5))
-  learned = Examples { ..examples, listed: ["z"] }.learn()
+  input = each(drawn, drawn.with_doomed(seed), noisy_examples(9, 6, 5), noisy_examples(483, 6, 5))
+  learned = Input { ..input, listed: ["z"] }.learn()
   smaller = learned.machine.states.size - 1
-  expect every_draft(Examples { ..examples, doomed: examples.doomed + [["z"]] }, smaller).is_empty()
-  expect learned.is_smallest() == every_draft(examples, smaller).is_empty()
+  expect every_draft(Input { ..input, doomed: input.doomed + [["z"]] }, smaller).is_empty()
+  expect learned.is_smallest() == every_draft(input, smaller).is_empty()
 }
 
 // Each run of up to two a's gets any label or none.
 test "with an unseen event, the advice is what trying every table gives" {
-  var examples = Examples { listed: ["b"] }
+  var input = Input { listed: ["b"] }
   for sequence in every_sequence(["a"], 2) {
     match each("none", "good", "bad", "doomed") {
-      "good" if examples.doomed.is_empty() => examples.good.push(sequence)
+      "good" if input.doomed.is_empty() => input.good.push(sequence)
       "good" => return
-      "bad" => examples.bad.push(sequence)
-      "doomed" => examples.doomed.push(sequence)
+      "bad" => input.bad.push(sequence)
+      "doomed" => input.doomed.push(sequence)
       else => {}
     }
   }
 
-  learned = examples.learn()
+  learned = input.learn()
   size = learned.machine.states.size
-  if has_rival_table(examples, learned.machine, size) {
+  if has_rival_table(input, learned.machine, size) {
     expect learned.extra_states() == 0
-  } else if has_rival_table(examples, learned.machine, size + 1) {
+  } else if has_rival_table(input, learned.machine, size + 1) {
     expect learned.extra_states() == 1
   } else {
     expect learned.advice is :only_fit
@@ -725,14 +721,14 @@ test "from one good example, the questions end only when each listed event has c
     :doomed(_) => return
   }
 
-  var known = Examples { good: [shortest], listed: hidden.events }
+  var known = Input { good: [shortest], listed: hidden.events }
   for _ in 0..200 {
     :ask(suggestion) = known.learn().advice else break
     known.add_explained(suggestion.sequence, hidden)
   }
 
   expect known.learn().advice is :only_fit
-  expect Examples { ..known, listed: [] }.events() == hidden.events
+  expect Input { ..known, listed: [] }.events() == hidden.events
 }
 
 // An order is valid just when it's "create cancel" or "create pay pack ship".
@@ -753,7 +749,7 @@ fn packing_rule() -> Machine {
 
 test "when the questions end too soon, a valid log with the missing events finds the rule" {
   rule = packing_rule()
-  var known = Examples { good: [["create", "cancel"]] }
+  var known = Input { good: [["create", "cancel"]] }
   early = explain_every_question(rule, edit known, 49, rule.events)
   expect early.advice is :only_fit and early.machine.states.size == 4
   expect early.events_without_good_example == ["pack", "pay", "ship"]
@@ -765,13 +761,9 @@ test "when the questions end too soon, a valid log with the missing events finds
 }
 
 test "with no good example, each event lacks one, and is given once" {
-  examples = Examples {
-    bad: [[]],
-    doomed: [["add"]],
-    listed: ["ship", "pay", "create", "cancel", "pay"],
-  }
+  input = Input { bad: [[]], doomed: [["add"]], listed: ["ship", "pay", "create", "cancel", "pay"] }
 
-  expect examples.learn(each(0, default_effort)).events_without_good_example
+  expect input.learn(each(0, default_effort)).events_without_good_example
     == ["add", "cancel", "create", "pay", "ship"]
 }
 
@@ -799,13 +791,13 @@ fn Learned.progress(self) -> (Size, Bool, Bool) {
 }
 
 // Raises the effort by about a fifth at a time, and ends with far more than enough.
-fn expect_no_gain_once_told_so(examples: Examples) {
-  best = examples.learn(Size.largest())
+fn expect_no_gain_once_told_so(input: Input) {
+  best = input.learn(Size.largest())
   expect not best.more_effort_could_help
 
   var effort: Size = 0, is_settled = false
   while effort < 30_000 {
-    learned = examples.learn(effort)
+    learned = input.learn(effort)
     if not learned.more_effort_could_help { is_settled = true }
     if is_settled { expect learned.progress() == best.progress() }
     effort += effort / 5 + 7
@@ -817,18 +809,18 @@ test "once more effort can't help, none does, and with enough it can't" (seed: u
   unlisted = each(
     drawn,
     drawn.with_doomed(seed),
-    Examples { ..drawn.with_doomed(seed), good: [] },
+    Input { ..drawn.with_doomed(seed), good: [] },
     examples_with_only_fit(seed).0,
     doomed_examples_with_only_fit(seed).0,
   )
 
   listed: List<Text> = if seed % 3 == 0 { ["z"] } else { [] }
-  expect_no_gain_once_told_so(Examples { ..unlisted, listed })
+  expect_no_gain_once_told_so(Input { ..unlisted, listed })
 }
 
 test "more effort could help while the search for a dead end has been cut short" {
   // These need a dead end that none of the first 16 ways of merging has.
-  expect_no_gain_once_told_so(Examples { ..noisy_examples(each(9, 483), 6, 5), listed: ["z"] })
+  expect_no_gain_once_told_so(Input { ..noisy_examples(each(9, 483), 6, 5), listed: ["z"] })
 }
 
 test "the empty sequence alone gives one state and no columns" {
@@ -864,7 +856,7 @@ test "the machine can accept an event that lacks a good example" {
 }
 
 test "it takes effort to call a table the only fit, and an unseen event gives it a rival" {
-  input = Examples { good: [["a"]], bad: [[]], doomed: [["a", "a"]] }
+  input = Input { good: [["a"]], bad: [[]], doomed: [["a", "a"]] }
   learned = input.learn()
   expect learned.machine.states.size == 3 and learned.minimality == :meets_bound
   expect labeled_by(learned.machine, every_sequence(["a"], 6)).good == input.good
@@ -874,7 +866,7 @@ test "it takes effort to call a table the only fit, and an unseen event gives it
   expect hurried.machine == learned.machine and not hurried.is_smallest()
   expect hurried.advice is :none_found and hurried.more_effort_could_help
 
-  listed = Examples { ..input, listed: ["b"] }.learn()
+  listed = Input { ..input, listed: ["b"] }.learn()
   expect listed.machine.states.size == 3 and listed.minimality == :meets_bound
   expect listed.advice is :ask(suggestion)
     and suggestion.sequence == ["b"]

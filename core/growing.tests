@@ -1,11 +1,11 @@
 import ./automaton { State }
-import ./helpers { Examples, every_sequence, labeled_by }
+import ./helpers { Input, every_sequence, labeled_by }
 
 test "the search uses the effort that's left, and then takes less than one more pass" {
   // It accepts when the number of a's is a multiple of 4, and these examples leave it no rival.
   states = List.filled_by(4, at => State { is_accepting: at == 0, next: [(at + 1) % 4, at] })
   machine = Machine.new(["a", "b"], states)
-  Examples { good, bad, .. } = labeled_by(machine, every_sequence(machine.events, 8))
+  Input { good, bad, .. } = labeled_by(machine, every_sequence(machine.events, 8))
   tree = PrefixTree.new(good, bad)
 
   var search = Search.new(tree)

@@ -9,7 +9,8 @@ pub fn all_spelled(words: [Str]) -> List<Sequence> { words.map(word => spelled(w
 // With so few events, generated examples often share a prefix or an ending.
 pub type Letter = a | b | c
 
-pub data Examples {
+// All that a caller gives `learn`, apart from the effort.
+pub data Input {
   good: List<Sequence> = [],
   bad: List<Sequence> = [],
   doomed: List<Sequence> = [],
@@ -17,17 +18,17 @@ pub data Examples {
 }
 
 // A sequence keeps the first label that it's given.
-pub fn Examples.add(edit self, sequence: Sequence, is_good: Bool) {
+pub fn Input.add(edit self, sequence: Sequence, is_good: Bool) {
   if is_good and not @bad.has(sequence) { @good.push(sequence) }
   if not is_good and not @good.has(sequence) { @bad.push(sequence) }
 }
 
-pub fn Examples.events(self) -> List<Text> {
+pub fn Input.events(self) -> List<Text> {
   Set.of((@good + @bad + @doomed).flat_map(sequence => sequence) + @listed).keys().sorted()
 }
 
 // It tries each ending of a doomed example. A shortest one that's accepted visits no state twice.
-pub fn Examples.are_fit_by(self, machine: Machine) -> Bool {
+pub fn Input.are_fit_by(self, machine: Machine) -> Bool {
   machine.fits(@good, @bad) and @doomed.all(beginning => {
     every_sequence(machine.events, machine.states.size - 1)
       .all(ending => not machine.accepts(beginning + ending))
@@ -35,7 +36,7 @@ pub fn Examples.are_fit_by(self, machine: Machine) -> Bool {
 }
 
 // Dooms up to three short sequences, and drops the good examples that begin with them.
-pub fn Examples.with_doomed(take self, seed: u64) -> Examples {
+pub fn Input.with_doomed(take self, seed: u64) -> Input {
   var rng = random.new(~seed)
   for _ in 0..rng.between(1, 3) {
     length = if rng.chance(0.02) { 0 } else { rng.between(1, 4) }
@@ -48,7 +49,7 @@ pub fn Examples.with_doomed(take self, seed: u64) -> Examples {
 }
 
 // Labels a sequence as the rule explains it.
-pub fn Examples.add_explained(edit self, sequence: Sequence, rule: Machine) {
+pub fn Input.add_explained(edit self, sequence: Sequence, rule: Machine) {
   match rule.explain(sequence) {
     :accepted => @good.push(sequence)
     :unfinished(_) => @bad.push(sequence)
@@ -56,15 +57,15 @@ pub fn Examples.add_explained(edit self, sequence: Sequence, rule: Machine) {
   }
 }
 
-pub fn examples_of(drawn: [(List<Letter>, Bool)]) -> Examples {
-  var examples = Examples {}
-  for (letters, is_good) in drawn { examples.add(letters.map(letter => "{letter}"), is_good) }
-  examples
+pub fn examples_of(drawn: [(List<Letter>, Bool)]) -> Input {
+  var input = Input {}
+  for (letters, is_good) in drawn { input.add(letters.map(letter => "{letter}"), is_good) }
+  input
 }
 
 // The plain model of the search: it tries every table of that size, and keeps those that fit.
-pub fn every_fitting_machine(examples: Examples, size: Size) -> List<Machine> {
-  events = examples.events()
+pub fn every_fitting_machine(input: Input, size: Size) -> List<Machine> {
+  events = input.events()
   var fitting = List<Machine>()
   for code in 0..(2 * size.pow(events.size)).pow(size) {
     var digits = code, states = List<State>()
@@ -74,7 +75,7 @@ pub fn every_fitting_machine(examples: Examples, size: Size) -> List<Machine> {
     }
 
     machine = Machine.new(events, states)
-    if examples.are_fit_by(machine) { fitting.push(machine) }
+    if input.are_fit_by(machine) { fitting.push(machine) }
   }
 
   fitting
@@ -114,31 +115,31 @@ pub fn every_sequence(events: [Text], max_length: Size) -> List<Sequence> {
 }
 
 // Short sequences of two events, for which it's quick to try every machine.
-pub fn tiny_examples(seed: u64) -> Examples {
-  var rng = random.new(seed), examples = Examples {}
+pub fn tiny_examples(seed: u64) -> Input {
+  var rng = random.new(seed), input = Input {}
   for _ in 0..rng.below(14) {
-    examples.add(random_sequence(edit rng, ["a", "b"], rng.below(6)), rng.chance(0.5))
+    input.add(random_sequence(edit rng, ["a", "b"], rng.below(6)), rng.chance(0.5))
   }
 
-  examples
+  input
 }
 
 // Labels that follow no rule, so that few examples need many states.
-pub fn noisy_examples(seed: u64, count: Size, max_length: Size) -> Examples {
-  var rng = random.new(seed), examples = Examples {}
+pub fn noisy_examples(seed: u64, count: Size, max_length: Size) -> Input {
+  var rng = random.new(seed), input = Input {}
   for _ in 0..count {
-    examples.add(random_sequence(edit rng, ["a", "b"], rng.below(max_length + 1)), rng.chance(0.5))
+    input.add(random_sequence(edit rng, ["a", "b"], rng.below(max_length + 1)), rng.chance(0.5))
   }
 
-  examples
+  input
 }
 
 pub fn random_sequence(edit rng: random.Rng, events: [Text], length: Size) -> Sequence {
   List.filled_by(length, _ => events[rng.below(events.size)])
 }
 
-pub fn labeled_by(machine: Machine, sequences: [Sequence]) -> Examples {
-  Examples {
+pub fn labeled_by(machine: Machine, sequences: [Sequence]) -> Input {
+  Input {
     good: sequences.filter(sequence => machine.accepts(sequence)),
     bad: sequences.filter(sequence => not machine.accepts(sequence)),
   }

@@ -1,5 +1,5 @@
 import ./helpers {
-  Examples, Letter, all_spelled, every_fitting_machine, every_sequence, examples_of, noisy_examples,
+  Input, Letter, all_spelled, every_fitting_machine, every_sequence, examples_of, noisy_examples,
   spelled,
 }
 
@@ -26,14 +26,14 @@ test "only a shared ending separates two prefixes" {
 }
 
 test "no machine below the bound fits" (drawn: List<(List<Letter>, Bool)>) {
-  examples = examples_of(drawn)
-  bound = prefixes_of(examples.good, examples.bad).size
+  input = examples_of(drawn)
+  bound = prefixes_of(input.good, input.bad).size
   expect bound >= 1
-  for size in 1..min(bound, 3) { expect every_fitting_machine(examples, size).is_empty() }
+  for size in 1..min(bound, 3) { expect every_fitting_machine(input, size).is_empty() }
 }
 
 test "two prefixes are told apart just when some two examples do so" (seed: u64) {
-  Examples { good, bad, .. } = noisy_examples(seed, 10, 4)
+  Input { good, bad, .. } = noisy_examples(seed, 10, 4)
   tree = PrefixTree.new(good, bad)
   prefixes = List.filled_by(tree.nodes.size, node => tree.prefix(u32(node)))
   var finder = Finder {}
@@ -46,7 +46,7 @@ test "two prefixes are told apart just when some two examples do so" (seed: u64)
 }
 
 test "a doomed example separates two prefixes just when some ending leads into it" (seed: u64) {
-  Examples { good, bad, doomed, .. } = noisy_examples(seed, 10, 4).with_doomed(seed)
+  Input { good, bad, doomed, .. } = noisy_examples(seed, 10, 4).with_doomed(seed)
   tree = PrefixTree.new(good, bad, doomed)
   prefixes = List.filled_by(tree.nodes.size, node => tree.prefix(u32(node)))
   var finder = Finder {}
@@ -84,7 +84,7 @@ test "the prefixes are found even if 60 busier nodes are separate from nothing" 
 
 test "it stops soon after its effort is spent" {
   effort = each(1000, 30_000)
-  Examples { good, bad, .. } = noisy_examples(1, 200, 12)
+  Input { good, bad, .. } = noisy_examples(1, 200, 12)
   tree = PrefixTree.new(good, bad)
   var finder = Finder {}
   _ = finder.separate_nodes(tree, 99, effort)

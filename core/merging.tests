@@ -1,6 +1,6 @@
 import random
 import sim
-import ./helpers { Examples, Letter, all_spelled, examples_of, random_sequence }
+import ./helpers { Input, Letter, all_spelled, examples_of, random_sequence }
 
 test "a merge is refused if it confuses the two kinds further down, and can be undone" {
   var merger = Merger.new(PrefixTree.new(all_spelled(["aa", "aaaa"]), all_spelled(["aaa"])))
@@ -18,7 +18,7 @@ test "a merge is refused if it confuses the two kinds further down, and can be u
 }
 
 test "any merges that succeed lead to a machine that fits" (drawn: List<(List<Letter>, Bool)>) {
-  Examples { good, bad, .. } = examples_of(drawn)
+  Input { good, bad, .. } = examples_of(drawn)
   tree = PrefixTree.new(good, bad)
   var merger = Merger.new(tree)
   start = merger.checkpoint()
@@ -101,13 +101,13 @@ test "merging takes a few steps for each node, however many events there are" (s
 }
 
 test "with many events, backing up forgets the far edges, and merges lead to a fit" (seed: u64) {
-  var rng = random.new(seed), examples = Examples {}
+  var rng = random.new(seed), input = Input {}
   events = List.filled_by(rng.between(near_edge_count, 40), number => "{number}")
   for _ in 0..200 {
-    examples.add(random_sequence(edit rng, events, rng.between(1, 4)), rng.chance(0.95))
+    input.add(random_sequence(edit rng, events, rng.between(1, 4)), rng.chance(0.95))
   }
 
-  tree = PrefixTree.new(examples.good, examples.bad)
+  tree = PrefixTree.new(input.good, input.bad)
   var merger = Merger.new(tree)
   while rng.choice(merger.frontier()) is some(node) {
     checkpoint = merger.checkpoint()
@@ -119,5 +119,5 @@ test "with many events, backing up forgets the far edges, and merges lead to a f
     }
   }
 
-  expect examples.are_fit_by(merger.draft(tree.events.size).complete(tree.events))
+  expect input.are_fit_by(merger.draft(tree.events.size).complete(tree.events))
 }

@@ -6,22 +6,22 @@ import random
 import ./automaton { Machine, State }
 import ./compare { shortest_disagreement }
 import ./drafts { Draft, Row }
-import ./helpers { Examples, random_machine, random_protocol, random_sequence }
+import ./helpers { Input, random_machine, random_protocol, random_sequence }
 import ./prefix_tree { Label }
 
 // Its events are columns of the table.
 data Example { events: List<Size>, label: Label }
 
 // Every draft with at most that many states, in no particular order.
-pub fn every_draft(examples: Examples, max_states: Size) -> List<Draft> {
-  events = examples.events()
+pub fn every_draft(input: Input, max_states: Size) -> List<Draft> {
+  events = input.events()
   var numbered = List<Example>()
-  for sequence in Set.of(examples.good + examples.bad + examples.doomed).keys() {
+  for sequence in Set.of(input.good + input.bad + input.doomed).keys() {
     numbered.push(Example {
       events: sequence.map(event => events.find(event) else panic("it's in an example")),
-      label: if examples.good.has(sequence) {
+      label: if input.good.has(sequence) {
         :good
-      } else if examples.doomed.has(sequence) {
+      } else if input.doomed.has(sequence) {
         :doomed
       } else {
         :bad
@@ -36,9 +36,9 @@ pub fn every_draft(examples: Examples, max_states: Size) -> List<Draft> {
   found
 }
 
-fn fill(take rows: List<Row>, examples: [Example], max_states: Size, edit found: List<Draft>) {
+fn fill(take rows: List<Row>, input: [Example], max_states: Size, edit found: List<Draft>) {
   var first_blank: (Size, Size)? = none, stopped = List<Example>()
-  for example in examples {
+  for example in input {
     var state: Size = 0, at = 0
     while at < example.events.size and rows[state].next[example.events[at]] is some(target) {
       state = target
@@ -54,7 +54,7 @@ fn fill(take rows: List<Row>, examples: [Example], max_states: Size, edit found:
       rows[state] = Row { label: :doomed, next: List.filled(rows[state].next.size, state) }
 
       // That may have filled in a blank that stopped an earlier example.
-      fill(rows, examples, max_states, edit found)
+      fill(rows, input, max_states, edit found)
       return
     } else if rows[state].label == :unlabeled {
       rows[state].label = example.label
@@ -95,48 +95,48 @@ fn numbered_breadth_first(rows: [Row]) -> Draft {
 }
 
 // The smallest machine that fits, unless another of its size does too.
-pub fn only_fit(examples: Examples) -> Machine? {
+pub fn only_fit(input: Input) -> Machine? {
   var size: Size = 1
-  while every_draft(examples, size).is_empty() { size += 1 }
-  [only] = every_draft(examples, size) else return none
+  while every_draft(input, size).is_empty() { size += 1 }
+  [only] = every_draft(input, size) else return none
   if only.rows.any(row => row.label == :unlabeled or row.next.has(none)) { return none }
-  only.complete(examples.events())
+  only.complete(input.events())
 }
 
 // Draws examples from a machine of up to four states, until they have an only fit.
-pub fn examples_with_only_fit(seed: u64) -> (Examples, Machine) {
-  var rng = random.new(seed), examples = Examples {}
+pub fn examples_with_only_fit(seed: u64) -> (Input, Machine) {
+  var rng = random.new(seed), input = Input {}
   events: List<Text> = ["a", "b", "c"]
   hidden = random_machine(edit rng, events[..rng.between(1, 3)], rng.between(2, 4))
   loop {
     for _ in 0..rng.between(1, 60) {
       sequence = random_sequence(edit rng, hidden.events, rng.below(8))
-      examples.add(sequence, hidden.accepts(sequence))
+      input.add(sequence, hidden.accepts(sequence))
     }
 
-    if only_fit(examples) is some(machine) { return (examples, machine) }
+    if only_fit(input) is some(machine) { return (input, machine) }
   }
 }
 
 // The same, from a machine of up to five states that has a dead end, and labeled as it explains
 // them.
-pub fn doomed_examples_with_only_fit(seed: u64) -> (Examples, Machine) {
-  var rng = random.new(seed), examples = Examples {}
+pub fn doomed_examples_with_only_fit(seed: u64) -> (Input, Machine) {
+  var rng = random.new(seed), input = Input {}
   events: List<Text> = ["a", "b", "c"]
   hidden = random_protocol(edit rng, events[..rng.between(1, 3)], rng.between(2, 5))
   loop {
     for _ in 0..rng.between(1, 60) {
-      examples.add_explained(random_sequence(edit rng, hidden.events, rng.below(8)), hidden)
+      input.add_explained(random_sequence(edit rng, hidden.events, rng.below(8)), hidden)
     }
 
-    if only_fit(examples) is some(machine) { return (examples, machine) }
+    if only_fit(input) is some(machine) { return (input, machine) }
   }
 }
 
 // The drafts with up to one more state than the machine that can be filled in to disagree with it.
 // Each blank is tried with every target and both verdicts.
-pub fn every_rival_draft(examples: Examples, machine: Machine) -> List<Draft> {
-  every_draft(examples, machine.states.size + 1).filter(draft => {
+pub fn every_rival_draft(input: Input, machine: Machine) -> List<Draft> {
+  every_draft(input, machine.states.size + 1).filter(draft => {
     for blank in 0..draft.rows.size {
       for verdict in [false, true] {
         states = draft.rows.map(row => State {

@@ -1,4 +1,4 @@
-import ./helpers { Examples, Letter, all_spelled, examples_of }
+import ./helpers { Input, Letter, all_spelled, examples_of }
 
 test "examples share the nodes of their common prefix" {
   tree = PrefixTree.new(all_spelled(["ba", "ab", "ab"]), all_spelled(["aa"]))
@@ -9,7 +9,7 @@ test "examples share the nodes of their common prefix" {
 }
 
 test "the labeled nodes are exactly the examples" (drawn: List<(List<Letter>, Bool)>) {
-  Examples { good, bad, .. } = examples_of(drawn)
+  Input { good, bad, .. } = examples_of(drawn)
   tree = PrefixTree.new(good, bad)
   expect tree.nodes.count(node => node.label != :unlabeled) == Set.of(good + bad).size
   for at, node in tree.nodes {

@@ -2,7 +2,7 @@ import random
 import ./automaton { Machine, State }
 import ./first_pass { first_draft }
 import ./helpers {
-  Examples, all_spelled, every_fitting_machine, every_sequence, labeled_by, noisy_examples,
+  Input, all_spelled, every_fitting_machine, every_sequence, labeled_by, noisy_examples,
   random_protocol, random_sequence,
 }
 import ./plain_search {
@@ -39,67 +39,63 @@ fn fills_in(machine: Machine, draft: Draft) -> Bool {
 }
 
 test "an exhaustive search finds each machine that fits once" (drawn: List<(List<Bool>, Bool)>) {
-  var examples = Examples {}
+  var input = Input {}
   for (bits, is_good) in drawn.first_items(8) {
-    examples.add(bits.first_items(5).map(bit => "{bit}"), is_good)
+    input.add(bits.first_items(5).map(bit => "{bit}"), is_good)
   }
 
-  tree = PrefixTree.new(examples.good, examples.bad)
+  tree = PrefixTree.new(input.good, input.bad)
   for size in 1..=3 {
     found = all_drafts(tree, :exhaustive, size)
     for draft in found {
       expect draft.rows.size <= size
-      expect draft.complete(tree.events).fits(examples.good, examples.bad)
+      expect draft.complete(tree.events).fits(input.good, input.bad)
     }
 
-    for machine in every_fitting_machine(examples, size) {
+    for machine in every_fitting_machine(input, size) {
       expect found.count(draft => fills_in(machine, draft)) == 1
     }
   }
 }
 
 // Returns how many there are.
-fn expect_the_plain_drafts(examples: Examples, max_states: Size) -> Size {
-  found = all_drafts(
-    PrefixTree.new(examples.good, examples.bad, examples.doomed),
-    :exhaustive,
-    max_states,
-  )
-  plain = every_draft(examples, max_states)
+fn expect_the_plain_drafts(input: Input, max_states: Size) -> Size {
+  found = all_drafts(PrefixTree.new(input.good, input.bad, input.doomed), :exhaustive, max_states)
+  plain = every_draft(input, max_states)
   expect found.size == plain.size and Set.of(found) == Set.of(plain)
   found.size
 }
 
 // These need up to a dozen states.
 test "an exhaustive search finds the same drafts as a plain one" (seed: u64) {
-  examples = noisy_examples(seed, Size(seed % 61), 6)
+  input = noisy_examples(seed, Size(seed % 61), 6)
   var size: Size = 1
-  while expect_the_plain_drafts(examples, size) == 0 { size += 1 }
+  while expect_the_plain_drafts(input, size) == 0 { size += 1 }
 }
 
 test "with doomed examples, it finds the plain drafts of the smallest size and the next" (
   seed: u64,
 ) {
-  examples = noisy_examples(seed, Size(seed % 25), 5).with_doomed(seed)
+  input = noisy_examples(seed, Size(seed % 25), 5).with_doomed(seed)
   var size: Size = 1
-  while expect_the_plain_drafts(examples, size) == 0 { size += 1 }
-  if size <= 5 { _ = expect_the_plain_drafts(examples, size + 1) }
+  while expect_the_plain_drafts(input, size) == 0 { size += 1 }
+  if size <= 5 { _ = expect_the_plain_drafts(input, size + 1) }
 }
 
 test "a node is tried in every state, however many it can merge into" {
   // Counting to 39 takes 40 states, and "b" may lead to any of them.
   good = all_spelled(["a".repeat(39), "bc"])
   bad = List.filled_by(39, length => List<Text>.filled(length, "a"))
-  expect expect_the_plain_drafts(Examples { good, bad }, 40) == 40
+  expect expect_the_plain_drafts(Input { good, bad }, 40) == 40
 }
 
 test "a search unlike a machine skips just the larger drafts that agree with it" (seed: u64) {
-  (examples, machine) = each(examples_with_only_fit(seed), doomed_examples_with_only_fit(seed))
-  tree = PrefixTree.new(examples.good, examples.bad, examples.doomed)
+  (input, machine) = each(examples_with_only_fit(seed), doomed_examples_with_only_fit(seed))
+  tree = PrefixTree.new(input.good, input.bad, input.doomed)
   size = machine.states.size + 1
   found = all_drafts(tree, :unlike(tree.placement(machine)), size)
     .filter(draft => draft.rows.size == size)
-  plain = every_rival_draft(examples, machine)
+  plain = every_rival_draft(input, machine)
   expect found.size == plain.size and Set.of(found) == Set.of(plain)
 }
 
@@ -114,7 +110,7 @@ fn wide_machine(accepts_empty: Bool) -> Machine {
 test "a search unlike a machine doesn't try each way of splitting a state in two" {
   (accepts_empty, length) = each((false, 3), (true, 1), (true, 2))
   machine = wide_machine(accepts_empty)
-  Examples { good, bad, .. } = labeled_by(machine, every_sequence(machine.events, length))
+  Input { good, bad, .. } = labeled_by(machine, every_sequence(machine.events, length))
   tree = PrefixTree.new(good, bad)
   strategy: Strategy = :unlike(tree.placement(machine))
   plan = Plan { strategy, max_states: machine.states.size + 1, max_work: 1_000_000 }
@@ -151,7 +147,7 @@ fn plain_greedy_draft(tree: PrefixTree) -> Draft {
 }
 
 test "a greedy pass merges the busiest node into the oldest of the best states" (seed: u64) {
-  Examples { good, bad, .. } = noisy_examples(seed, 40, 8)
+  Input { good, bad, .. } = noisy_examples(seed, 40, 8)
   tree = PrefixTree.new(good, bad)
   plain = plain_greedy_draft(tree)
   expect all_drafts(tree, :greedy(0), tree.nodes.size) == [plain]
@@ -159,14 +155,14 @@ test "a greedy pass merges the busiest node into the oldest of the best states" 
 }
 
 test "the first pass is the greedy one with doomed examples and many events too" (seed: u64) {
-  var rng = random.new(seed), examples = Examples {}
+  var rng = random.new(seed), input = Input {}
   events = List.filled_by(rng.between(1, 30), number => "{number}")
   rule = random_protocol(edit rng, events, rng.between(2, 12))
   for _ in 0..rng.below(80) {
-    examples.add_explained(random_sequence(edit rng, events, rng.below(8)), rule)
+    input.add_explained(random_sequence(edit rng, events, rng.below(8)), rule)
   }
 
-  tree = PrefixTree.new(examples.good, examples.bad, examples.doomed)
+  tree = PrefixTree.new(input.good, input.bad, input.doomed)
   expect first_draft(tree) == plain_greedy_draft(tree)
 }
 

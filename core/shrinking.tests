@@ -1,10 +1,10 @@
 import ./first_pass { first_draft }
-import ./helpers { Examples, all_spelled, noisy_examples }
+import ./helpers { Input, all_spelled, noisy_examples }
 import ./plain_search { every_draft }
 
 test "the search uses all of its effort, and then takes less than one more greedy pass" {
   effort = each(0, 1000, 30_000, 300_000)
-  Examples { good, bad, .. } = noisy_examples(each(1, 2, 3), 200, 12)
+  Input { good, bad, .. } = noisy_examples(each(1, 2, 3), 200, 12)
   var search = Search.new(PrefixTree.new(good, bad))
   plan = Plan { strategy: :greedy(0), max_states: Size.largest(), max_work: Int.max_value() }
   :found(first) = search.first(plan) else panic("a node can always be promoted")
@@ -20,18 +20,18 @@ fn smallest_of(tree: PrefixTree) -> Findings {
 }
 
 test "a dead end costs a state just when no draft of the smallest size has one" (seed: u64) {
-  examples = noisy_examples(seed, Size(seed % 30), 6)
-  tree = PrefixTree.new(examples.good, examples.bad)
+  input = noisy_examples(seed, Size(seed % 30), 6)
+  tree = PrefixTree.new(input.good, input.bad)
   smallest = smallest_of(tree)
   size = smallest.size()
-  is_free = every_draft(examples, size).any(draft => draft.dead_end() is not none)
+  is_free = every_draft(input, size).any(draft => draft.dead_end() is not none)
 
   WithDeadEnd { drafts, needs_extra_state } = smallest.with_dead_end_first(tree, 100_000_000)
   expect needs_extra_state == not is_free
   expect drafts[0].dead_end() is not none and Set.of(drafts).size == smallest.drafts.size
   for draft in drafts {
     expect draft.rows.size == if is_free { size } else { size + 1 }
-    expect draft.complete(tree.events).fits(examples.good, examples.bad)
+    expect draft.complete(tree.events).fits(input.good, input.bad)
   }
 }
 
