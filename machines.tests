@@ -1,11 +1,10 @@
 import random
 import ./core/helpers {
-  Input, Letter, all_spelled, every_fitting_machine, every_sequence, examples_of, labeled_by,
-  noisy_examples, random_machine, random_protocol, random_sequence, spelled, tiny_examples,
+  Answers, Input, Letter, all_spelled, every_fitting_machine, every_sequence, examples_of,
+  labeled_by, noisy_examples, random_machine, random_protocol, random_sequence, spelled,
+  tiny_examples,
 }
-import ./core/plain_search {
-  doomed_examples_with_only_fit, every_draft, every_rival_draft, examples_with_only_fit,
-}
+import ./core/plain_search { every_draft, every_rival_draft, examples_with_only_fit }
 
 fn Input.learn(self, effort: Size = default_effort) -> Learned {
   learn(@good, @bad, effort, @doomed, @listed)
@@ -259,7 +258,7 @@ test "the smallest size and the only fit are those that a plain search finds" (s
 }
 
 test "a larger rival is found just when a plain search finds one" (seed: u64) {
-  expect_the_plain_answer(examples_with_only_fit(seed).0)
+  expect_the_plain_answer(examples_with_only_fit(seed, :verdicts).0)
 }
 
 // A missed machine seldom changes the answer, so these were picked from 40,000 seeds. A search that
@@ -309,7 +308,7 @@ fn ruled_out_by(sequence: Sequence, candidates: [Machine]) -> Int {
 }
 
 test "with up to 16 ways of merging, no rival's sequence splits them all better" (seed: u64) {
-  input = each(noisy_examples(seed, Size(seed % 30), 5), examples_with_only_fit(seed).0)
+  input = each(noisy_examples(seed, Size(seed % 30), 5), examples_with_only_fit(seed, :verdicts).0)
   learned = input.learn()
   :ask(suggestion) = learned.advice else return
   is_larger = learned.extra_states() == 1
@@ -348,20 +347,21 @@ test "answering the suggestions leaves one machine" (seed: u64) {
   hidden = random_machine(edit rng, ["a", "b"], 4)
   var known =
     labeled_by(hidden, List.filled_by(8, _ => random_sequence(edit rng, hidden.events, 5)))
-  for _ in 0..60 {
-    :ask(suggestion) = known.learn().advice else break
-    known.add(suggestion.sequence, hidden.accepts(suggestion.sequence))
-  }
-
-  expect known.learn().advice is :only_fit
+  expect known.answer_every_question(hidden, :verdicts, 60).advice is :only_fit
 }
 
-// Labels each suggestion by the rule, and returns what's learned when the questions end.
-fn answer_every_question(rule: Machine, take known: Input, max_questions: Size) -> Learned {
+// Adds the rule's answer to each suggestion, and returns what's learned when the questions end.
+fn Input.answer_every_question(
+  edit self,
+  rule: Machine,
+  answers: Answers,
+  max_questions: Size,
+) -> Learned {
   for _ in 0..=max_questions {
-    learned = known.learn()
+    learned = @learn()
     :ask(suggestion) = learned.advice else return learned
-    known.add(suggestion.sequence, rule.accepts(suggestion.sequence))
+    expect not @doomed.any(beginning => suggestion.sequence.starts_with(beginning))
+    @add_answer(suggestion.sequence, rule, answers)
   }
 
   panic("the questions didn't end")
@@ -370,8 +370,8 @@ fn answer_every_question(rule: Machine, take known: Input, max_questions: Size) 
 test "answering the suggestions never leaves a machine that's one state short" (seed: u64) {
   var rng = random.new(seed)
   hidden = random_machine(edit rng, ["a", "b"], 4)
-  start = labeled_by(hidden, every_sequence(hidden.events, 1))
-  learned = answer_every_question(hidden, start, 200)
+  var known = labeled_by(hidden, every_sequence(hidden.events, 1))
+  learned = known.answer_every_question(hidden, :verdicts, 200)
   expect learned.advice is :only_fit
   if shortest_disagreement(learned.machine, hidden) is not none {
     expect learned.machine.states.size <= 2
@@ -407,8 +407,8 @@ test "answering the suggestions finds the rule for orders, even from no bad exam
     ["create", "pay"],
     ["create", "pay", "cancel"],
   ]
-  start = each(Input { good: good_orders, bad }, Input { good: good_orders })
-  learned = answer_every_question(order_rule(), start, 999)
+  var known = each(Input { good: good_orders, bad }, Input { good: good_orders })
+  learned = known.answer_every_question(order_rule(), :verdicts, 999)
   expect learned.advice is :only_fit and learned.machine.states.size == 5
   expect shortest_disagreement(learned.machine, order_rule()) is none
 }
@@ -486,27 +486,9 @@ test "it learns the rule for files from three doomed examples, and explains logs
     == :doomed(Doom { length: 2, alternatives: ["close", "read"] })
 }
 
-// Labels each suggestion as the rule explains it, and returns what's learned when the questions
-// end.
-fn explain_every_question(
-  rule: Machine,
-  edit known: Input,
-  max_questions: Size,
-  events: [Text] = [],
-) -> Learned {
-  for _ in 0..=max_questions {
-    learned = learn(known.good, known.bad, doomed: known.doomed, events: events)
-    :ask(suggestion) = learned.advice else return learned
-    expect not known.doomed.any(beginning => suggestion.sequence.starts_with(beginning))
-    known.add_explained(suggestion.sequence, rule)
-  }
-
-  panic("the questions didn't end")
-}
-
 test "saying where each suggestion went wrong finds the rule for orders in under 50 questions" {
   var known = Input { good: good_orders }
-  learned = explain_every_question(order_rule(), edit known, 49)
+  learned = known.answer_every_question(order_rule(), :explanations, 49)
   expect learned.advice is :only_fit and learned.machine.states.size == 5
   expect shortest_disagreement(learned.machine, order_rule()) is none
 }
@@ -515,7 +497,7 @@ test "with doomed examples, the smallest size and the rivals are those of a plai
   seed: u64,
 ) {
   expect_the_plain_answer(noisy_examples(seed, Size(seed % 50), 6).with_doomed(seed))
-  expect_the_plain_answer(doomed_examples_with_only_fit(seed).0)
+  expect_the_plain_answer(examples_with_only_fit(seed, :explanations).0)
 }
 
 test "whatever the effort, nothing that begins with a doomed example is accepted or suggested" (
@@ -551,10 +533,13 @@ test "an event gets a column even if it only occurs after a doomed beginning" {
 test "saying where each suggestion went wrong never leaves a machine that's one state short" (
   seed: u64,
 ) {
-  var rng = random.new(seed), start = Input {}
+  var rng = random.new(seed), known = Input {}
   hidden = random_protocol(edit rng, ["a", "b"], 5)
-  for sequence in every_sequence(hidden.events, 1) { start.add_explained(sequence, hidden) }
-  learned = explain_every_question(hidden, edit start, 200)
+  for sequence in every_sequence(hidden.events, 1) {
+    known.add_answer(sequence, hidden, :explanations)
+  }
+
+  learned = known.answer_every_question(hidden, :explanations, 200)
   expect learned.advice is :only_fit
   if shortest_disagreement(learned.machine, hidden) is not none {
     expect learned.machine.states.size <= 3
@@ -615,13 +600,13 @@ test "if the empty sequence is doomed, there's nothing to ask about an unseen ev
 
 test "listing the events finds the rule for orders, though no example has \"add\"" {
   start = Input { good: [["create", "cancel"], ["create", "pay", "ship"]], doomed: [["pay"]] }
-  var known = copy start
-  learned = explain_every_question(order_rule(), edit known, 49, order_rule().events)
+  var known = Input { ..start, listed: order_rule().events }
+  learned = known.answer_every_question(order_rule(), :explanations, 49)
   expect learned.advice is :only_fit and learned.machine.states.size == 5
   expect shortest_disagreement(learned.machine, order_rule()) is none
 
   known = copy start
-  unlisted = explain_every_question(order_rule(), edit known, 49)
+  unlisted = known.answer_every_question(order_rule(), :explanations, 49)
   expect unlisted.advice is :only_fit and not unlisted.machine.accepts(["create", "add", "cancel"])
 }
 
@@ -722,12 +707,7 @@ test "from one good example, the questions end only when each listed event has c
   }
 
   var known = Input { good: [shortest], listed: hidden.events }
-  for _ in 0..200 {
-    :ask(suggestion) = known.learn().advice else break
-    known.add_explained(suggestion.sequence, hidden)
-  }
-
-  expect known.learn().advice is :only_fit
+  expect known.answer_every_question(hidden, :explanations, 200).advice is :only_fit
   expect Input { ..known, listed: [] }.events() == hidden.events
 }
 
@@ -749,13 +729,13 @@ fn packing_rule() -> Machine {
 
 test "when the questions end too soon, a valid log with the missing events finds the rule" {
   rule = packing_rule()
-  var known = Input { good: [["create", "cancel"]] }
-  early = explain_every_question(rule, edit known, 49, rule.events)
+  var known = Input { good: [["create", "cancel"]], listed: rule.events }
+  early = known.answer_every_question(rule, :explanations, 49)
   expect early.advice is :only_fit and early.machine.states.size == 4
   expect early.events_without_good_example == ["pack", "pay", "ship"]
 
   known.good.push(["create", "pay", "pack", "ship"])
-  learned = explain_every_question(rule, edit known, 99, rule.events)
+  learned = known.answer_every_question(rule, :explanations, 99)
   expect learned.machine.states.size == 6 and shortest_disagreement(learned.machine, rule) is none
   expect learned.events_without_good_example.is_empty()
 }
@@ -810,8 +790,8 @@ test "once more effort can't help, none does, and with enough it can't" (seed: u
     drawn,
     drawn.with_doomed(seed),
     Input { ..drawn.with_doomed(seed), good: [] },
-    examples_with_only_fit(seed).0,
-    doomed_examples_with_only_fit(seed).0,
+    examples_with_only_fit(seed, :verdicts).0,
+    examples_with_only_fit(seed, :explanations).0,
   )
 
   listed: List<Text> = if seed % 3 == 0 { ["z"] } else { [] }

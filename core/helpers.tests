@@ -48,8 +48,11 @@ pub fn Input.with_doomed(take self, seed: u64) -> Input {
   self
 }
 
-// Labels a sequence as the rule explains it.
-pub fn Input.add_explained(edit self, sequence: Sequence, rule: Machine) {
+// What a rule says of a sequence: just whether it's good or bad, or also where it's doomed.
+pub type Answers = verdicts | explanations
+
+pub fn Input.add_answer(edit self, sequence: Sequence, rule: Machine, answers: Answers) {
+  if answers == :verdicts { return @add(sequence, rule.accepts(sequence)) }
   match rule.explain(sequence) {
     :accepted => @good.push(sequence)
     :unfinished(_) => @bad.push(sequence)

@@ -6,7 +6,7 @@ import random
 import ./automaton { Machine, State }
 import ./compare { shortest_disagreement }
 import ./drafts { Draft, Row }
-import ./helpers { Input, random_machine, random_protocol, random_sequence }
+import ./helpers { Answers, Input, random_machine, random_protocol, random_sequence }
 import ./prefix_tree { Label }
 
 // Its events are columns of the table.
@@ -103,30 +103,20 @@ pub fn only_fit(input: Input) -> Machine? {
   only.complete(input.events())
 }
 
-// Draws examples from a machine of up to four states, until they have an only fit.
-pub fn examples_with_only_fit(seed: u64) -> (Input, Machine) {
+// Draws examples from a rule until they have an only fit. A rule that gives verdicts has up to four
+// states, and one that gives explanations has up to five, of which one is a dead end.
+pub fn examples_with_only_fit(seed: u64, answers: Answers) -> (Input, Machine) {
   var rng = random.new(seed), input = Input {}
-  events: List<Text> = ["a", "b", "c"]
-  hidden = random_machine(edit rng, events[..rng.between(1, 3)], rng.between(2, 4))
-  loop {
-    for _ in 0..rng.between(1, 60) {
-      sequence = random_sequence(edit rng, hidden.events, rng.below(8))
-      input.add(sequence, hidden.accepts(sequence))
-    }
-
-    if only_fit(input) is some(machine) { return (input, machine) }
+  letters: List<Text> = ["a", "b", "c"]
+  events = letters[..rng.between(1, 3)]
+  rule = match answers {
+    :verdicts => random_machine(edit rng, events, rng.between(2, 4))
+    :explanations => random_protocol(edit rng, events, rng.between(2, 5))
   }
-}
 
-// The same, from a machine of up to five states that has a dead end, and labeled as it explains
-// them.
-pub fn doomed_examples_with_only_fit(seed: u64) -> (Input, Machine) {
-  var rng = random.new(seed), input = Input {}
-  events: List<Text> = ["a", "b", "c"]
-  hidden = random_protocol(edit rng, events[..rng.between(1, 3)], rng.between(2, 5))
   loop {
     for _ in 0..rng.between(1, 60) {
-      input.add_explained(random_sequence(edit rng, hidden.events, rng.below(8)), hidden)
+      input.add_answer(random_sequence(edit rng, events, rng.below(8)), rule, answers)
     }
 
     if only_fit(input) is some(machine) { return (input, machine) }

@@ -2,12 +2,10 @@ import random
 import ./automaton { Machine, State }
 import ./first_pass { first_draft }
 import ./helpers {
-  Input, all_spelled, every_fitting_machine, every_sequence, labeled_by, noisy_examples,
+  Answers, Input, all_spelled, every_fitting_machine, every_sequence, labeled_by, noisy_examples,
   random_protocol, random_sequence,
 }
-import ./plain_search {
-  doomed_examples_with_only_fit, every_draft, every_rival_draft, examples_with_only_fit,
-}
+import ./plain_search { every_draft, every_rival_draft, examples_with_only_fit }
 
 fn all_drafts(tree: PrefixTree, strategy: Strategy, max_states: Size) -> List<Draft> {
   plan = Plan { strategy, max_states, max_work: Int.max_value() }
@@ -90,7 +88,7 @@ test "a node is tried in every state, however many it can merge into" {
 }
 
 test "a search unlike a machine skips just the larger drafts that agree with it" (seed: u64) {
-  (input, machine) = each(examples_with_only_fit(seed), doomed_examples_with_only_fit(seed))
+  (input, machine) = examples_with_only_fit(seed, each(Answers.all))
   tree = PrefixTree.new(input.good, input.bad, input.doomed)
   size = machine.states.size + 1
   found = all_drafts(tree, :unlike(tree.placement(machine)), size)
@@ -159,7 +157,7 @@ test "the first pass is the greedy one with doomed examples and many events too"
   events = List.filled_by(rng.between(1, 30), number => "{number}")
   rule = random_protocol(edit rng, events, rng.between(2, 12))
   for _ in 0..rng.below(80) {
-    input.add_explained(random_sequence(edit rng, events, rng.below(8)), rule)
+    input.add_answer(random_sequence(edit rng, events, rng.below(8)), rule, :explanations)
   }
 
   tree = PrefixTree.new(input.good, input.bad, input.doomed)
