@@ -78,23 +78,37 @@ pub fn database_logs(count: Size, seed: u64 = 1) -> Input {
   input
 }
 
-// Each transition is drawn evenly, and the first states accept.
-pub fn drawn_rule(size: Size, event_count: Size, accepting: Size, seed: u64 = 1) -> Machine {
-  var rng = random.new(seed)
+// Each transition is drawn evenly among the states.
+pub fn drawn_machine(size: Size, events: [Text], is_accepting: fn(Size) -> Bool) -> Machine {
+  var rng = random.new(1)
   states = List.filled_by(size, at => {
-    State { is_accepting: at < accepting, next: List.filled_by(event_count, _ => rng.below(size)) }
+    State {
+      is_accepting: is_accepting(at),
+      next: List.filled_by(events.size, _ => rng.below(size)),
+    }
   })
 
-  Machine.new(numbered("event", event_count), states)
+  Machine.new(events, states)
 }
 
-// As many good logs as bad ones, with each length and each event drawn evenly.
-pub fn logs_of(rule: Machine, count: Size, min_length: Size, max_length: Size) -> Input {
+// The first half of its states accept, rounded down.
+pub fn drawn_rule(size: Size, event_count: Size) -> Machine {
+  drawn_machine(size, numbered("event", event_count), state => state < size / 2)
+}
+
+// Each length and each event is drawn evenly. To be balanced, half of the logs are good.
+pub fn logs_of(
+  rule: Machine,
+  count: Size,
+  min_length: Size,
+  max_length: Size,
+  is_balanced: Bool = true,
+) -> Input {
   var rng = random.new(2), input = Input {}
   while input.good.size + input.bad.size < count {
     log = random_log(edit rng, rule.events, rng.between(min_length, max_length))
     edit kind = if rule.accepts(log) { input.good } else { input.bad }
-    if 2 * kind.size < count { kind.push(log) }
+    if not is_balanced or 2 * kind.size < count { kind.push(log) }
   }
 
   input

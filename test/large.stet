@@ -1,27 +1,16 @@
 // Learns from large inputs of several shapes.
 
-import machines { Doom, Learned, Machine, Sequence, State }
+import machines { Doom, Learned, Machine, State }
 import random
+import ../bench/inputs { Input, drawn_machine, logs_of, numbered, random_log }
 
+// Every other state accepts.
 fn hidden_machine(size: Size, event_count: Size) -> Machine {
-  var rng = random.new(1)
-  states = List.filled_by(size, at => {
-    State { is_accepting: at % 2 == 0, next: List.filled_by(event_count, _ => rng.below(size)) }
-  })
-
-  Machine.new(List.filled_by(event_count, number => "event {number}"), states)
+  drawn_machine(size, numbered("event ", event_count), state => state % 2 == 0)
 }
 
 fn learn_from(hidden: Machine, count: Size, max_length: Size, listed: [Text] = []) -> Learned {
-  var rng = random.new(2), good = List<Sequence>(), bad = List<Sequence>()
-  events = hidden.events
-  for _ in 0..count {
-    sequence: Sequence =
-      List.filled_by(rng.between(0, max_length), _ => events[rng.below(events.size)])
-    if hidden.accepts(sequence) { good.push(sequence) } else { bad.push(sequence) }
-  }
-
-  machines.learn(good, bad, events: listed)
+  Input { ..logs_of(hidden, count, 0, max_length, is_balanced: false), listed }.learn()
 }
 
 // Only the last of the states accepts, and "tick" leads from each one to the next.
@@ -46,20 +35,17 @@ fn learn_from_doomed_logs() {
   var states = copy hidden_machine(20, 10).states
   states[19] = State { is_accepting: false, next: List.filled(10, 19) }
   hidden = Machine.new(hidden_machine(20, 10).events, states)
-  var rng = random.new(2)
-  var good = List<Sequence>()
-  var bad = List<Sequence>()
-  var doomed = List<Sequence>()
+  var rng = random.new(2), input = Input {}
   for _ in 0..200_000 {
-    log: Sequence = List.filled_by(rng.between(0, 10), _ => hidden.events[rng.below(10)])
+    log = random_log(edit rng, hidden.events, rng.between(0, 10))
     match hidden.explain(log) {
-      :accepted => good.push(log)
-      :unfinished(_) => bad.push(log)
-      :doomed(doom) => doomed.push(log[..doom.length])
+      :accepted => input.good.push(log)
+      :unfinished(_) => input.bad.push(log)
+      :doomed(doom) => input.doomed.push(log[..doom.length])
     }
   }
 
-  learned = machines.learn(good, bad, doomed: doomed)
+  learned = input.learn()
   if not learned.is_smallest()
       or machines.shortest_disagreement(learned.machine, hidden) is not none {
     panic("many explained logs should give back the protocol")
@@ -82,7 +68,7 @@ fn learn_from_long_doomed_logs() {
 fn learn_with_unseen_events() {
   // This machine has no dead end, so the learned one needs another state.
   hidden = hidden_machine(20, 10)
-  unseen = List.filled_by(10_000, number => "unseen {number}")
+  unseen = numbered("unseen ", 10_000)
   learned = learn_from(hidden, 200_000, 10, unseen + hidden.events)
   if learned.machine.events.size != 10_010
       or learned.machine.states.size != 21

@@ -26,7 +26,7 @@ fn learn_from_hundreds_of_events() {
     panic("no search has had any effort")
   }
 
-  _ = learn_in_seconds(logs_of(drawn_rule(5, 300, 2), 2000, 1, 1000), effort: 0)
+  _ = learn_in_seconds(logs_of(drawn_rule(5, 300), 2000, 1, 1000), effort: 0)
 }
 
 fn learn_from_repetitive_logs() {
