@@ -72,8 +72,6 @@ pub fn Machine.new(take events: List<Text>, take states: List<State>) -> Machine
   Machine { events, states, columns }
 }
 
-internal fn Machine.column(self, event: Str) -> Size? { @columns.get(event) }
-
 // An event that has no column leads off the table, to none, and nothing leads back.
 pub fn Machine.step(self, state: Size?, event: Str) -> Size? {
   claim never panics

@@ -17,11 +17,6 @@ pub proof fn walk_on(machine: Machine, from: Size?, beginning: [Text], ending: [
   if ending.size > 0 { walk_on(machine, from, beginning, ending[..ending.size - 1]) }
 }
 
-pub proof fn dead_rejects(machine: Machine, state: Size?, events: [Text]) {
-  require machine.is_dead(state)
-  claim not machine.is_accepting(machine.walk(state, events))
-}
-
 pub proof fn stays_dead(machine: Machine, state: Size?, events: [Text]) {
   require machine.is_dead(state)
   claim machine.is_dead(machine.walk(state, events))

@@ -17,9 +17,10 @@ pub fn clashes(a: Label, b: Label) -> Bool {
   (a == :good) != (b == :good) and a != :unlabeled and b != :unlabeled
 }
 
-// A node stands for one prefix. Node 0 is the root, which is nobody's child, so 0 also marks the
-// end of a list of children. Children are listed from the highest event to the lowest. A doomed
-// node has none, since nothing that follows it could say more.
+// A node stands for one prefix, apart from the one that `with_dead_end` adds. Node 0 is the root,
+// which is nobody's child, so 0 also marks the end of a list of children. Children are listed from
+// the highest event to the lowest. A doomed node has none, since nothing that follows it could say
+// more.
 pub data Node {
   parent: u32 = 0,
   event: u32 = 0,  // The last event of the prefix.

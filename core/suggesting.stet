@@ -3,12 +3,13 @@
 import ./automaton { Machine, Sequence }
 import ./compare { is_shortest_disagreement, shortest_disagreement }
 import ./drafts { Draft }
+import ./shrinking { enough_drafts }
 
 // How many ways to try of filling in each draft's blanks.
 const variant_count = 8
 
 // How many machines a suggestion is chosen among, the learned one included.
-const max_candidates = 128
+const max_candidates = enough_drafts * variant_count
 
 // A sequence whose label would rule out either the learned machine or its rival, which fits the
 // examples too. No shorter sequence tells those two apart.
