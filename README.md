@@ -199,7 +199,8 @@ A machine **fits** if it accepts every good example, and rejects every bad one a
 |-|-|
 | machines.stet | All that a caller imports |
 | core/automaton.stet, explaining.stet, compare.stet | The transition table, explanations, and the shortest disagreement |
-| core/examples.stet, beginnings.stet, prefix_tree.stet | Conflicting labels, finding a doomed beginning, and the tree |
+| core/examples.stet, prefix_tree.stet | The examples and their events, and the tree |
+| core/conflicts.stet, beginnings.stet | Conflicting labels, and finding a doomed beginning |
 | core/merging.stet, drafts.stet, search.stet | Merges that can be undone, the machines that they lead to, and the search through them |
 | core/first_pass.stet, frontier_queue.stet | The greedy pass, which gives a machine at any effort |
 | core/repeats.stet | Which branches the search for a larger rival can skip |

@@ -6,6 +6,7 @@ import ./core/automaton
 import ./core/beginnings { begins_with_any }
 import ./core/columns { Columns }
 import ./core/compare
+import ./core/conflicts
 import ./core/drafts { lone_states_agree }
 import ./core/examples
 import ./core/first_pass
@@ -26,9 +27,9 @@ pub type State = automaton.State
 pub type InvalidTable = automaton.InvalidTable
 pub type Explanation = automaton.Explanation
 pub type Doom = automaton.Doom
-pub type Conflict = examples.Conflict
-pub type DoomedConflict = examples.DoomedConflict
-pub type LabeledBothWays = examples.LabeledBothWays
+pub type Conflict = conflicts.Conflict
+pub type DoomedConflict = conflicts.DoomedConflict
+pub type LabeledBothWays = conflicts.LabeledBothWays
 pub type Suggestion = suggesting.Suggestion
 
 // Effort counts steps through the tree, so a result is the same on any computer. This much takes a
@@ -80,10 +81,13 @@ pub fn learn(
   events: [Text] = [],
 ) -> Learned fails LabeledBothWays {
   claim fails == good.any(sequence => bad.has(sequence) or begins_with_any(sequence, doomed))
-  claim if fails LabeledBothWays(report) { examples.are_the_conflicts(report.conflicts, good, bad) }
-  claim if fails LabeledBothWays(report) { examples.are_in_order(report.conflicts, good, bad) }
   claim if fails LabeledBothWays(report) {
-    examples.are_the_doomed_conflicts(report.doomed_conflicts, good, doomed)
+    conflicts.are_the_conflicts(report.conflicts, good, bad)
+  }
+
+  claim if fails LabeledBothWays(report) { conflicts.are_in_order(report.conflicts, good, bad) }
+  claim if fails LabeledBothWays(report) {
+    conflicts.are_the_doomed_conflicts(report.doomed_conflicts, good, doomed)
   }
 
   claim if succeeds {
@@ -177,7 +181,7 @@ pub fn learn(
       and not begins_with_any(suggestion.sequence, doomed)
   }
 
-  examples.check_labels(good, bad, doomed)
+  conflicts.check_labels(good, bad, doomed)
   tree = PrefixTree.new(good, bad, doomed)
   first = first_pass.first_draft(tree)
 

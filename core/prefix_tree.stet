@@ -7,9 +7,8 @@ import ./dead_ends {
   dead_end_is_never_left, dead_end_of, lumped, lumped_target, lumping_keeps_step,
   lumping_keeps_verdict,
 }
-import ./solutions {
-  are_the_events, is_made_of, is_solution, knows_the_events, occurs_in, stays_on_table,
-}
+import ./examples { add_events }
+import ./solutions { are_the_events, is_made_of, is_solution, knows_the_events, stays_on_table }
 
 pub type Label = unlabeled | good | bad | doomed
 
@@ -133,48 +132,9 @@ fn sorted_events(good: [Sequence], bad: [Sequence], doomed: [Sequence]) -> List<
   claim are_the_events(result, good, bad, doomed, [])
 
   var names = Set<Text>()
-  for at, sequence in good {
-    invariant every name in names { occurs_in(name, good) }
-    invariant every seen in good[..at] {
-      every name in seen { names.has(name) }
-    }
-
-    names.extend(sequence)
-  }
-
-  for at, sequence in bad {
-    invariant every name in names { occurs_in(name, good) or occurs_in(name, bad) }
-    invariant every seen in good {
-      every name in seen { names.has(name) }
-    }
-
-    invariant every seen in bad[..at] {
-      every name in seen { names.has(name) }
-    }
-
-    names.extend(sequence)
-  }
-
-  for at, sequence in doomed {
-    invariant every name in names {
-      occurs_in(name, good) or occurs_in(name, bad) or occurs_in(name, doomed)
-    }
-
-    invariant every seen in good {
-      every name in seen { names.has(name) }
-    }
-
-    invariant every seen in bad {
-      every name in seen { names.has(name) }
-    }
-
-    invariant every seen in doomed[..at] {
-      every name in seen { names.has(name) }
-    }
-
-    names.extend(sequence)
-  }
-
+  add_events(edit names, good)
+  add_events(edit names, bad)
+  add_events(edit names, doomed)
   names.keys().sorted()
 }
 
