@@ -8,7 +8,7 @@ import ./core/columns { Columns }
 import ./core/compare
 import ./core/conflicts
 import ./core/drafts { lone_states_agree }
-import ./core/examples
+import ./core/examples { Examples, are_seen, are_the_events, is_fit, is_seen, occurs_in }
 import ./core/first_pass
 import ./core/growing
 import ./core/lower_bound
@@ -16,8 +16,8 @@ import ./core/prefix_tree { PrefixTree }
 import ./core/search { Search }
 import ./core/shrinking
 import ./core/solutions {
-  accepts_only_seen, are_seen, are_the_events, fit_rejects_all_doomed, has_no_rival, is_lower_bound,
-  is_only_solution, is_solution, occurs_in, rejects_all_doomed, stays_on_table,
+  accepts_only_seen, fit_rejects_all_doomed, has_no_rival, is_lower_bound, is_only_solution,
+  is_solution, rejects_all_doomed, stays_on_table,
 }
 import ./core/suggesting
 
@@ -80,14 +80,14 @@ pub fn learn(
   doomed: [Sequence] = [],
   events: [Text] = [],
 ) -> Learned fails LabeledBothWays {
-  claim fails == good.any(sequence => bad.has(sequence) or begins_with_any(sequence, doomed))
-  claim if fails LabeledBothWays(report) {
-    conflicts.are_the_conflicts(report.conflicts, good, bad)
-  }
+  spec given = Examples { good, bad, doomed }
 
-  claim if fails LabeledBothWays(report) { conflicts.are_in_order(report.conflicts, good, bad) }
+  claim fails == good.any(sequence => bad.has(sequence) or begins_with_any(sequence, doomed))
+  claim if fails LabeledBothWays(report) { conflicts.are_the_conflicts(report.conflicts, given) }
+
+  claim if fails LabeledBothWays(report) { conflicts.are_in_order(report.conflicts, given) }
   claim if fails LabeledBothWays(report) {
-    conflicts.are_the_doomed_conflicts(report.doomed_conflicts, good, doomed)
+    conflicts.are_the_doomed_conflicts(report.doomed_conflicts, given)
   }
 
   claim if succeeds {
@@ -98,27 +98,21 @@ pub fn learn(
     every sequence in bad { not result.machine.accepts(sequence) }
   }
 
-  claim if succeeds { rejects_all_doomed(result.machine, doomed) }
-  claim if succeeds {
-    are_the_events(result.machine.events, good, bad, doomed, events)
-  }
+  claim if succeeds { rejects_all_doomed(result.machine, given) }
+  claim if succeeds { are_the_events(result.machine.events, given, events) }
 
   claim if succeeds {
     every sequence: Sequence {
-      if result.machine.accepts(sequence) { are_seen(sequence, good, bad, doomed) }
+      if result.machine.accepts(sequence) { are_seen(sequence, given) }
     }
   }
 
-  claim if succeeds { is_solution(result.machine, good, bad, doomed) }
-  claim if succeeds {
-    lower_bound.are_separate(result.separate_prefixes, good, bad, doomed)
-  }
+  claim if succeeds { is_solution(result.machine, given) }
+  claim if succeeds { lower_bound.are_separate(result.separate_prefixes, given) }
 
-  claim if succeeds { is_lower_bound(result.lower_bound(), good, bad, doomed) }
-  claim if succeeds { is_lower_bound(result.fewest_possible, good, bad, doomed) }
-  claim if succeeds and result.is_smallest() {
-    is_lower_bound(result.machine.states.size, good, bad, doomed)
-  }
+  claim if succeeds { is_lower_bound(result.lower_bound(), given) }
+  claim if succeeds { is_lower_bound(result.fewest_possible, given) }
+  claim if succeeds and result.is_smallest() { is_lower_bound(result.machine.states.size, given) }
 
   claim if succeeds {
     (result.minimality is :meets_bound) == (result.machine.states.size == result.lower_bound())
@@ -129,11 +123,11 @@ pub fn learn(
   }
 
   claim if succeeds and result.advice is :only_fit {
-    result.is_smallest() and is_only_solution(result.machine, good, bad, doomed)
+    result.is_smallest() and is_only_solution(result.machine, given)
   }
 
   claim if succeeds and result.advice is :only_fit and not result.more_effort_could_help {
-    has_no_rival(result.machine, result.machine.states.size + 1, good, bad, doomed)
+    has_no_rival(result.machine, result.machine.states.size + 1, given)
   }
 
   // There's nothing left to find, unless it took an extra state to reject the unseen events.
@@ -141,11 +135,11 @@ pub fn learn(
     result.advice is not :none_found
       and (result.is_smallest()
         or (result.machine.states.size == result.fewest_possible + 1
-          and not are_seen(events, good, bad, doomed)))
+          and not are_seen(events, given)))
   }
 
   claim if succeeds and result.advice is :ask(suggestion) {
-    suggestion.rival.is_fit(good, bad, doomed)
+    is_fit(suggestion.rival, given)
       and compare.is_shortest_disagreement(suggestion.sequence, result.machine, suggestion.rival)
   }
 
@@ -157,16 +151,16 @@ pub fn learn(
     suggestion.rival.states.size == result.machine.states.size
       or (suggestion.rival.states.size == result.machine.states.size + 1
         and result.is_smallest()
-        and is_only_solution(result.machine, good, bad, doomed))
+        and is_only_solution(result.machine, given))
   }
 
   claim if succeeds and result.advice is :ask(suggestion) {
-    rejects_all_doomed(suggestion.rival, doomed)
+    rejects_all_doomed(suggestion.rival, given)
   }
 
   // Once anything is known to be valid, the questions can't end without covering each listed event.
   claim if succeeds and result.advice is :only_fit and not good.is_empty() {
-    are_seen(events, good, bad, doomed)
+    are_seen(events, given)
   }
 
   claim if succeeds {
@@ -181,13 +175,14 @@ pub fn learn(
       and not begins_with_any(suggestion.sequence, doomed)
   }
 
-  conflicts.check_labels(good, bad, doomed)
-  tree = PrefixTree.new(good, bad, doomed)
+  examples = Examples { good, bad, doomed }
+  conflicts.check_labels(examples)
+  tree = PrefixTree.new(examples)
   first = first_pass.first_draft(tree)
 
   // The bound is seldom tight unless it's found quickly, so it gets a small share.
   bound_effort = effort / 10
-  prefixes = lower_bound.separate_prefixes(tree, good, bad, doomed, first.rows.size, bound_effort)
+  prefixes = lower_bound.separate_prefixes(tree, examples, first.rows.size, bound_effort)
   max_work = effort - bound_effort
   var search = Search.new(tree)
   findings = shrinking.shrink(edit search, first, prefixes.size, max_work)
@@ -200,12 +195,12 @@ pub fn learn(
     found = findings.with_dead_end_first(tree, max_work - search.work())
     drafts = found.drafts.map(draft => columns.widen(draft))
     needs_extra_state = found.needs_extra_state
-    prove not solutions.is_seen(columns.unseen[0], good, bad, doomed)
+    prove not is_seen(columns.unseen[0], examples)
     if drafts[0].rows.size > 1 { is_only_fit = false }
   }
 
   machine = drafts[0].complete(columns.events)
-  if not machine.fits(good, bad, doomed) { panic("the machine doesn't fit the examples") }
+  if not examples.are_fit_by(machine) { panic("the machine doesn't fit the examples") }
   if not automaton.are_fatal(columns.unseen, machine) { panic("an unseen event can be accepted") }
 
   prove every sequence in bad { machine.walk(0, sequence) is not none } by {
@@ -216,8 +211,8 @@ pub fn learn(
     stays_on_table(machine, sequence)
   }
 
-  proof fit_rejects_all_doomed(machine, good, bad, doomed)
-  proof accepts_only_seen(machine, good, bad, doomed)
+  proof fit_rejects_all_doomed(machine, examples)
+  proof accepts_only_seen(machine, examples)
 
   // With an unseen event, the only fit is a lone dead end.
   proof if is_only_fit and not columns.unseen.is_empty() {
@@ -226,7 +221,7 @@ pub fn learn(
     prove every sequence in good { not machine.accepts(sequence) }
     prove good.is_empty()
     prove every other: Machine {
-      if is_solution(other, good, bad, doomed) and other.states.size == 1 {
+      if is_solution(other, examples) and other.states.size == 1 {
         solutions.agrees_with(other, machine)
       }
     } by {
@@ -234,9 +229,9 @@ pub fn learn(
     }
   }
 
-  prove if columns.unseen.is_empty() { are_seen(events, good, bad, doomed) }
+  prove if columns.unseen.is_empty() { are_seen(events, examples) }
 
-  var suggestion = suggesting.suggest(machine, drafts, good, bad, doomed)
+  var suggestion = suggesting.suggest(machine, drafts, examples)
   var are_rivals_ruled_out = false
   if is_only_fit {
     var larger = growing.larger_drafts(edit search, tree, findings.drafts[0], max_work)
@@ -244,7 +239,7 @@ pub fn learn(
       larger.drafts = growing.with_unseen(larger.drafts, drafts[0], columns)
     }
 
-    suggestion = suggesting.suggest(machine, larger.drafts, good, bad, doomed)
+    suggestion = suggesting.suggest(machine, larger.drafts, examples)
 
     // With no doomed example, a rival can have a state that only an unseen event reaches.
     are_rivals_ruled_out =
@@ -253,12 +248,12 @@ pub fn learn(
 
   prove every other: Machine {
     if are_rivals_ruled_out
-        and is_solution(other, good, bad, doomed)
+        and is_solution(other, examples)
         and other.states.size <= machine.states.size + 1 {
       solutions.agrees_with(other, machine)
     }
   } by {
-    solutions.knows_the_events(other, tree.events, good, bad, doomed)
+    solutions.knows_the_events(other, tree.events, examples)
     if not columns.unseen.is_empty() {
       prove other.accepts([]) == machine.accepts([])
       solutions.accepts_nothing(other, doomed[0])
@@ -266,7 +261,7 @@ pub fn learn(
     }
   }
 
-  proof if suggestion is some(found) { fit_rejects_all_doomed(found.rival, good, bad, doomed) }
+  proof if suggestion is some(found) { fit_rejects_all_doomed(found.rival, examples) }
 
   advice: Advice = match suggestion {
     some(found) => :ask(found)
@@ -279,7 +274,7 @@ pub fn learn(
     more_effort_could_help: not (is_size_settled and is_advice_settled),
     advice,
     minimality: minimality_of(machine.states.size, prefixes.size, fewest_possible),
-    events_without_good_example: examples.events_missing_from(good, machine.events),
+    events_without_good_example: examples.without_good_example(machine.events),
     machine,
     separate_prefixes: prefixes,
     fewest_possible,

@@ -2,7 +2,7 @@
 // widened afterward with those that were only listed.
 
 import ./drafts { Draft, Row }
-import ./solutions { is_made_of }
+import ./examples { is_made_of }
 
 pub type Columns {
   // The examples' events and the listed ones, sorted together.

@@ -2,6 +2,7 @@
 
 import ./automaton { Sequence }
 import ./beginnings { Beginnings, begins_with_any, is_first, is_shortest_beginning }
+import ./examples { Examples }
 
 // A sequence that's in both lists, and the first place that it has in each.
 pub data Conflict { sequence: Sequence, good_index: Size, bad_index: Size }
@@ -34,35 +35,37 @@ LabeledBothWays is Shown {
   }
 }
 
-pub fn check_labels(good: [Sequence], bad: [Sequence], doomed: [Sequence] = [])
-    fails LabeledBothWays {
+pub fn check_labels(examples: Examples) fails LabeledBothWays {
   claim fails
-    == (bad.any(sequence => good.has(sequence))
-      or good.any(sequence => begins_with_any(sequence, doomed)))
+    == (examples.bad.any(sequence => examples.good.has(sequence))
+      or examples.good.any(sequence => begins_with_any(sequence, examples.doomed)))
 
-  conflicts = find_conflicts(good, bad)
-  doomed_conflicts = find_doomed_conflicts(good, doomed)
+  conflicts = find_conflicts(examples)
+  doomed_conflicts = find_doomed_conflicts(examples)
   if not conflicts.is_empty() or not doomed_conflicts.is_empty() {
     fail LabeledBothWays { conflicts, doomed_conflicts }
   }
 }
 
-fn find_conflicts(good: [Sequence], bad: [Sequence]) -> List<Conflict> {
-  claim are_the_conflicts(result, good, bad)
-  claim are_in_order(result, good, bad)
+fn find_conflicts(examples: Examples) -> List<Conflict> {
+  claim are_the_conflicts(result, examples)
+  claim are_in_order(result, examples)
 
   var unreported = Map<Sequence, Size>()
-  for index, sequence in good {
-    invariant every known in good[..index] { unreported.has(known) }
+  for index, sequence in examples.good {
+    invariant every known in examples.good[..index] { unreported.has(known) }
 
     if not unreported.has(sequence) { unreported[sequence] = index }
   }
 
   var conflicts = List<Conflict>()
-  for bad_index, sequence in bad {
-    invariant every known in good { unreported.has(known) or is_reported(known, conflicts) }
-    invariant every seen in bad[..bad_index] { not unreported.has(seen) }
-    invariant every known, at in unreported { is_first(known, at, good) }
+  for bad_index, sequence in examples.bad {
+    invariant every known in examples.good {
+      unreported.has(known) or is_reported(known, conflicts)
+    }
+
+    invariant every seen in examples.bad[..bad_index] { not unreported.has(seen) }
+    invariant every known, at in unreported { is_first(known, at, examples.good) }
     invariant every conflict in conflicts { conflict.bad_index < bad_index }
 
     if unreported.swap_remove(sequence) is some(good_index) {
@@ -73,24 +76,24 @@ fn find_conflicts(good: [Sequence], bad: [Sequence]) -> List<Conflict> {
   conflicts
 }
 
-fn find_doomed_conflicts(good: [Sequence], doomed: [Sequence]) -> List<DoomedConflict> {
-  claim are_the_doomed_conflicts(result, good, doomed)
+fn find_doomed_conflicts(examples: Examples) -> List<DoomedConflict> {
+  claim are_the_doomed_conflicts(result, examples)
 
-  beginnings = Beginnings.new(doomed)
+  beginnings = Beginnings.new(examples.doomed)
   var conflicts = List<DoomedConflict>(), reported = Set<Sequence>()
-  for good_index, sequence in good {
+  for good_index, sequence in examples.good {
     invariant every known in reported { conflicts.any(conflict => conflict.sequence == known) }
-    invariant every seen in good[..good_index] {
-      if begins_with_any(seen, doomed) { reported.has(seen) }
+    invariant every seen in examples.good[..good_index] {
+      if begins_with_any(seen, examples.doomed) { reported.has(seen) }
     }
 
-    doomed_index = beginnings.find(sequence, proof_only(doomed)) else continue
+    doomed_index = beginnings.find(sequence, proof_only(examples.doomed)) else continue
     if reported.has(sequence) { continue }
     reported.add(sequence)
     conflicts.push(DoomedConflict {
       sequence,
       good_index,
-      doomed: doomed[doomed_index],
+      doomed: examples.doomed[doomed_index],
       doomed_index,
     })
   }
@@ -98,24 +101,24 @@ fn find_doomed_conflicts(good: [Sequence], doomed: [Sequence]) -> List<DoomedCon
   conflicts
 }
 
-pub spec fn are_the_conflicts(conflicts: [Conflict], good: [Sequence], bad: [Sequence]) -> Bool {
-  conflicts.all(conflict => is_real(conflict, good, bad)) and every sequence in bad {
-    if good.has(sequence) { is_reported(sequence, conflicts) }
+pub spec fn are_the_conflicts(conflicts: [Conflict], examples: Examples) -> Bool {
+  conflicts.all(conflict => is_real(conflict, examples)) and every sequence in examples.bad {
+    if examples.good.has(sequence) { is_reported(sequence, conflicts) }
   }
 }
 
 // Each has its first index in both lists, and they follow the bad examples, so none is repeated.
-pub spec fn are_in_order(conflicts: [Conflict], good: [Sequence], bad: [Sequence]) -> Bool {
+pub spec fn are_in_order(conflicts: [Conflict], examples: Examples) -> Bool {
   every i, conflict in conflicts {
-    is_first(conflict.sequence, conflict.good_index, good)
-      and is_first(conflict.sequence, conflict.bad_index, bad)
+    is_first(conflict.sequence, conflict.good_index, examples.good)
+      and is_first(conflict.sequence, conflict.bad_index, examples.bad)
       and (i == 0 or conflicts[i - 1].bad_index < conflict.bad_index)
   }
 }
 
-spec fn is_real(conflict: Conflict, good: [Sequence], bad: [Sequence]) -> Bool {
-  good.get(conflict.good_index) == conflict.sequence
-    and bad.get(conflict.bad_index) == conflict.sequence
+spec fn is_real(conflict: Conflict, examples: Examples) -> Bool {
+  examples.good.get(conflict.good_index) == conflict.sequence
+    and examples.bad.get(conflict.bad_index) == conflict.sequence
 }
 
 spec fn is_reported(sequence: Sequence, conflicts: [Conflict]) -> Bool {
@@ -123,19 +126,15 @@ spec fn is_reported(sequence: Sequence, conflicts: [Conflict]) -> Bool {
 }
 
 // Each has its first index among the good examples, and they follow those, so none is repeated.
-pub spec fn are_the_doomed_conflicts(
-  conflicts: [DoomedConflict],
-  good: [Sequence],
-  doomed: [Sequence],
-) -> Bool {
+pub spec fn are_the_doomed_conflicts(conflicts: [DoomedConflict], examples: Examples) -> Bool {
   every i, conflict in conflicts {
-    is_first(conflict.sequence, conflict.good_index, good)
-      and is_first(conflict.doomed, conflict.doomed_index, doomed)
-      and is_shortest_beginning(conflict.doomed, conflict.sequence, doomed)
+    is_first(conflict.sequence, conflict.good_index, examples.good)
+      and is_first(conflict.doomed, conflict.doomed_index, examples.doomed)
+      and is_shortest_beginning(conflict.doomed, conflict.sequence, examples.doomed)
       and (i == 0 or conflicts[i - 1].good_index < conflict.good_index)
   }
-    and every sequence in good {
-      if begins_with_any(sequence, doomed) {
+    and every sequence in examples.good {
+      if begins_with_any(sequence, examples.doomed) {
         conflicts.any(conflict => conflict.sequence == sequence)
       }
     }

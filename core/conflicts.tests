@@ -1,25 +1,25 @@
 import ./helpers { Letter, all_spelled, every_sequence }
 
 test "repeats and prefixes aren't conflicts" {
-  check_labels(all_spelled(["ab", "ab"]), all_spelled(["a", "abb", "a"]))
-  check_labels([["ab"], [""]], [["a", "b"], []])
+  check_labels(Examples { good: all_spelled(["ab", "ab"]), bad: all_spelled(["a", "abb", "a"]) })
+  check_labels(Examples { good: [["ab"], [""]], bad: [["a", "b"], []] })
 }
 
 test "each conflict is reported once, at its first places" {
   good = all_spelled(["a", "", "ab", "ab"])
   bad = all_spelled(["ab", "b", "ab", ""])
-  conflicts = find_conflicts(good, bad)
+  conflicts = find_conflicts(Examples { good, bad })
   expect conflicts == [
     Conflict { sequence: ["a", "b"], good_index: 2, bad_index: 0 },
     Conflict { sequence: [], good_index: 1, bad_index: 3 },
   ]
 
-  expect check_labels(good, bad) fails LabeledBothWays { .. }
+  expect check_labels(Examples { good, bad }) fails LabeledBothWays { .. }
   expect "{LabeledBothWays { conflicts }}" == `labeled both good and bad: ["a", "b"], []`
 }
 
 fn message_for(sequence: Sequence) -> Text {
-  "{LabeledBothWays { conflicts: find_conflicts([sequence], [sequence]) }}"
+  "{LabeledBothWays { conflicts: find_conflicts(Examples { good: [sequence], bad: [sequence] }) }}"
 }
 
 test "no two sequences get the same message, whatever their events are called" {
@@ -28,11 +28,22 @@ test "no two sequences get the same message, whatever their events are called" {
 }
 
 test "a bad or doomed example may begin with a doomed one, and a good one may stop short of it" {
-  check_labels(all_spelled(["", "a", "ac"]), all_spelled(["ab", "abc"]), all_spelled(["ab", "abb"]))
+  check_labels(Examples {
+    good: all_spelled(["", "a", "ac"]),
+    bad: all_spelled(["ab", "abc"]),
+    doomed: all_spelled(["ab", "abb"]),
+  })
 }
 
 fn failure_message(good: [Str], bad: [Str], doomed: [Str]) -> Text {
-  check_labels(all_spelled(good), all_spelled(bad), all_spelled(doomed)) catch e { return "{e}" }
+  check_labels(Examples {
+    good: all_spelled(good),
+    bad: all_spelled(bad),
+    doomed: all_spelled(doomed),
+  }) catch e {
+    return "{e}"
+  }
+
   panic("there was no conflict")
 }
 
@@ -59,5 +70,5 @@ test "the doomed conflicts are those that trying every beginning finds" (
     }
   }
 
-  expect find_doomed_conflicts(good, doomed) == plain
+  expect find_doomed_conflicts(Examples { good, doomed }) == plain
 }

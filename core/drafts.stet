@@ -4,8 +4,9 @@ part drafts_proof
 
 import ./automaton { Machine, Sequence, State }
 import ./dead_ends { lumped, lumped_target, lumping_keeps_step, lumping_keeps_verdict }
+import ./examples { is_made_of }
 import ./prefix_tree { Label, gives_label }
-import ./solutions { agrees_with, is_made_of }
+import ./solutions { agrees_with }
 
 // A target is none if no example takes that transition. A doomed row leads only to itself.
 pub data Row { label: Label, next: List<Size?> }

@@ -20,17 +20,17 @@ test "whatever the examples, the steps are in proportion to the tree, and the dr
   seed: u64,
 ) {
   noisy = noisy_examples(seed, Size(seed % 100), 20)
-  Input { good, bad, doomed, .. } = each(repetitive_examples(seed), noisy, noisy.with_doomed(seed))
-  tree = PrefixTree.new(good, bad, doomed)
+  input = each(repetitive_examples(seed), noisy, noisy.with_doomed(seed))
+  tree = input.tree()
   var merger = Merger.new(tree)
   decide_all(edit merger, tree.nodes.size, Pace { fixed: 0, per_node: each(0, 1, 10) })
   expect merger.work <= 50 * tree.nodes.size
-  expect merger.draft(tree.events.size).complete(tree.events).fits(good, bad, doomed)
+  expect input.examples().are_fit_by(merger.draft(tree.events.size).complete(tree.events))
 }
 
 test "a pass takes the oldest state, the newest once it hurries, and a new one with no steps left" {
   // "a" needs a state of its own. "b" is decided last, and can share either state.
-  tree = PrefixTree.new(all_spelled(["a", "ac", "acc", "bd"]), all_spelled([""]))
+  tree = Input { good: all_spelled(["a", "ac", "acc", "bd"]), bad: all_spelled([""]) }.tree()
   var targets = List<Size?>()
   for fixed in reverse 0..100 {
     var merger = Merger.new(tree)
@@ -45,7 +45,7 @@ test "a pass takes the oldest state, the newest once it hurries, and a new one w
 test "a pass that has spent its allowance on a long count still merges the other examples" {
   count = List<Text>.filled(200, "a")
   others = List.filled_by(20, number => List<Text>.filled(50, "{number}"))
-  tree = PrefixTree.new([count] + others, [], [count + ["a"]])
+  tree = Input { good: [count] + others, doomed: [count + ["a"]] }.tree()
   var merger = Merger.new(tree)
   decide_all(edit merger, tree.nodes.size, Pace { fixed: 0, per_node: 50 })
   expect merger.work > 100 * tree.nodes.size and merger.states.size < 250
@@ -54,7 +54,7 @@ test "a pass that has spent its allowance on a long count still merges the other
 test "in a hurry, nodes that can't merge anywhere leave steps for those that can" {
   // Counting 100 rounds takes 102 states, and four of each five nodes can merge.
   log = List.filled_by(500, at => "{at % 5}")
-  tree = PrefixTree.new([log], [], [log + ["0"]])
+  tree = Input { good: [log], doomed: [log + ["0"]] }.tree()
   var merger = Merger.new(tree)
   decide_all(edit merger, tree.nodes.size, Pace { fixed: 400_000, per_node: 0 })
   expect merger.work > 400_000 and merger.states.size == 102

@@ -3,10 +3,11 @@
 import ./automaton { Machine }
 import ./columns { Columns }
 import ./drafts { Draft }
+import ./examples { is_made_of }
 import ./prefix_tree { PrefixTree }
 import ./search { Plan, Search }
 import ./shrinking { enough_drafts }
-import ./solutions { agrees_with, is_made_of }
+import ./solutions { agrees_with }
 
 pub data Larger {
   // Each of them can be filled in so that it disagrees with the machine.

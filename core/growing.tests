@@ -5,8 +5,7 @@ test "the search uses the effort that's left, and then takes less than one more 
   // It accepts when the number of a's is a multiple of 4, and these examples leave it no rival.
   states = List.filled_by(4, at => State { is_accepting: at == 0, next: [(at + 1) % 4, at] })
   machine = Machine.new(["a", "b"], states)
-  Input { good, bad, .. } = labeled_by(machine, every_sequence(machine.events, 8))
-  tree = PrefixTree.new(good, bad)
+  tree = labeled_by(machine, every_sequence(machine.events, 8)).tree()
 
   var search = Search.new(tree)
   plan = Plan { strategy: :greedy(0), max_states: 4, max_work: Int.max_value() }

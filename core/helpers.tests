@@ -1,5 +1,7 @@
 import random
 import ./automaton { Machine, Sequence, State }
+import ./examples { Examples }
+import ./prefix_tree { PrefixTree }
 
 // Each letter is an event.
 pub fn spelled(word: Str) -> Sequence { word.char_list().map(letter => "{letter}") }
@@ -16,6 +18,10 @@ pub data Input {
   doomed: List<Sequence> = [],
   listed: List<Text> = [],
 }
+
+pub fn Input.examples(self) -> Examples { Examples { good: @good, bad: @bad, doomed: @doomed } }
+
+pub fn Input.tree(self) -> PrefixTree { PrefixTree.new(@examples()) }
 
 // A sequence keeps the first label that it's given.
 pub fn Input.add(edit self, sequence: Sequence, is_good: Bool) {

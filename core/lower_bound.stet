@@ -5,6 +5,7 @@
 part lower_bound_proof
 
 import ./automaton { Machine, Sequence, stays_doomed, walk_on }
+import ./examples { Examples }
 import ./prefix_tree { PrefixTree, clashes }
 import ./solutions { is_lower_bound, is_solution }
 
@@ -17,14 +18,12 @@ data Witness { good: Size, rejected: Size, is_doomed: Bool }
 // Stops looking once it has `enough`, or has visited `effort` nodes.
 pub fn separate_prefixes(
   tree: PrefixTree,
-  good: [Sequence],
-  bad: [Sequence],
-  doomed: [Sequence],
+  examples: Examples,
   enough: Size,
   effort: Size,
 ) -> List<Sequence> {
-  claim are_separate(result, good, bad, doomed)
-  claim is_lower_bound(result.size, good, bad, doomed)
+  claim are_separate(result, examples)
+  claim is_lower_bound(result.size, examples)
 
   var finder = Finder {}
   nodes = finder.separate_nodes(tree, enough, effort)
@@ -33,21 +32,25 @@ pub fn separate_prefixes(
   // Each pair is confirmed in the examples themselves, so the bound doesn't rest on the tree.
   for i in 0..nodes.size {
     for j in 0..i {
-      invariant every k in 0..j { is_separated(prefixes[i], prefixes[k], good, bad, doomed) }
+      invariant every k in 0..j { is_separated(prefixes[i], prefixes[k], examples) }
 
       witness = finder.witness(tree, nodes[i], nodes[j]) else panic("the nodes were separate")
-      is_confirmed = if witness.is_doomed {
-        separates_by_doom(good[witness.good], doomed[witness.rejected], prefixes[i], prefixes[j])
-      } else {
-        separates(good[witness.good], bad[witness.rejected], prefixes[i], prefixes[j])
+      if not witness.confirms(prefixes[i], prefixes[j], examples) {
+        panic("the tree doesn't match the examples")
       }
-
-      if not is_confirmed { panic("the tree doesn't match the examples") }
     }
   }
 
-  proof each_needs_a_state(prefixes, good, bad, doomed)
+  proof each_needs_a_state(prefixes, examples)
   prefixes
+}
+
+fn Witness.confirms(self, a: [Text], b: [Text], examples: Examples) -> Bool {
+  if @is_doomed {
+    separates_by_doom(examples.good[@good], examples.doomed[@rejected], a, b)
+  } else {
+    separates(examples.good[@good], examples.bad[@rejected], a, b)
+  }
 }
 
 // Whether the two examples are the two prefixes, in either order, with the same ending.
@@ -79,27 +82,16 @@ fn ending_dooms(good: [Text], good_prefix: [Text], doomed: [Text], other: [Text]
     and ending.starts_with(rest)
 }
 
-spec fn is_separated(
-  a: [Text],
-  b: [Text],
-  good: [Sequence],
-  bad: [Sequence],
-  doomed: [Sequence],
-) -> Bool {
-  any accepted in good {
-    (any rejected in bad { separates(accepted, rejected, a, b) })
-      or any beginning in doomed { separates_by_doom(accepted, beginning, a, b) }
+spec fn is_separated(a: [Text], b: [Text], examples: Examples) -> Bool {
+  any accepted in examples.good {
+    (any rejected in examples.bad { separates(accepted, rejected, a, b) })
+      or any beginning in examples.doomed { separates_by_doom(accepted, beginning, a, b) }
   }
 }
 
-pub spec fn are_separate(
-  prefixes: [Sequence],
-  good: [Sequence],
-  bad: [Sequence],
-  doomed: [Sequence],
-) -> Bool {
+pub spec fn are_separate(prefixes: [Sequence], examples: Examples) -> Bool {
   every i in 0..prefixes.size {
-    every j in 0..i { is_separated(prefixes[i], prefixes[j], good, bad, doomed) }
+    every j in 0..i { is_separated(prefixes[i], prefixes[j], examples) }
   }
 }
 

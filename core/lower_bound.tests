@@ -3,19 +3,19 @@ import ./helpers {
   spelled,
 }
 
-fn prefixes_of(good: [Sequence], bad: [Sequence], effort: Size = 100_000) -> List<Sequence> {
-  separate_prefixes(PrefixTree.new(good, bad), good, bad, [], 99, effort)
+fn prefixes_of(input: Input, effort: Size = 100_000) -> List<Sequence> {
+  separate_prefixes(input.tree(), input.examples(), 99, effort)
 }
 
 test "counting to three takes three states" {
-  good = all_spelled(["", "aaa"])
-  bad = all_spelled(["a", "aa"])
-  expect prefixes_of(good, bad) == all_spelled(["", "a", "aa"])
-  expect prefixes_of(good, bad, effort: 0) == all_spelled([""])
+  input = Input { good: all_spelled(["", "aaa"]), bad: all_spelled(["a", "aa"]) }
+  expect prefixes_of(input) == all_spelled(["", "a", "aa"])
+  expect prefixes_of(input, effort: 0) == all_spelled([""])
 }
 
 test "a start that's separate from nothing doesn't hide the prefixes that are" {
-  expect prefixes_of(all_spelled(["xac"]), all_spelled(["xbc"])) == all_spelled(["xa", "xb"])
+  input = Input { good: all_spelled(["xac"]), bad: all_spelled(["xbc"]) }
+  expect prefixes_of(input) == all_spelled(["xa", "xb"])
 }
 
 test "only a shared ending separates two prefixes" {
@@ -27,14 +27,15 @@ test "only a shared ending separates two prefixes" {
 
 test "no machine below the bound fits" (drawn: List<(List<Letter>, Bool)>) {
   input = examples_of(drawn)
-  bound = prefixes_of(input.good, input.bad).size
+  bound = prefixes_of(input).size
   expect bound >= 1
   for size in 1..min(bound, 3) { expect every_fitting_machine(input, size).is_empty() }
 }
 
 test "two prefixes are told apart just when some two examples do so" (seed: u64) {
-  Input { good, bad, .. } = noisy_examples(seed, 10, 4)
-  tree = PrefixTree.new(good, bad)
+  input = noisy_examples(seed, 10, 4)
+  Input { good, bad, .. } = input
+  tree = input.tree()
   prefixes = List.filled_by(tree.nodes.size, node => tree.prefix(u32(node)))
   var finder = Finder {}
   for i, a in prefixes {
@@ -46,8 +47,9 @@ test "two prefixes are told apart just when some two examples do so" (seed: u64)
 }
 
 test "a doomed example separates two prefixes just when some ending leads into it" (seed: u64) {
-  Input { good, bad, doomed, .. } = noisy_examples(seed, 10, 4).with_doomed(seed)
-  tree = PrefixTree.new(good, bad, doomed)
+  input = noisy_examples(seed, 10, 4).with_doomed(seed)
+  Input { good, bad, doomed, .. } = input
+  tree = input.tree()
   prefixes = List.filled_by(tree.nodes.size, node => tree.prefix(u32(node)))
   var finder = Finder {}
   for i, a in prefixes {
@@ -68,24 +70,21 @@ test "a doomed example separates two prefixes just when some ending leads into i
 }
 
 test "the dead end counts toward the bound, even with too little effort to try every node" {
-  good = every_sequence(["a", "b"], 8)
-  doomed = all_spelled(["c"])
-  expect separate_prefixes(PrefixTree.new(good, [], doomed), good, [], doomed, 99, 100)
-    == all_spelled(["", "c"])
+  input = Input { good: every_sequence(["a", "b"], 8), doomed: all_spelled(["c"]) }
+  expect prefixes_of(input, effort: 100) == all_spelled(["", "c"])
 }
 
 test "the prefixes are found even if 60 busier nodes are separate from nothing" {
   start = "x".repeat(59)
   good = all_spelled([start + "ac", start + "bd", start + "ee"])
   bad = all_spelled([start + "bc", start + "ed", start + "ae"])
-  expect prefixes_of(good, bad, effort: 1_000_000)
+  expect prefixes_of(Input { good, bad }, effort: 1_000_000)
     == all_spelled([start + "a", start + "b", start + "e"])
 }
 
 test "it stops soon after its effort is spent" {
   effort = each(1000, 30_000)
-  Input { good, bad, .. } = noisy_examples(1, 200, 12)
-  tree = PrefixTree.new(good, bad)
+  tree = noisy_examples(1, 200, 12).tree()
   var finder = Finder {}
   _ = finder.separate_nodes(tree, 99, effort)
   expect effort <= finder.work < effort + tree.nodes.size

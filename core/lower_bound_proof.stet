@@ -2,37 +2,26 @@
 
 part of lower_bound
 
-proof fn each_needs_a_state(
-  prefixes: [Sequence],
-  good: [Sequence],
-  bad: [Sequence],
-  doomed: [Sequence],
-) {
-  require are_separate(prefixes, good, bad, doomed)
-  claim is_lower_bound(prefixes.size, good, bad, doomed)
+proof fn each_needs_a_state(prefixes: [Sequence], examples: Examples) {
+  require are_separate(prefixes, examples)
+  claim is_lower_bound(prefixes.size, examples)
 
   prove every machine: Machine {
-    if is_solution(machine, good, bad, doomed) { machine.states.size >= prefixes.size }
+    if is_solution(machine, examples) { machine.states.size >= prefixes.size }
   } by {
-    has_enough_states(machine, prefixes, good, bad, doomed)
+    has_enough_states(machine, prefixes, examples)
   }
 }
 
-proof fn has_enough_states(
-  machine: Machine,
-  prefixes: [Sequence],
-  good: [Sequence],
-  bad: [Sequence],
-  doomed: [Sequence],
-) {
-  require are_separate(prefixes, good, bad, doomed), is_solution(machine, good, bad, doomed)
+proof fn has_enough_states(machine: Machine, prefixes: [Sequence], examples: Examples) {
+  require are_separate(prefixes, examples), is_solution(machine, examples)
   claim machine.states.size >= prefixes.size
 
   if prefixes.size <= 1 { return }
   prove every i in 0..prefixes.size {
     every j in 0..i { lead_apart(machine, prefixes[i], prefixes[j]) }
   } by {
-    separated_lead_apart(machine, prefixes[i], prefixes[j], good, bad, doomed)
+    separated_lead_apart(machine, prefixes[i], prefixes[j], examples)
   }
 
   pigeonhole_in_range(prefixes, prefix => machine.walk(0, prefix) else -1, 0, machine.states.size)
@@ -46,19 +35,12 @@ spec fn lead_apart(machine: Machine, a: [Text], b: [Text]) -> Bool {
     and second < machine.states.size
 }
 
-proof fn separated_lead_apart(
-  machine: Machine,
-  a: [Text],
-  b: [Text],
-  good: [Sequence],
-  bad: [Sequence],
-  doomed: [Sequence],
-) {
-  require is_separated(a, b, good, bad, doomed), is_solution(machine, good, bad, doomed)
+proof fn separated_lead_apart(machine: Machine, a: [Text], b: [Text], examples: Examples) {
+  require is_separated(a, b, examples), is_solution(machine, examples)
   claim lead_apart(machine, a, b)
 
-  prove every accepted in good {
-    every rejected in bad {
+  prove every accepted in examples.good {
+    every rejected in examples.bad {
       if separates(accepted, rejected, a, b) { lead_apart(machine, a, b) }
     }
   } by {
@@ -69,8 +51,8 @@ proof fn separated_lead_apart(
     }
   }
 
-  prove every accepted in good {
-    every beginning in doomed {
+  prove every accepted in examples.good {
+    every beginning in examples.doomed {
       if separates_by_doom(accepted, beginning, a, b) { lead_apart(machine, a, b) }
     }
   } by {

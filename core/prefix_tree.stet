@@ -7,8 +7,8 @@ import ./dead_ends {
   dead_end_is_never_left, dead_end_of, lumped, lumped_target, lumping_keeps_step,
   lumping_keeps_verdict,
 }
-import ./examples { add_events }
-import ./solutions { are_the_events, is_made_of, is_solution, knows_the_events, stays_on_table }
+import ./examples { Examples, are_the_events, is_made_of }
+import ./solutions { is_solution, knows_the_events, stays_on_table }
 
 pub type Label = unlabeled | good | bad | doomed
 
@@ -88,13 +88,13 @@ pub spec fn gives_label(machine: Machine, state: Size?, label: Label) -> Bool {
 data Example { events: List<u32>, label: Label, index: u32 }
 
 // No sequence may be labeled both ways.
-pub fn PrefixTree.new(good: [Sequence], bad: [Sequence], doomed: [Sequence] = []) -> PrefixTree {
-  claim are_the_events(result.events, good, bad, doomed, [])
+pub fn PrefixTree.new(examples: Examples) -> PrefixTree {
+  claim are_the_events(result.events, examples, [])
   claim every machine: Machine {
-    if is_solution(machine, good, bad, doomed) { result.is_solved_by(machine) }
+    if is_solution(machine, examples) { result.is_solved_by(machine) }
   }
 
-  events = sorted_events(good, bad, doomed)
+  events = examples.sorted_events()
   var numbers = Map<Text, u32>()
   for number, event in events {
     invariant every name, at in numbers { events.get(at) == name }
@@ -102,16 +102,14 @@ pub fn PrefixTree.new(good: [Sequence], bad: [Sequence], doomed: [Sequence] = []
     numbers[event] = u32(number)
   }
 
-  var examples = numbered(good, :good, numbers)
-    + numbered(bad, :bad, numbers)
-    + numbered(doomed, :doomed, numbers)
-  prove every example in examples { example.is_from(good, bad, doomed, events) }
-  examples.sort_with((a, b) => a.events < b.events)
+  var in_order = numbered(examples.good, :good, numbers)
+    + numbered(examples.bad, :bad, numbers)
+    + numbered(examples.doomed, :doomed, numbers)
+  prove every example in in_order { example.is_from(examples, events) }
+  in_order.sort_with((a, b) => a.events < b.events)
 
   var tree = PrefixTree { events, nodes: [Node {}], prefixes: proof_only([[]]) }
-  for example in examples {
-    tree.add(example, proof_only(good), proof_only(bad), proof_only(doomed))
-  }
+  for example in in_order { tree.add(example, proof_only(examples)) }
 
   // A node comes after its parent, so this sums each subtree before it's needed.
   for at in reverse 1..tree.nodes.size {
@@ -120,22 +118,12 @@ pub fn PrefixTree.new(good: [Sequence], bad: [Sequence], doomed: [Sequence] = []
   }
 
   prove every machine: Machine {
-    if is_solution(machine, good, bad, doomed) { tree.is_solved_by(machine) }
+    if is_solution(machine, examples) { tree.is_solved_by(machine) }
   } by {
-    solves_the_tree(machine, tree, good, bad, doomed)
+    solves_the_tree(machine, tree, examples)
   }
 
   tree
-}
-
-fn sorted_events(good: [Sequence], bad: [Sequence], doomed: [Sequence]) -> List<Text> {
-  claim are_the_events(result, good, bad, doomed, [])
-
-  var names = Set<Text>()
-  add_events(edit names, good)
-  add_events(edit names, bad)
-  add_events(edit names, doomed)
-  names.keys().sorted()
 }
 
 fn numbered(sequences: [Sequence], label: Label, numbers: Map<Text, u32>) -> List<Example> {
@@ -154,20 +142,14 @@ fn numbered(sequences: [Sequence], label: Label, numbers: Map<Text, u32>) -> Lis
 
 // Examples arrive in sorted order, so only a node's newest child can continue one, and a doomed
 // example comes before any that's longer and begins with it.
-fn PrefixTree.add(
-  edit self,
-  example: Example,
-  good: ProofOnly<List<Sequence>>,
-  bad: ProofOnly<List<Sequence>>,
-  doomed: ProofOnly<List<Sequence>>,
-) {
-  proved require @is_drawn_from(good, bad, doomed), example.is_from(good, bad, doomed, @events)
-  claim @is_drawn_from(good, bad, doomed)
+fn PrefixTree.add(edit self, example: Example, examples: ProofOnly<Examples>) {
+  proved require @is_drawn_from(examples), example.is_from(examples, @events)
+  claim @is_drawn_from(examples)
 
-  spec sequence = example.sequence(good, bad, doomed)
+  spec sequence = example.sequence(examples)
   var at: u32 = 0
   for length, event in example.events {
-    invariant @is_drawn_from(good, bad, doomed)
+    invariant @is_drawn_from(examples)
     invariant at < @nodes.size and @prefixes[at] == sequence[..length]
 
     if @nodes[at].label == :doomed { break }

@@ -1,7 +1,7 @@
 import ./helpers { Input, Letter, all_spelled, examples_of }
 
 test "examples share the nodes of their common prefix" {
-  tree = PrefixTree.new(all_spelled(["ba", "ab", "ab"]), all_spelled(["aa"]))
+  tree = Input { good: all_spelled(["ba", "ab", "ab"]), bad: all_spelled(["aa"]) }.tree()
   prefixes = List.filled_by(tree.nodes.size, node => tree.prefix(u32(node)).join(""))
   expect tree.events == ["a", "b"]
   expect prefixes == ["", "a", "aa", "ab", "b", "ba"]
@@ -9,8 +9,9 @@ test "examples share the nodes of their common prefix" {
 }
 
 test "the labeled nodes are exactly the examples" (drawn: List<(List<Letter>, Bool)>) {
-  Input { good, bad, .. } = examples_of(drawn)
-  tree = PrefixTree.new(good, bad)
+  input = examples_of(drawn)
+  Input { good, bad, .. } = input
+  tree = input.tree()
   expect tree.nodes.count(node => node.label != :unlabeled) == Set.of(good + bad).size
   for at, node in tree.nodes {
     prefix = tree.prefix(u32(at))
@@ -24,8 +25,12 @@ test "the labeled nodes are exactly the examples" (drawn: List<(List<Letter>, Bo
 }
 
 test "the tree ends at a doomed example, and keeps only the events of what follows" {
-  tree =
-    PrefixTree.new(all_spelled(["a"]), all_spelled(["bx", "b"]), all_spelled(["bby", "b", "ab"]))
+  tree = Input {
+    good: all_spelled(["a"]),
+    bad: all_spelled(["bx", "b"]),
+    doomed: all_spelled(["bby", "b", "ab"]),
+  }.tree()
+
   prefixes = List.filled_by(tree.nodes.size, node => tree.prefix(u32(node)).join(""))
   expect tree.events == ["a", "b", "x", "y"] and prefixes == ["", "a", "ab", "b"]
   expect tree.nodes.map(node => node.label) == [:unlabeled, :good, :doomed, :doomed]

@@ -2,12 +2,7 @@
 
 part of prefix_tree
 
-spec fn PrefixTree.is_drawn_from(
-  self,
-  good: [Sequence],
-  bad: [Sequence],
-  doomed: [Sequence],
-) -> Bool {
+spec fn PrefixTree.is_drawn_from(self, examples: Examples) -> Bool {
   @prefixes.size == @nodes.size
     and @nodes.size >= 1
     and @prefixes[0].size == 0
@@ -16,7 +11,7 @@ spec fn PrefixTree.is_drawn_from(
       (at == 0 or @extends_parent(at))
         and (node.first_child == 0 or @has_parent(node.first_child, at))
         and (node.next_sibling == 0 or @has_parent(node.next_sibling, node.parent))
-        and is_labeled(@prefixes[at], node.label, good, bad, doomed)
+        and is_labeled(@prefixes[at], node.label, examples)
     }
 }
 
@@ -32,55 +27,37 @@ spec fn PrefixTree.has_parent(self, at: Int, parent: Int) -> Bool {
   @nodes.get(at) is some(node) and node.parent == parent
 }
 
-spec fn is_labeled(
-  sequence: [Text],
-  label: Label,
-  good: [Sequence],
-  bad: [Sequence],
-  doomed: [Sequence],
-) -> Bool {
+spec fn is_labeled(sequence: [Text], label: Label, examples: Examples) -> Bool {
   match label {
     :unlabeled => true
-    :good => any example in good { example == sequence }
-    :bad => any example in bad { example == sequence }
-    :doomed => any example in doomed { example == sequence }
+    :good => any example in examples.good { example == sequence }
+    :bad => any example in examples.bad { example == sequence }
+    :doomed => any example in examples.doomed { example == sequence }
   }
 }
 
-spec fn Example.sequence(self, good: [Sequence], bad: [Sequence], doomed: [Sequence]) -> [Text] {
+spec fn Example.sequence(self, examples: Examples) -> [Text] {
   match @label {
     :unlabeled => []
-    :good => good.get(@index) else []
-    :bad => bad.get(@index) else []
-    :doomed => doomed.get(@index) else []
+    :good => examples.good.get(@index) else []
+    :bad => examples.bad.get(@index) else []
+    :doomed => examples.doomed.get(@index) else []
   }
 }
 
-spec fn Example.is_from(
-  self,
-  good: [Sequence],
-  bad: [Sequence],
-  doomed: [Sequence],
-  events: [Text],
-) -> Bool {
-  sequence = @sequence(good, bad, doomed)
-  is_labeled(sequence, @label, good, bad, doomed)
+spec fn Example.is_from(self, examples: Examples, events: [Text]) -> Bool {
+  sequence = @sequence(examples)
+  is_labeled(sequence, @label, examples)
     and @events.size == sequence.size
     and every i, number in @events { events.get(number) == sequence[i] }
 }
 
-proof fn solves_the_tree(
-  machine: Machine,
-  tree: PrefixTree,
-  good: [Sequence],
-  bad: [Sequence],
-  doomed: [Sequence],
-) {
-  require tree.is_drawn_from(good, bad, doomed), are_the_events(tree.events, good, bad, doomed, [])
-  require is_solution(machine, good, bad, doomed)
+proof fn solves_the_tree(machine: Machine, tree: PrefixTree, examples: Examples) {
+  require tree.is_drawn_from(examples), are_the_events(tree.events, examples, [])
+  require is_solution(machine, examples)
   claim tree.is_solved_by(machine)
 
-  knows_the_events(machine, tree.events, good, bad, doomed)
+  knows_the_events(machine, tree.events, examples)
   prove every event in tree.events {
     lumped_target(machine, dead_end_of(machine), event) == dead_end_of(machine)
   } by {

@@ -42,7 +42,7 @@ test "an exhaustive search finds each machine that fits once" (drawn: List<(List
     input.add(bits.first_items(5).map(bit => "{bit}"), is_good)
   }
 
-  tree = PrefixTree.new(input.good, input.bad)
+  tree = input.tree()
   for size in 1..=3 {
     found = all_drafts(tree, :exhaustive, size)
     for draft in found {
@@ -58,7 +58,7 @@ test "an exhaustive search finds each machine that fits once" (drawn: List<(List
 
 // Returns how many there are.
 fn expect_the_plain_drafts(input: Input, max_states: Size) -> Size {
-  found = all_drafts(PrefixTree.new(input.good, input.bad, input.doomed), :exhaustive, max_states)
+  found = all_drafts(input.tree(), :exhaustive, max_states)
   plain = every_draft(input, max_states)
   expect found.size == plain.size and Set.of(found) == Set.of(plain)
   found.size
@@ -89,7 +89,7 @@ test "a node is tried in every state, however many it can merge into" {
 
 test "a search unlike a machine skips just the larger drafts that agree with it" (seed: u64) {
   (input, machine) = examples_with_only_fit(seed, each(Answers.all))
-  tree = PrefixTree.new(input.good, input.bad, input.doomed)
+  tree = input.tree()
   size = machine.states.size + 1
   found = all_drafts(tree, :unlike(tree.placement(machine)), size)
     .filter(draft => draft.rows.size == size)
@@ -108,8 +108,7 @@ fn wide_machine(accepts_empty: Bool) -> Machine {
 test "a search unlike a machine doesn't try each way of splitting a state in two" {
   (accepts_empty, length) = each((false, 3), (true, 1), (true, 2))
   machine = wide_machine(accepts_empty)
-  Input { good, bad, .. } = labeled_by(machine, every_sequence(machine.events, length))
-  tree = PrefixTree.new(good, bad)
+  tree = labeled_by(machine, every_sequence(machine.events, length)).tree()
   strategy: Strategy = :unlike(tree.placement(machine))
   plan = Plan { strategy, max_states: machine.states.size + 1, max_work: 1_000_000 }
 
@@ -120,7 +119,7 @@ test "a search unlike a machine doesn't try each way of splitting a state in two
 
 test "a greedy search tries the merge with the most evidence first, and a new state last" {
   // "a" needs a state of its own. "b" can share the start's, but has more in common with "a".
-  tree = PrefixTree.new(all_spelled(["a", "ac", "ad", "bc"]), all_spelled([""]))
+  tree = Input { good: all_spelled(["a", "ac", "ad", "bc"]), bad: all_spelled([""]) }.tree()
   targets = all_drafts(tree, :greedy(1), 9).map(draft => draft.rows[0].next[1])
   expect targets.first() == 1 and targets.last() == 0
 }
@@ -145,8 +144,7 @@ fn plain_greedy_draft(tree: PrefixTree) -> Draft {
 }
 
 test "a greedy pass merges the busiest node into the oldest of the best states" (seed: u64) {
-  Input { good, bad, .. } = noisy_examples(seed, 40, 8)
-  tree = PrefixTree.new(good, bad)
+  tree = noisy_examples(seed, 40, 8).tree()
   plain = plain_greedy_draft(tree)
   expect all_drafts(tree, :greedy(0), tree.nodes.size) == [plain]
   expect first_draft(tree) == plain
@@ -160,26 +158,27 @@ test "the first pass is the greedy one with doomed examples and many events too"
     input.add_answer(random_sequence(edit rng, events, rng.below(8)), rule, :explanations)
   }
 
-  tree = PrefixTree.new(input.good, input.bad, input.doomed)
+  tree = input.tree()
   expect first_draft(tree) == plain_greedy_draft(tree)
 }
 
 test "a greedy search finds more drafts as it's allowed more detours" {
-  tree = PrefixTree.new(all_spelled(["ab", "ba"]), all_spelled(["aa"]))
+  tree = Input { good: all_spelled(["ab", "ba"]), bad: all_spelled(["aa"]) }.tree()
   counts = [0, 1, 2, 99].map(detours => all_drafts(tree, :greedy(detours), 6).size)
   expect 1 == counts[0] and counts[0] < counts[1] < counts[2] < counts[3]
   expect counts[3] == all_drafts(tree, :exhaustive, 6).size
 }
 
 test "a search that runs out of effort doesn't say that it's exhausted" {
-  var search = Search.new(PrefixTree.new(all_spelled(["aaa"]), all_spelled(["", "a", "aa"])))
+  var search =
+    Search.new(Input { good: all_spelled(["aaa"]), bad: all_spelled(["", "a", "aa"]) }.tree())
   expect search.first(Plan { strategy: :exhaustive, max_states: 3, max_work: 0 }) is :out_of_effort
   expect search.first(Plan { strategy: :exhaustive, max_states: 3, max_work: 999 }) is :exhausted
   expect search.first(Plan { strategy: :exhaustive, max_states: 4, max_work: 999 }) is :found(_)
 }
 
 test "an exhaustive search stops looking for a better node when its effort runs out" {
-  tree = PrefixTree.new(List.filled_by(100, number => ["{number}"]), [])
+  tree = Input { good: List.filled_by(100, number => ["{number}"]) }.tree()
   work = [Strategy.greedy(0), :exhaustive].map(strategy => {
     var search = Search.new(tree)
     _ = search.first(Plan { strategy, max_states: 2, max_work: 0 })

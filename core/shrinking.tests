@@ -4,8 +4,7 @@ import ./plain_search { every_draft }
 
 test "the search uses all of its effort, and then takes less than one more greedy pass" {
   effort = each(0, 1000, 30_000, 300_000)
-  Input { good, bad, .. } = noisy_examples(each(1, 2, 3), 200, 12)
-  var search = Search.new(PrefixTree.new(good, bad))
+  var search = Search.new(noisy_examples(each(1, 2, 3), 200, 12).tree())
   plan = Plan { strategy: :greedy(0), max_states: Size.largest(), max_work: Int.max_value() }
   :found(first) = search.first(plan) else panic("a node can always be promoted")
   one_pass = search.work()
@@ -21,7 +20,7 @@ fn smallest_of(tree: PrefixTree) -> Findings {
 
 test "a dead end costs a state just when no draft of the smallest size has one" (seed: u64) {
   input = noisy_examples(seed, Size(seed % 30), 6)
-  tree = PrefixTree.new(input.good, input.bad)
+  tree = input.tree()
   smallest = smallest_of(tree)
   size = smallest.size()
   is_free = every_draft(input, size).any(draft => draft.dead_end() is not none)
@@ -42,7 +41,7 @@ test "a dead end that none of the drafts so far has is searched for, if there's 
     (all_spelled(["aaa", "baaba", "ba"]), all_spelled(["a", "abba", ""]), 4),
   )
 
-  tree = PrefixTree.new(good, bad)
+  tree = Input { good, bad }.tree()
   smallest = smallest_of(tree)
   expect smallest.drafts.all(draft => draft.dead_end() is none)
 

@@ -2,57 +2,37 @@
 
 import ./automaton { Machine, Sequence, fatal_event_dooms, is_fatal, stays_doomed }
 import ./beginnings { begins_with_any }
+import ./examples { Examples, are_seen, are_the_events, is_fit, is_made_of, is_seen }
 
 // A machine with no column for some event could reject with that, and save its dead end.
-pub spec fn is_solution(
-  machine: Machine,
-  good: [Sequence],
-  bad: [Sequence],
-  doomed: [Sequence],
-) -> Bool {
-  machine.is_fit(good, bad, doomed)
-    and every sequence in bad { machine.walk(0, sequence) is not none }
-    and every sequence in doomed { machine.walk(0, sequence) is not none }
+pub spec fn is_solution(machine: Machine, examples: Examples) -> Bool {
+  is_fit(machine, examples)
+    and every sequence in examples.bad { machine.walk(0, sequence) is not none }
+    and every sequence in examples.doomed { machine.walk(0, sequence) is not none }
 }
 
-pub spec fn rejects_all_doomed(machine: Machine, doomed: [Sequence]) -> Bool {
+pub spec fn rejects_all_doomed(machine: Machine, examples: Examples) -> Bool {
   every sequence: Sequence {
-    if begins_with_any(sequence, doomed) { not machine.accepts(sequence) }
+    if begins_with_any(sequence, examples.doomed) { not machine.accepts(sequence) }
   }
 }
 
-pub spec fn is_lower_bound(
-  size: Int,
-  good: [Sequence],
-  bad: [Sequence],
-  doomed: [Sequence],
-) -> Bool {
+pub spec fn is_lower_bound(size: Int, examples: Examples) -> Bool {
   every machine: Machine {
-    if is_solution(machine, good, bad, doomed) { machine.states.size >= size }
+    if is_solution(machine, examples) { machine.states.size >= size }
   }
 }
 
 // Whether each solution that's no larger gives the same verdicts. One that knows more events than
 // the examples have can say anything about those.
-pub spec fn is_only_solution(
-  machine: Machine,
-  good: [Sequence],
-  bad: [Sequence],
-  doomed: [Sequence],
-) -> Bool {
-  has_no_rival(machine, machine.states.size, good, bad, doomed)
+pub spec fn is_only_solution(machine: Machine, examples: Examples) -> Bool {
+  has_no_rival(machine, machine.states.size, examples)
 }
 
 // The same, of each solution with up to that many states.
-pub spec fn has_no_rival(
-  machine: Machine,
-  max_states: Int,
-  good: [Sequence],
-  bad: [Sequence],
-  doomed: [Sequence],
-) -> Bool {
+pub spec fn has_no_rival(machine: Machine, max_states: Int, examples: Examples) -> Bool {
   every other: Machine {
-    if is_solution(other, good, bad, doomed) and other.states.size <= max_states {
+    if is_solution(other, examples) and other.states.size <= max_states {
       agrees_with(other, machine)
     }
   }
@@ -64,42 +44,6 @@ pub spec fn agrees_with(other: Machine, machine: Machine) -> Bool {
   }
 }
 
-// Whether these are the events that occur in the examples or are listed, and no others.
-pub spec fn are_the_events(
-  events: [Text],
-  good: [Sequence],
-  bad: [Sequence],
-  doomed: [Sequence],
-  listed: [Text],
-) -> Bool {
-  good.all(sequence => is_made_of(sequence, events))
-    and bad.all(sequence => is_made_of(sequence, events))
-    and doomed.all(sequence => is_made_of(sequence, events))
-    and is_made_of(listed, events)
-    and every event in events { is_seen(event, good, bad, doomed) or listed.has(event) }
-}
-
-pub spec fn is_seen(event: Text, good: [Sequence], bad: [Sequence], doomed: [Sequence]) -> Bool {
-  occurs_in(event, good) or occurs_in(event, bad) or occurs_in(event, doomed)
-}
-
-pub spec fn are_seen(
-  events: [Text],
-  good: [Sequence],
-  bad: [Sequence],
-  doomed: [Sequence],
-) -> Bool {
-  every event in events { is_seen(event, good, bad, doomed) }
-}
-
-pub spec fn is_made_of(sequence: [Text], events: [Text]) -> Bool {
-  every event in sequence { events.has(event) }
-}
-
-pub spec fn occurs_in(event: Text, sequences: [Sequence]) -> Bool {
-  any sequence in sequences { sequence.has(event) }
-}
-
 pub proof fn stays_on_table(machine: Machine, sequence: [Text]) {
   claim (machine.walk(0, sequence) is not none) == is_made_of(sequence, machine.events)
   claim if machine.walk(0, sequence) is some(state) { state < machine.states.size }
@@ -107,17 +51,12 @@ pub proof fn stays_on_table(machine: Machine, sequence: [Text]) {
   if sequence.size > 0 { stays_on_table(machine, sequence[..sequence.size - 1]) }
 }
 
-pub proof fn fit_rejects_all_doomed(
-  machine: Machine,
-  good: [Sequence],
-  bad: [Sequence],
-  doomed: [Sequence],
-) {
-  require machine.is_fit(good, bad, doomed)
-  claim rejects_all_doomed(machine, doomed)
+pub proof fn fit_rejects_all_doomed(machine: Machine, examples: Examples) {
+  require is_fit(machine, examples)
+  claim rejects_all_doomed(machine, examples)
 
   prove every sequence: Sequence {
-    every beginning in doomed {
+    every beginning in examples.doomed {
       if beginning.is_prefix_of(sequence) { not machine.accepts(sequence) }
     }
   } by {
@@ -125,48 +64,35 @@ pub proof fn fit_rejects_all_doomed(
   }
 }
 
-pub proof fn accepts_only_seen(
-  machine: Machine,
-  good: [Sequence],
-  bad: [Sequence],
-  doomed: [Sequence],
-) {
-  require every event in machine.events {
-    is_seen(event, good, bad, doomed) or is_fatal(event, machine)
-  }
+pub proof fn accepts_only_seen(machine: Machine, examples: Examples) {
+  require every event in machine.events { is_seen(event, examples) or is_fatal(event, machine) }
 
   claim every sequence: Sequence {
-    if machine.accepts(sequence) { are_seen(sequence, good, bad, doomed) }
+    if machine.accepts(sequence) { are_seen(sequence, examples) }
   }
 
   prove every sequence: Sequence {
     every at, event in sequence {
-      if not is_seen(event, good, bad, doomed) { not machine.accepts(sequence) }
+      if not is_seen(event, examples) { not machine.accepts(sequence) }
     }
   } by {
     fatal_event_dooms(machine, sequence, at)
   }
 }
 
-pub proof fn knows_the_events(
-  machine: Machine,
-  events: [Text],
-  good: [Sequence],
-  bad: [Sequence],
-  doomed: [Sequence],
-) {
-  require is_solution(machine, good, bad, doomed), are_the_events(events, good, bad, doomed, [])
+pub proof fn knows_the_events(machine: Machine, events: [Text], examples: Examples) {
+  require is_solution(machine, examples), are_the_events(events, examples, [])
   claim is_made_of(events, machine.events)
 
-  prove every sequence in good { is_made_of(sequence, machine.events) } by {
+  prove every sequence in examples.good { is_made_of(sequence, machine.events) } by {
     stays_on_table(machine, sequence)
   }
 
-  prove every sequence in bad { is_made_of(sequence, machine.events) } by {
+  prove every sequence in examples.bad { is_made_of(sequence, machine.events) } by {
     stays_on_table(machine, sequence)
   }
 
-  prove every sequence in doomed { is_made_of(sequence, machine.events) } by {
+  prove every sequence in examples.doomed { is_made_of(sequence, machine.events) } by {
     stays_on_table(machine, sequence)
   }
 }

@@ -3,6 +3,7 @@
 import ./automaton { Machine, Sequence }
 import ./compare { is_shortest_disagreement, shortest_disagreement }
 import ./drafts { Draft }
+import ./examples { Examples, is_fit }
 import ./shrinking { enough_drafts }
 
 // How many ways to try of filling in each draft's blanks.
@@ -23,22 +24,15 @@ pub data Suggestion {
 
 // Returns none if the drafts give no machine that differs from this one. They either have its size,
 // and include its own, or are all larger.
-pub fn suggest(
-  machine: Machine,
-  drafts: [Draft],
-  good: [Sequence],
-  bad: [Sequence],
-  doomed: [Sequence],
-) -> Suggestion? {
+pub fn suggest(machine: Machine, drafts: [Draft], examples: Examples) -> Suggestion? {
   claim if result is some(found) {
-    found.rival.is_fit(good, bad, doomed)
-      and is_shortest_disagreement(found.sequence, machine, found.rival)
+    is_fit(found.rival, examples) and is_shortest_disagreement(found.sequence, machine, found.rival)
   }
 
   claim if result is some(found) { has_shape_of(found.rival, drafts, machine.events) }
 
   suggestion = try best_split(machine, candidates_from(drafts, machine))
-  if not suggestion.rival.fits(good, bad, doomed) { panic("the rival doesn't fit the examples") }
+  if not examples.are_fit_by(suggestion.rival) { panic("the rival doesn't fit the examples") }
   suggestion
 }
 
