@@ -32,8 +32,9 @@ pub type DoomedConflict = conflicts.DoomedConflict
 pub type LabeledBothWays = conflicts.LabeledBothWays
 pub type Suggestion = suggesting.Suggestion
 
-// Effort counts steps through the tree, so a result is the same on any computer. This much takes a
-// second or two, if it's all needed.
+// An effort is a number of steps, and a step is one visit to a node or an edge of the examples'
+// tree. So a result is the same on any computer. This much takes a second or two, if it's all
+// needed.
 pub const default_effort = 200_000_000
 
 // Why a machine is the smallest that fits. It's unknown if the effort ran out first, or if it
@@ -183,16 +184,16 @@ pub fn learn(
   // The bound is seldom tight unless it's found quickly, so it gets a small share.
   bound_effort = effort / 10
   prefixes = lower_bound.separate_prefixes(tree, examples, first.rows.size, bound_effort)
-  max_work = effort - bound_effort
+  max_steps = effort - bound_effort
   var search = Search.new(tree)
-  findings = shrinking.shrink(edit search, first, prefixes.size, max_work)
+  findings = shrinking.shrink(edit search, first, prefixes.size, max_steps)
   fewest_possible = findings.fewest_possible
   var is_only_fit = findings.has_one_fit(), drafts = findings.drafts, needs_extra_state = false
 
   columns = Columns.new(tree.events, events)
   if not columns.unseen.is_empty() {
     // The machine needs a dead end for the unseen events. A rival can send them to any other state.
-    found = findings.with_dead_end_first(tree, max_work - search.work())
+    found = findings.with_dead_end_first(tree, max_steps - search.steps())
     drafts = found.drafts.map(draft => columns.widen(draft))
     needs_extra_state = found.needs_extra_state
     prove not is_seen(columns.unseen[0], examples)
@@ -234,7 +235,7 @@ pub fn learn(
   var suggestion = suggesting.suggest(machine, drafts, examples)
   var are_rivals_ruled_out = false
   if is_only_fit {
-    var larger = growing.larger_drafts(edit search, tree, findings.drafts[0], max_work)
+    var larger = growing.larger_drafts(edit search, tree, findings.drafts[0], max_steps)
     if not columns.unseen.is_empty() {
       larger.drafts = growing.with_unseen(larger.drafts, drafts[0], columns)
     }

@@ -28,13 +28,13 @@ pub fn first_draft(tree: PrefixTree) -> Draft {
 
 fn decide_all(edit merger: Merger, node_count: Size, pace: Pace) {
   allowance = pace.fixed + pace.per_node * node_count
-  var queue = FrontierQueue.new(merger, node_count), max_work = 2 * allowance
+  var queue = FrontierQueue.new(merger, node_count), max_steps = 2 * allowance
   while queue.pop(merger) is some(node) {
-    max_work += pace.per_node
+    max_steps += pace.per_node
     before = merger.checkpoint()
     var chosen = best_state(edit merger, node, allowance)
-    if chosen is none and merger.work >= allowance {
-      chosen = newest_state(edit merger, node, max_work)
+    if chosen is none and merger.steps >= allowance {
+      chosen = newest_state(edit merger, node, max_steps)
     }
 
     if chosen is some(state) {
@@ -49,10 +49,10 @@ fn decide_all(edit merger: Merger, node_count: Size, pace: Pace) {
 
 // The oldest of the states that have the most evidence for merging with the node, among those that
 // there's time to try.
-fn best_state(edit merger: Merger, node: u32, max_work: Int) -> u32? {
+fn best_state(edit merger: Merger, node: u32, max_steps: Int) -> u32? {
   var best: u32? = none, most_evidence = -1
   for at in 0..merger.states.size {
-    if merger.work >= max_work { break }
+    if merger.steps >= max_steps { break }
     state = merger.states[at]
     if merger.try_merge(node, state) is some(evidence) and evidence > most_evidence {
       (best, most_evidence) = (state, evidence)
@@ -64,12 +64,12 @@ fn best_state(edit merger: Merger, node: u32, max_work: Int) -> u32? {
 
 // The newest state that the node can merge into, among those that there's time to try. A new state
 // has had the least merged into it, so a merge there is quick, and seldom fails.
-fn newest_state(edit merger: Merger, node: u32, max_work: Int) -> u32? {
-  end_of_share = merger.work + (max_work - merger.work) / share_count
+fn newest_state(edit merger: Merger, node: u32, max_steps: Int) -> u32? {
+  end_of_share = merger.steps + (max_steps - merger.steps) / share_count
   for at in reverse 0..merger.states.size {
     is_recent = at >= merger.states.size - recent_count
-    limit = if is_recent { max_work } else { end_of_share }
-    if merger.work >= limit { break }
+    limit = if is_recent { max_steps } else { end_of_share }
+    if merger.steps >= limit { break }
     state = merger.states[at]
     if merger.try_merge(node, state) is not none { return state }
   }

@@ -24,7 +24,7 @@ test "whatever the examples, the steps are in proportion to the tree, and the dr
   tree = input.tree()
   var merger = Merger.new(tree)
   decide_all(edit merger, tree.nodes.size, Pace { fixed: 0, per_node: each(0, 1, 10) })
-  expect merger.work <= 50 * tree.nodes.size
+  expect merger.steps <= 50 * tree.nodes.size
   expect input.examples().are_fit_by(merger.draft(tree.events.size).complete(tree.events))
 }
 
@@ -48,7 +48,7 @@ test "a pass that has spent its allowance on a long count still merges the other
   tree = Input { good: [count] + others, doomed: [count + ["a"]] }.tree()
   var merger = Merger.new(tree)
   decide_all(edit merger, tree.nodes.size, Pace { fixed: 0, per_node: 50 })
-  expect merger.work > 100 * tree.nodes.size and merger.states.size < 250
+  expect merger.steps > 100 * tree.nodes.size and merger.states.size < 250
 }
 
 test "in a hurry, nodes that can't merge anywhere leave steps for those that can" {
@@ -57,5 +57,5 @@ test "in a hurry, nodes that can't merge anywhere leave steps for those that can
   tree = Input { good: [log], doomed: [log + ["0"]] }.tree()
   var merger = Merger.new(tree)
   decide_all(edit merger, tree.nodes.size, Pace { fixed: 400_000, per_node: 0 })
-  expect merger.work > 400_000 and merger.states.size == 102
+  expect merger.steps > 400_000 and merger.states.size == 102
 }

@@ -17,7 +17,7 @@ pub data Larger {
 }
 
 // `own` is the only fit's draft.
-pub fn larger_drafts(edit search: Search, tree: PrefixTree, own: Draft, max_work: Int) -> Larger {
+pub fn larger_drafts(edit search: Search, tree: PrefixTree, own: Draft, max_steps: Int) -> Larger {
   proved require identical(search.tree(), tree), not own.has_blanks()
   claim every draft in result.drafts { draft.rows.size == own.rows.size + 1 }
   claim every other: Machine {
@@ -31,7 +31,7 @@ pub fn larger_drafts(edit search: Search, tree: PrefixTree, own: Draft, max_work
 
   size = own.rows.size + 1
   placement = tree.placement(own.complete(tree.events))
-  plan = Plan { strategy: :unlike(placement), max_states: size, max_work }
+  plan = Plan { strategy: :unlike(placement), max_states: size, max_steps }
   var drafts = List<Draft>(), outcome = search.first(plan)
   while outcome is :found(draft) {
     invariant every other: Machine {

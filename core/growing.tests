@@ -8,15 +8,15 @@ test "the search uses the effort that's left, and then takes less than one more 
   tree = labeled_by(machine, every_sequence(machine.events, 8)).tree()
 
   var search = Search.new(tree)
-  plan = Plan { strategy: :greedy(0), max_states: 4, max_work: Int.max_value() }
+  plan = Plan { strategy: :greedy(0), max_states: 4, max_steps: Int.max_value() }
   :found(own) = search.first(plan) else panic("the examples leave no other draft")
-  one_pass = search.work()
+  one_pass = search.steps()
   expect larger_drafts(edit search, tree, own, Int.max_value())
     == Larger { drafts: [], are_ruled_out: true }
 
-  for left in 0..search.work() - 2 * one_pass by 500 {
-    max_work = search.work() + left
-    expect not larger_drafts(edit search, tree, own, max_work).are_ruled_out
-    expect max_work <= search.work() < max_work + one_pass
+  for left in 0..search.steps() - 2 * one_pass by 500 {
+    max_steps = search.steps() + left
+    expect not larger_drafts(edit search, tree, own, max_steps).are_ruled_out
+    expect max_steps <= search.steps() < max_steps + one_pass
   }
 }

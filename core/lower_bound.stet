@@ -15,7 +15,7 @@ const seed_count = 64
 // The indexes of a good example, and of a bad or doomed one.
 data Witness { good: Size, rejected: Size, is_doomed: Bool }
 
-// Stops looking once it has `enough`, or has visited `effort` nodes.
+// Stops looking once it has `enough`, or has taken `effort` steps.
 pub fn separate_prefixes(
   tree: PrefixTree,
   examples: Examples,
@@ -95,7 +95,7 @@ pub spec fn are_separate(prefixes: [Sequence], examples: Examples) -> Bool {
   }
 }
 
-type Finder { pending: List<(u32, u32)> = [], work: Int = 0 }
+type Finder { pending: List<(u32, u32)> = [], steps: Int = 0 }
 
 fn Finder.separate_nodes(edit self, tree: PrefixTree, enough: Size, effort: Size) -> List<u32> {
   // Busy nodes have the most endings to be told apart by.
@@ -112,7 +112,7 @@ fn Finder.separate_nodes(edit self, tree: PrefixTree, enough: Size, effort: Size
   for seed in candidates.first_items(seed_count) {
     var chosen: List<u32> = [seed]
     for node in candidates {
-      if largest.size >= enough or chosen.size >= enough or @work >= effort { break }
+      if largest.size >= enough or chosen.size >= enough or @steps >= effort { break }
       if chosen.all(other => @witness(tree, node, other) is not none) { chosen.push(node) }
     }
 
@@ -128,7 +128,7 @@ fn Finder.witness(edit self, tree: PrefixTree, first: u32, second: u32) -> Witne
   @pending.push((first, second))
   while @pending.pop() is some(pair) {
     (a, b) = (tree.nodes[pair.0], tree.nodes[pair.1])
-    @work += 1
+    @steps += 1
     if clashes(a.label, b.label) {
       (good, rejected) = if a.label == :good { (a, b) } else { (b, a) }
       return Witness {
@@ -145,7 +145,7 @@ fn Finder.witness(edit self, tree: PrefixTree, first: u32, second: u32) -> Witne
       while child != 0 {
         @pending.push((doomed, child))
         child = tree.nodes[child].next_sibling
-        @work += 1
+        @steps += 1
       }
     }
 
@@ -155,7 +155,7 @@ fn Finder.witness(edit self, tree: PrefixTree, first: u32, second: u32) -> Witne
       if left_event == right_event { @pending.push((left, right)) }
       if left_event >= right_event { left = tree.nodes[left].next_sibling }
       if left_event <= right_event { right = tree.nodes[right].next_sibling }
-      @work += 1
+      @steps += 1
     }
   }
 

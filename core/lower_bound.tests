@@ -87,5 +87,5 @@ test "it stops soon after its effort is spent" {
   tree = noisy_examples(1, 200, 12).tree()
   var finder = Finder {}
   _ = finder.separate_nodes(tree, 99, effort)
-  expect effort <= finder.work < effort + tree.nodes.size
+  expect effort <= finder.steps < effort + tree.nodes.size
 }

@@ -43,7 +43,7 @@ pub type Merger {
   far_edges: FarEdges,
   undo_log: List<(u32, Node)> = [],
   pending: List<(u32, u32)> = [],  // Scratch space for `merge`.
-  pub readonly work: Int = 0,      // The nodes and edges that have been visited.
+  pub readonly steps: Int = 0,     // The nodes and edges visited. Effort is counted in these.
   tree: ProofOnly<PrefixTree>,
 }
 
@@ -193,7 +193,7 @@ pub fn Merger.frontier(edit self) -> List<u32> {
     while edge != 0 {
       if @is_undecided(edge) { frontier.push(edge) }
       edge = @nodes[edge].next_edge
-      @work += 1
+      @steps += 1
     }
   }
 
@@ -265,7 +265,7 @@ pub fn Merger.merge(edit self, node: u32, state: u32) -> Size? {
 
     absorbed = @nodes[from]
     label = @nodes[into].label
-    @work += 1
+    @steps += 1
     if clashes(absorbed.label, label) { return none }
 
     if absorbed.label == :doomed or label == :doomed {
@@ -330,7 +330,7 @@ fn Merger.doom_both(edit self, from: u32, into: u32, log_size: ProofOnly<Int>) {
 
     @pending.push((@nodes[edge].target, into))
     edge = @nodes[edge].next_edge
-    @work += 1
+    @steps += 1
   }
 }
 
@@ -391,7 +391,7 @@ inline fn Merger.walk_toward(edit self, from: u32, event: u32) -> u32 {
       if are_right(@nodes, @tree, machine) { leaves(edge, from, @tree, machine) }
     }
 
-    @work += 1
+    @steps += 1
     passed += 1
     if @nodes[edge].event == event or passed == near_edge_count { break }
     edge = @nodes[edge].next_edge

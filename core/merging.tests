@@ -66,13 +66,13 @@ test "evidence counts the labels that meet, and weight the examples that pass th
   expect merger.weight(a) == 5 and merger.weight(ac) == 3
 }
 
-test "work counts each edge that's passed over, so many events can't outrun the effort" {
+test "each edge that's passed over is a step, so many events can't outrun the effort" {
   events = List.filled_by(100, number => number.zero_pad(2))
   var merger = Merger.new(
     Input { good: events.map(event => ["00", event]) + events.map(event => [event]) }.tree()
   )
   _ = merger.merge(1, 0)
-  expect merger.work >= List.filled_by(100, at => min(at + 1, near_edge_count)).sum()
+  expect merger.steps >= List.filled_by(100, at => min(at + 1, near_edge_count)).sum()
 }
 
 test "a bad or doomed example that meets the dead end is evidence" {
@@ -90,19 +90,19 @@ test "merging takes a few steps for each node, however many events there are" (s
   events = List.filled_by(rng.between(1, 400), number => "{number}")
   logs = List.filled_by(rng.between(1, 200), _ => random_sequence(edit rng, events, rng.below(20)))
   tree = Input { good: logs }.tree()
-  var merger = Merger.new(tree), work = 0
+  var merger = Merger.new(tree), steps = 0
   while rng.choice(merger.frontier()) is some(node) {
     if rng.chance(0.01) {
       merger.promote(node)
       continue
     }
 
-    before = merger.work
+    before = merger.steps
     expect merger.merge(node, merger.states[rng.below(merger.states.size)]) is not none
-    work += merger.work - before
+    steps += merger.steps - before
   }
 
-  expect work <= 20 * tree.nodes.size
+  expect steps <= 20 * tree.nodes.size
 }
 
 test "with many events, backing up forgets the far edges, and merges lead to a fit" (seed: u64) {

@@ -114,7 +114,7 @@ fn Merger.repeat_at(
     if not @nodes[node.target].is_state { frontier.push(node.target) }
     is_taken[node.event] = true
     edge = node.next_edge
-    @work += 1
+    @steps += 1
   }
 
   if is_taken.has(false) { :row_with_blanks } else { :whole_row }

@@ -23,8 +23,8 @@ data Choice { node: u32, checkpoint: Checkpoint, moves: List<Move>, detours: Int
 // size that only repeat its states. Their number can double with each transition into one state.
 pub type Strategy = greedy(Size) | exhaustive | unlike(Placement)
 
-// `max_work` limits `Search.work`, which counts earlier searches too.
-pub data Plan { strategy: Strategy, max_states: Size, max_work: Int }
+// `max_steps` limits `Search.steps`, which counts earlier searches too.
+pub data Plan { strategy: Strategy, max_states: Size, max_steps: Int }
 
 // Whether a search by this plan has to come across the machine, if it's a solution.
 pub spec fn Plan.covers(self, machine: Machine, tree: PrefixTree) -> Bool {
@@ -78,8 +78,8 @@ pub fn Search.new(tree: PrefixTree) -> Search {
   Search { start: merger.checkpoint(), merger, event_count: tree.events.size }
 }
 
-// All the work since the search was made.
-pub fn Search.work(self) -> Int { @merger.work }
+// All the steps that it has taken since it was made.
+pub fn Search.steps(self) -> Int { @merger.steps }
 
 // Starts over, and looks for the first draft that the plan allows.
 pub fn Search.first(edit self, plan: Plan) -> Outcome {
@@ -118,7 +118,7 @@ pub fn Search.next(edit self, plan: Plan) -> Outcome {
       continue
     }
 
-    if @merger.work > plan.max_work {
+    if @merger.steps > plan.max_steps {
       choice.moves.push(move)
       return :out_of_effort
     }
@@ -153,7 +153,7 @@ fn Search.open_choice(edit self, detours: Int, plan: Plan) -> Bool {
   if plan.strategy is :unlike(placement)
       and @merger.states.size == plan.max_states
       and @merger.only_repeats(placement) is some(undecided) {
-    stray = @stray_node(undecided, placement, plan.max_work) else return true
+    stray = @stray_node(undecided, placement, plan.max_steps) else return true
     frontier = [stray]
   }
 
@@ -167,7 +167,7 @@ fn Search.open_choice(edit self, detours: Int, plan: Plan) -> Bool {
       invariant are_all_merges(merges, node, snapshot.states, snapshot)
 
       // Deciding any node keeps the search complete, so it's safe to stop looking for a better one.
-      if moves.size + merges.size <= 1 or @merger.work > plan.max_work { break }
+      if moves.size + merges.size <= 1 or @merger.steps > plan.max_steps { break }
       if other == node { continue }
       fewer = @possible_merges(other, merges.size)
       if fewer.size < merges.size { (node, merges) = (other, fewer) }
@@ -199,7 +199,7 @@ fn Search.open_choice(edit self, detours: Int, plan: Plan) -> Bool {
 // A node that can merge into a state that the placement keeps it apart from. If there's none now,
 // there won't be one further down this branch. A merge never makes another one possible, and the
 // frontier can't grow once each state has all its transitions.
-fn Search.stray_node(edit self, frontier: [u32], placement: Placement, max_work: Int) -> u32? {
+fn Search.stray_node(edit self, frontier: [u32], placement: Placement, max_steps: Int) -> u32? {
   claim identical(@merger.snapshot(), old @merger.snapshot())
   claim every other: Machine {
     if result is none and @merger.snapshot().allows(other) {
@@ -209,7 +209,7 @@ fn Search.stray_node(edit self, frontier: [u32], placement: Placement, max_work:
 
   for node in frontier {
     // Deciding any node keeps the search complete, so it's safe to stop here too.
-    if @merger.work > max_work { return node }
+    if @merger.steps > max_steps { return node }
     merges = @possible_merges(node, @merger.states.size)
     if merges.any(merge => placement.states[merge.state] != placement.states[node]) { return node }
   }

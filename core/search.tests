@@ -8,7 +8,7 @@ import ./helpers {
 import ./plain_search { every_draft, every_rival_draft, examples_with_only_fit }
 
 fn all_drafts(tree: PrefixTree, strategy: Strategy, max_states: Size) -> List<Draft> {
-  plan = Plan { strategy, max_states, max_work: Int.max_value() }
+  plan = Plan { strategy, max_states, max_steps: Int.max_value() }
   var search = Search.new(tree), found = List<Draft>()
   var outcome = search.first(plan)
   while outcome is :found(draft) {
@@ -110,7 +110,7 @@ test "a search unlike a machine doesn't try each way of splitting a state in two
   machine = wide_machine(accepts_empty)
   tree = labeled_by(machine, every_sequence(machine.events, length)).tree()
   strategy: Strategy = :unlike(tree.placement(machine))
-  plan = Plan { strategy, max_states: machine.states.size + 1, max_work: 1_000_000 }
+  plan = Plan { strategy, max_states: machine.states.size + 1, max_steps: 1_000_000 }
 
   var search = Search.new(tree)
   expect search.first(plan) is :found(draft) and draft.complete(tree.events) == machine
@@ -172,18 +172,18 @@ test "a greedy search finds more drafts as it's allowed more detours" {
 test "a search that runs out of effort doesn't say that it's exhausted" {
   var search =
     Search.new(Input { good: all_spelled(["aaa"]), bad: all_spelled(["", "a", "aa"]) }.tree())
-  expect search.first(Plan { strategy: :exhaustive, max_states: 3, max_work: 0 }) is :out_of_effort
-  expect search.first(Plan { strategy: :exhaustive, max_states: 3, max_work: 999 }) is :exhausted
-  expect search.first(Plan { strategy: :exhaustive, max_states: 4, max_work: 999 }) is :found(_)
+  expect search.first(Plan { strategy: :exhaustive, max_states: 3, max_steps: 0 }) is :out_of_effort
+  expect search.first(Plan { strategy: :exhaustive, max_states: 3, max_steps: 999 }) is :exhausted
+  expect search.first(Plan { strategy: :exhaustive, max_states: 4, max_steps: 999 }) is :found(_)
 }
 
 test "an exhaustive search stops looking for a better node when its effort runs out" {
   tree = Input { good: List.filled_by(100, number => ["{number}"]) }.tree()
-  work = [Strategy.greedy(0), :exhaustive].map(strategy => {
+  steps = [Strategy.greedy(0), :exhaustive].map(strategy => {
     var search = Search.new(tree)
-    _ = search.first(Plan { strategy, max_states: 2, max_work: 0 })
-    search.work()
+    _ = search.first(Plan { strategy, max_states: 2, max_steps: 0 })
+    search.steps()
   })
 
-  expect work[1] == work[0]
+  expect steps[1] == steps[0]
 }

@@ -53,7 +53,7 @@ pub fn shrink(edit search: Search, take first: Draft, lower_bound: Size, effort:
   claim if result.has_one_fit() { result.are_all(search.tree()) }
 
   var findings = Findings { drafts: [first], fewest_possible: lower_bound }
-  start = search.work()
+  start = search.steps()
   findings.search_each_size(edit search, start + effort / 2)
   findings.search_with_detours(edit search, start + effort)
   findings
@@ -105,7 +105,7 @@ fn search_for_dead_end(tree: PrefixTree, size: Size, effort: Int) -> Outcome {
 
   if effort <= 0 { return :out_of_effort }
   var search = Search.new(tree.with_dead_end())
-  outcome = search.first(Plan { strategy: :exhaustive, max_states: size, max_work: effort })
+  outcome = search.first(Plan { strategy: :exhaustive, max_states: size, max_steps: effort })
   if outcome is :found(draft) and draft.rows.size != size {
     panic("effort is only left once the smaller sizes are ruled out")
   }
@@ -113,13 +113,13 @@ fn search_for_dead_end(tree: PrefixTree, size: Size, effort: Int) -> Outcome {
   outcome
 }
 
-fn Findings.search_each_size(edit self, edit search: Search, max_work: Int) {
+fn Findings.search_each_size(edit self, edit search: Search, max_steps: Int) {
   proved require not @has_every_draft
   claim if @has_every_draft { @are_all(search.tree()) }
   claim are_ruled_out(old @fewest_possible, @fewest_possible, search.tree())
   claim @fewest_possible >= old @fewest_possible
 
-  var plan = Plan { strategy: :exhaustive, max_states: @fewest_possible, max_work }
+  var plan = Plan { strategy: :exhaustive, max_states: @fewest_possible, max_steps }
   var outcome = search.first(plan)
   while outcome is :exhausted {
     // A search that misses nothing can only be exhausted if there's no solution of its size.
@@ -153,12 +153,12 @@ fn Findings.search_each_size(edit self, edit search: Search, max_work: Int) {
   @has_every_draft = outcome is :exhausted
 }
 
-fn Findings.search_with_detours(edit self, edit search: Search, max_work: Int) {
+fn Findings.search_with_detours(edit self, edit search: Search, max_steps: Int) {
   claim if @has_every_draft { identical(self, old self) }
 
   var detours: Size = 1
-  while not @is_finished() and search.work() < max_work {
-    plan = Plan { strategy: :greedy(detours), max_states: @wanted_size(), max_work }
+  while not @is_finished() and search.steps() < max_steps {
+    plan = Plan { strategy: :greedy(detours), max_states: @wanted_size(), max_steps }
     var outcome = search.first(plan)
     while outcome is :found(draft) {
       @offer(draft)
