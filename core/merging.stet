@@ -356,33 +356,36 @@ inline fn Merger.hand_over_edges(edit self, first_edge: u32, into: u32, log_size
     }
 
     moved = @nodes[edge]
-    near = @walk_toward(into, moved.event)
-    if @target_from(near, into, moved.event) is some(target) {
-      @pending.push((moved.target, target))
-    } else {
-      // The new edge goes in front, which makes the last near one far.
-      if near != 0 {
-        _ = @far_edges.get_or_insert((into, @nodes[near].event), near)
+    match @find_edge(into, moved.event) {
+      :found(own) => @pending.push((moved.target, @nodes[own].target))
+      :missing(last_near) => {
+        // The new edge goes in front, which makes the last near one far.
+        if last_near is some(pushed_out) {
+          _ = @far_edges.get_or_insert((into, @nodes[pushed_out].event), pushed_out)
+        }
+
+        @save(edge)
+        @nodes[edge].next_edge = @nodes[into].first_edge
+
+        // `into` needs no new entry in the log.
+        spec before = @nodes
+        @nodes[into].first_edge = edge
+        proof saved_is_restored(before, @undo_log, log_size, old @undo_log.size - 1, @nodes[into])
       }
-
-      @save(edge)
-      @nodes[edge].next_edge = @nodes[into].first_edge
-
-      // `into` needs no new entry in the log.
-      spec before = @nodes
-      @nodes[into].first_edge = edge
-      proof saved_is_restored(before, @undo_log, log_size, old @undo_log.size - 1, @nodes[into])
     }
 
     edge = moved.next_edge
   }
 }
 
-// Returns the near edge that has the event, or else the last near one. Returns 0 if the list ends
-// before that.
-inline fn Merger.walk_toward(edit self, from: u32, event: u32) -> u32 {
+// If the edge is missing from a list that has no room for another near one, `missing` holds the
+// last of those.
+type Lookup = found(u32) | missing(u32?)
+
+// Finds a node's edge for the event.
+inline fn Merger.find_edge(edit self, from: u32, event: u32) -> Lookup {
   claim every machine: Machine {
-    if are_right(@nodes, @tree, machine) { leaves(result, from, @tree, machine) }
+    if @is_on_course(machine) { result.is_right(from, event, @tree, machine) }
   }
 
   var edge = @nodes[from].first_edge, passed = 0
@@ -393,18 +396,15 @@ inline fn Merger.walk_toward(edit self, from: u32, event: u32) -> u32 {
 
     @steps += 1
     passed += 1
-    if @nodes[edge].event == event or passed == near_edge_count { break }
+    if @nodes[edge].event == event { return :found(edge) }
+    if passed == near_edge_count {
+      return if @far_edges.get((from, event)) is some(far) { :found(far) } else { :missing(edge) }
+    }
+
     edge = @nodes[edge].next_edge
   }
 
-  edge
-}
-
-// Where the event leads from a node, given the edge that the walk toward it stopped at.
-inline fn Merger.target_from(self, near: u32, from: u32, event: u32) -> u32? {
-  if near == 0 { return none }
-  edge = if @nodes[near].event == event { near } else { try @far_edges.get((from, event)) }
-  @nodes[edge].target
+  :missing(none)
 }
 
 // The frontier has to be empty. States are numbered breadth first, so a machine gets the same

@@ -98,6 +98,15 @@ spec fn are_filed_right(
   }
 }
 
+spec fn Lookup.is_right(self, from: u32, event: u32, tree: PrefixTree, machine: Machine) -> Bool {
+  match self {
+    :found(edge) =>
+      edge != 0 and leaves(edge, from, tree, machine) and tree.arrives_by(machine, edge, event)
+    :missing(some(edge)) => edge != 0 and leaves(edge, from, tree, machine)
+    :missing(none) => true
+  }
+}
+
 spec fn are_marked(nodes: [Node], states: [u32]) -> Bool {
   every at, node in nodes {
     if node.is_state {
