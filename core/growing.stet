@@ -4,6 +4,7 @@ import ./automaton { Machine }
 import ./columns { Columns }
 import ./drafts { Draft }
 import ./examples { is_made_of }
+import ./placement { Placement }
 import ./prefix_tree { PrefixTree }
 import ./search { Plan, Search }
 import ./shrinking { enough_drafts }
@@ -30,7 +31,7 @@ pub fn larger_drafts(edit search: Search, tree: PrefixTree, own: Draft, max_step
   }
 
   size = own.rows.size + 1
-  placement = tree.placement(own.complete(tree.events))
+  placement = Placement.new(tree, own.complete(tree.events))
   plan = Plan { strategy: :unlike(placement), max_states: size, max_steps }
   var drafts = List<Draft>(), outcome = search.first(plan)
   while outcome is :found(draft) {

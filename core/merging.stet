@@ -14,7 +14,8 @@ import ./automaton { Machine, Sequence }
 import ./dead_ends { dead_end_of, lumped, lumped_target, lumping_keeps_step, lumping_keeps_verdict }
 import ./drafts { Draft, Pairing, Row }
 import ./examples { is_made_of }
-import ./prefix_tree { Label, Placement, PrefixTree, clashes, gives_label }
+import ./placement { Placement }
+import ./prefix_tree { Label, PrefixTree, clashes, gives_label }
 import ./solutions { agrees_with }
 
 // An edge is near if it's among this many at the front of its list, and is found by walking there.

@@ -192,35 +192,3 @@ pub fn PrefixTree.prefix(self, node: u32) -> Sequence {
   events.reverse()
   events
 }
-
-// A smallest machine for the tree, and the state that it's in at each node.
-pub data Placement { machine: Machine, states: List<Size> }
-
-pub spec fn Placement.at(self, node: Int) -> Size? { @states.get(node) }
-
-// Whether it was made for that tree, and the other machine knows the tree's events too.
-pub spec fn Placement.is_comparable(self, other: Machine, tree: PrefixTree) -> Bool {
-  @is_for(tree) and is_made_of(tree.events, other.events)
-}
-
-pub spec fn Placement.is_for(self, tree: PrefixTree) -> Bool {
-  @machine.events == tree.events
-    and @at(0) == 0
-    and (@machine.states.size == 1 or tree.has_both_verdicts())
-}
-
-pub fn PrefixTree.has_both_verdicts(self) -> Bool {
-  @nodes.any(node => node.label == :good) and @nodes.any(node => clashes(node.label, :good))
-}
-
-pub fn PrefixTree.placement(self, take machine: Machine) -> Placement {
-  require machine.events == @events, machine.states.size == 1 or @has_both_verdicts()
-  claim result.is_for(self) and identical(result.machine, old machine)
-
-  var states: List<Size> = [0]
-  for node in @nodes[1..] {
-    states.push(machine.states[states[node.parent]].next[node.event])
-  }
-
-  Placement { machine, states }
-}

@@ -5,7 +5,8 @@ part search_proof
 import ./automaton { Machine }
 import ./drafts { Draft }
 import ./merging { Checkpoint, Merger, Snapshot, has_room }
-import ./prefix_tree { Placement, PrefixTree }
+import ./placement { Placement }
+import ./prefix_tree { PrefixTree }
 import ./solutions { agrees_with }
 
 type Move = merge_into(u32) | promote

@@ -91,7 +91,7 @@ test "a search unlike a machine skips just the larger drafts that agree with it"
   (input, machine) = examples_with_only_fit(seed, each(Answers.all))
   tree = input.tree()
   size = machine.states.size + 1
-  found = all_drafts(tree, :unlike(tree.placement(machine)), size)
+  found = all_drafts(tree, :unlike(Placement.new(tree, machine)), size)
     .filter(draft => draft.rows.size == size)
   plain = every_rival_draft(input, machine)
   expect found.size == plain.size and Set.of(found) == Set.of(plain)
@@ -109,7 +109,7 @@ test "a search unlike a machine doesn't try each way of splitting a state in two
   (accepts_empty, length) = each((false, 3), (true, 1), (true, 2))
   machine = wide_machine(accepts_empty)
   tree = labeled_by(machine, every_sequence(machine.events, length)).tree()
-  strategy: Strategy = :unlike(tree.placement(machine))
+  strategy: Strategy = :unlike(Placement.new(tree, machine))
   plan = Plan { strategy, max_states: machine.states.size + 1, max_steps: 1_000_000 }
 
   var search = Search.new(tree)

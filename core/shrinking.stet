@@ -39,7 +39,7 @@ spec fn Findings.describes(self, machine: Machine, tree: PrefixTree) -> Bool {
 }
 
 // Whether no machine whose size is in `from..to` solves the tree.
-pub spec fn are_ruled_out(from: Int, to: Int, tree: PrefixTree) -> Bool {
+pub spec fn no_size_solves(from: Int, to: Int, tree: PrefixTree) -> Bool {
   every machine: Machine {
     if from <= machine.states.size < to { not tree.is_solved_by(machine) }
   }
@@ -48,7 +48,7 @@ pub spec fn are_ruled_out(from: Int, to: Int, tree: PrefixTree) -> Bool {
 // An exhaustive search gets half of the effort. If that isn't enough, greedy searches get the rest,
 // since they can still find a small machine where nothing can be ruled out.
 pub fn shrink(edit search: Search, take first: Draft, lower_bound: Size, effort: Size) -> Findings {
-  claim are_ruled_out(lower_bound, result.fewest_possible, search.tree())
+  claim no_size_solves(lower_bound, result.fewest_possible, search.tree())
   claim result.fewest_possible >= lower_bound
   claim if result.has_one_fit() { result.are_all(search.tree()) }
 
@@ -116,14 +116,14 @@ fn search_for_dead_end(tree: PrefixTree, size: Size, effort: Int) -> Outcome {
 fn Findings.search_each_size(edit self, edit search: Search, max_steps: Int) {
   proved require not @has_every_draft
   claim if @has_every_draft { @are_all(search.tree()) }
-  claim are_ruled_out(old @fewest_possible, @fewest_possible, search.tree())
+  claim no_size_solves(old @fewest_possible, @fewest_possible, search.tree())
   claim @fewest_possible >= old @fewest_possible
 
   var plan = Plan { strategy: :exhaustive, max_states: @fewest_possible, max_steps }
   var outcome = search.first(plan)
   while outcome is :exhausted {
     // A search that misses nothing can only be exhausted if there's no solution of its size.
-    invariant are_ruled_out(@fewest_possible, plan.max_states, search.tree())
+    invariant no_size_solves(@fewest_possible, plan.max_states, search.tree())
     invariant every machine: Machine {
       if plan.covers(machine, search.tree()) and search.tree().is_solved_by(machine) {
         search.has_not_missed(machine, outcome)
