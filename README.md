@@ -203,7 +203,7 @@ A machine **fits** if it accepts every good example, and rejects every bad one a
 | core/conflicts.stet, beginnings.stet | Conflicting labels, and finding a doomed beginning |
 | core/merging.stet, drafts.stet, search.stet | Merges that can be undone, the machines that they lead to, and the search through them |
 | core/first_pass.stet, frontier_queue.stet | The greedy pass, which gives a machine at any effort |
-| core/placement.stet, repeats.stet | Which branches the search for a larger rival can skip |
+| core/search_unlike.stet, placement.stet, repeats.stet | Which branches the search for a larger rival can skip |
 | core/columns.stet | The columns of unseen events, which are added after the search |
 | core/lower_bound.stet | Prefixes that can never merge |
 | core/shrinking.stet, growing.stet, suggesting.stet | How the effort is spent on smaller machines and then on a dead end or on larger rivals, and which example is suggested |

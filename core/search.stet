@@ -1,6 +1,6 @@
 // A depth-first search through the ways of merging a prefix tree.
 
-part search_proof
+part search_proof, search_unlike
 
 import ./automaton { Machine }
 import ./drafts { Draft }
@@ -93,7 +93,10 @@ pub fn Search.first(edit self, plan: Plan) -> Outcome {
 
   @merger.back_up(@start)
   @choices.clear()
-  if @open_choice(0, plan) { @next(plan) } else { :found(@merger.draft(@event_count)) }
+  match @enter_branch(0, plan) {
+    :opened | :skipped => @next(plan)
+    :complete => :found(@merger.draft(@event_count))
+  }
 }
 
 // Looks for another draft, by the plan that `first` was given.
@@ -132,90 +135,126 @@ pub fn Search.next(edit self, plan: Plan) -> Outcome {
 
     detours = choice.detours
     choice.detours += 1
-    if not @open_choice(detours, plan) { return :found(@merger.draft(@event_count)) }
+    if @enter_branch(detours, plan) == :complete { return :found(@merger.draft(@event_count)) }
   }
 }
 
-// Returns false if the states are a draft to offer. It opens no choice on a branch that it skips.
-fn Search.open_choice(edit self, detours: Int, plan: Plan) -> Bool {
+type Branch =
+  | opened    // A choice was opened for one of its nodes.
+  | skipped   // It leads to no draft that the plan wants.
+  | complete  // No node is left to decide, so the states are a draft.
+
+// Looks at the branch that the moves so far have led to.
+fn Search.enter_branch(edit self, detours: Int, plan: Plan) -> Branch {
   claim identical(@merger.snapshot(), old @merger.snapshot())
   claim every machine: Machine {
     if (old self).is_ahead(machine) { @is_ahead(machine) }
   }
 
   claim every machine: Machine {
-    if result and plan.covers(machine, @tree()) and @merger.snapshot().allows(machine) {
+    if result != :complete
+        and plan.covers(machine, @tree())
+        and @merger.snapshot().allows(machine) {
+      @is_ahead(machine)
+    }
+  }
+
+  var frontier = @merger.frontier()
+  if plan.strategy is :unlike(placement) {
+    frontier = @narrow_to_unlike(frontier, placement, plan) else return :skipped
+  }
+
+  candidate = @pick_node(frontier, plan) else return :complete
+  @open_choice(candidate, detours, plan)
+  :opened
+}
+
+// A frontier node, and all the merges that are possible for it.
+data Candidate { node: u32, merges: List<Merge> }
+
+// Returns none if the frontier is empty.
+fn Search.pick_node(edit self, take frontier: List<u32>, plan: Plan) -> Candidate? {
+  claim identical(@merger.snapshot(), old @merger.snapshot())
+  claim if result is some(picked) { picked.has_all_merges(@merger.snapshot()) }
+
+  node = try frontier.max_by(each => @merger.weight(each))
+  busiest = Candidate { node, merges: @possible_merges(node, @merger.states.size) }
+  match plan.strategy {
+    :greedy(_) => busiest
+    :exhaustive | :unlike(_) => @with_fewest_moves(frontier, busiest, plan)
+  }
+}
+
+// Of the nodes that tie, it's the busiest.
+fn Search.with_fewest_moves(
+  edit self,
+  take frontier: List<u32>,
+  take busiest: Candidate,
+  plan: Plan,
+) -> Candidate {
+  proved require busiest.has_all_merges(@merger.snapshot())
+  claim identical(@merger.snapshot(), old @merger.snapshot())
+  claim result.has_all_merges(@merger.snapshot())
+
+  spec snapshot = @merger.snapshot()
+  promotions = if @can_promote(plan) { 1 } else { 0 }
+  var best = busiest
+  frontier.sort_by(each => -@merger.weight(each))
+  for node in frontier {
+    invariant identical(@merger.snapshot(), snapshot)
+
+    // A list of merges that was cut short is never the shorter one, so it's never kept.
+    invariant best.has_all_merges(snapshot)
+
+    // Deciding any node keeps the search complete, so it's safe to stop looking for a better one.
+    if promotions + best.merges.size <= 1 or @merger.steps > plan.max_steps { break }
+    if node == best.node { continue }
+    merges = @possible_merges(node, best.merges.size)
+    if merges.size < best.merges.size { best = Candidate { node, merges } }
+  }
+
+  best
+}
+
+fn Search.can_promote(self, plan: Plan) -> Bool { @merger.states.size < plan.max_states }
+
+// The merge with the most evidence will be tried first, and a new state last.
+fn Search.open_choice(edit self, take candidate: Candidate, detours: Int, plan: Plan) {
+  proved require candidate.has_all_merges(@merger.snapshot())
+  claim identical(@merger.snapshot(), old @merger.snapshot())
+  claim every machine: Machine {
+    if (old self).is_ahead(machine) { @is_ahead(machine) }
+  }
+
+  claim every machine: Machine {
+    if machine.states.size <= plan.max_states and @merger.snapshot().allows(machine) {
       @is_ahead(machine)
     }
   }
 
   spec snapshot = @merger.snapshot()
-  var frontier = @merger.frontier()
-  if plan.strategy is :unlike(placement)
-      and @merger.states.size == plan.max_states
-      and @merger.only_repeats(placement) is some(undecided) {
-    stray = @stray_node(undecided, placement, plan.max_steps) else return true
-    frontier = [stray]
-  }
+  var moves: List<Move> = if @can_promote(plan) { [:promote] } else { [] }
+  candidate.merges.sort_by(merge => merge.evidence)
+  for merge in candidate.merges { moves.push(:merge_into(merge.state)) }
 
-  var node = frontier.max_by(each => @merger.weight(each)) else return false
-  var merges = @possible_merges(node, @merger.states.size)
-  var moves: List<Move> = if @merger.states.size < plan.max_states { [:promote] } else { [] }
-  if plan.strategy is not :greedy(_) {
-    frontier.sort_by(each => -@merger.weight(each))
-    for other in frontier {
-      // A list of merges that was cut short is never the shorter one, so it's never kept.
-      invariant are_all_merges(merges, node, snapshot.states, snapshot)
-
-      // Deciding any node keeps the search complete, so it's safe to stop looking for a better one.
-      if moves.size + merges.size <= 1 or @merger.steps > plan.max_steps { break }
-      if other == node { continue }
-      fewer = @possible_merges(other, merges.size)
-      if fewer.size < merges.size { (node, merges) = (other, fewer) }
-    }
-  }
-
-  merges.sort_by(merge => merge.evidence)
-  for merge in merges { moves.push(:merge_into(merge.state)) }
-
-  choice = Choice { node, checkpoint: @merger.checkpoint(), moves, detours }
+  choice = Choice { node: candidate.node, checkpoint: @merger.checkpoint(), moves, detours }
 
   // Stating these first keeps the next step quick.
   proof {
-    prove are_all_merges(merges, node, snapshot.states, snapshot)
-    prove every merge in merges { choice.moves.has(:merge_into(merge.state)) }
+    prove candidate.has_all_merges(snapshot)
+    prove every merge in candidate.merges { choice.moves.has(:merge_into(merge.state)) }
     prove snapshot.states.size >= plan.max_states or choice.moves.has(:promote)
   }
 
   prove every machine: Machine {
-    if plan.covers(machine, @tree()) and snapshot.allows(machine) { choice.leads_to(machine) }
+    if machine.states.size <= plan.max_states and snapshot.allows(machine) {
+      choice.leads_to(machine)
+    }
   } by {
-    some_move_suits(choice, merges, plan.max_states, machine)
+    some_move_suits(choice, candidate.merges, plan.max_states, machine)
   }
 
   @choices.push(choice)
-  true
-}
-
-// A node that can merge into a state that the placement keeps it apart from. If there's none now,
-// there won't be one further down this branch. A merge never makes another one possible, and the
-// frontier can't grow once each state has all its transitions.
-fn Search.stray_node(edit self, frontier: [u32], placement: Placement, max_steps: Int) -> u32? {
-  claim identical(@merger.snapshot(), old @merger.snapshot())
-  claim every other: Machine {
-    if result is none and @merger.snapshot().allows(other) {
-      every node in frontier { @merger.snapshot().keeps_in_place(other, placement, node) }
-    }
-  }
-
-  for node in frontier {
-    // Deciding any node keeps the search complete, so it's safe to stop here too.
-    if @merger.steps > max_steps { return node }
-    merges = @possible_merges(node, @merger.states.size)
-    if merges.any(merge => placement.states[merge.state] != placement.states[node]) { return node }
-  }
-
-  none
 }
 
 data Merge { state: u32, evidence: Size }

@@ -16,6 +16,10 @@ spec fn Move.suits(self, machine: Machine, node: u32, snapshot: Snapshot) -> Boo
   }
 }
 
+spec fn Candidate.has_all_merges(self, snapshot: Snapshot) -> Bool {
+  are_all_merges(@merges, @node, snapshot.states, snapshot)
+}
+
 spec fn are_all_merges(merges: [Merge], node: u32, states: [u32], snapshot: Snapshot) -> Bool {
   every machine: Machine {
     every state in states {
