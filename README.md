@@ -204,9 +204,9 @@ A machine **fits** if it accepts every good example, and rejects every bad one a
 | core/merging.stet, drafts.stet, search.stet | Merges that can be undone, the machines that they lead to, and the search through them |
 | core/first_pass.stet, frontier_queue.stet | The greedy pass, which gives a machine at any effort |
 | core/search_unlike.stet, placement.stet, repeats.stet | Which branches the search for a larger rival can skip |
-| core/columns.stet | The columns of unseen events, which are added after the search |
+| core/unseen.stet | The columns and the dead end for unseen events, which are added after the search |
 | core/lower_bound.stet | Prefixes that can never merge |
-| core/shrinking.stet, growing.stet, suggesting.stet | How the effort is spent on smaller machines and then on a dead end or on larger rivals, and which example is suggested |
+| core/shrinking.stet, growing.stet, suggesting.stet | How the effort is spent on smaller machines and then on larger rivals, and which example is suggested |
 | core/solutions.stet | What the claims mean by smallest, and by the only fit |
 | core/dead_ends.stet | Why the search needs only one dead end |
 | core/*_proof.stet | The lemmas. search_proof.stet begins with why no machine is missed |

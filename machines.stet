@@ -4,7 +4,6 @@ pub module
 
 import ./core/automaton
 import ./core/beginnings { begins_with_any }
-import ./core/columns { Columns }
 import ./core/compare
 import ./core/conflicts
 import ./core/drafts { lone_states_agree }
@@ -20,6 +19,7 @@ import ./core/solutions {
   is_solution, rejects_all_doomed, stays_on_table,
 }
 import ./core/suggesting
+import ./core/unseen { Columns, Smallest }
 
 pub type Sequence = automaton.Sequence
 pub type Machine = automaton.Machine
@@ -188,21 +188,13 @@ pub fn learn(
   var search = Search.new(tree)
   findings = shrinking.shrink(edit search, first, prefixes.size, max_steps)
   fewest_possible = findings.fewest_possible
-  var is_only_fit = findings.has_one_fit(), drafts = findings.drafts, needs_extra_state = false
 
   columns = Columns.new(tree.events, events)
-  if not columns.unseen.is_empty() {
-    // The machine needs a dead end for the unseen events. A rival can send them to any other state.
-    found = findings.with_dead_end_first(tree, max_steps - search.steps())
-    drafts = found.drafts.map(draft => columns.widen(draft))
-    needs_extra_state = found.needs_extra_state
-    prove not is_seen(columns.unseen[0], examples)
-    if drafts[0].rows.size > 1 { is_only_fit = false }
-  }
-
+  Smallest { drafts, is_only_fit, needs_extra_state } =
+    columns.widen_smallest(findings, tree, max_steps - search.steps())
   machine = drafts[0].complete(columns.events)
   if not examples.are_fit_by(machine) { panic("the machine doesn't fit the examples") }
-  if not automaton.are_fatal(columns.unseen, machine) { panic("an unseen event can be accepted") }
+  columns.check_unseen_are_fatal(machine)
 
   prove every sequence in bad { machine.walk(0, sequence) is not none } by {
     stays_on_table(machine, sequence)
@@ -235,16 +227,10 @@ pub fn learn(
   var suggestion = suggesting.suggest(machine, drafts, examples)
   var are_rivals_ruled_out = false
   if is_only_fit {
-    var larger = growing.larger_drafts(edit search, tree, findings.drafts[0], max_steps)
-    if not columns.unseen.is_empty() {
-      larger.drafts = growing.with_unseen(larger.drafts, drafts[0], columns)
-    }
-
+    found = growing.larger_drafts(edit search, tree, findings.drafts[0], max_steps)
+    larger = columns.widen_larger(found, drafts[0], examples)
     suggestion = suggesting.suggest(machine, larger.drafts, examples)
-
-    // With no doomed example, a rival can have a state that only an unseen event reaches.
-    are_rivals_ruled_out =
-      larger.are_ruled_out and (columns.unseen.is_empty() or not doomed.is_empty())
+    are_rivals_ruled_out = larger.are_ruled_out
   }
 
   prove every other: Machine {

@@ -1,7 +1,6 @@
 // Spends the effort that's left over on finding drafts with one more state than the only fit.
 
 import ./automaton { Machine }
-import ./columns { Columns }
 import ./drafts { Draft }
 import ./examples { is_made_of }
 import ./placement { Placement }
@@ -53,10 +52,4 @@ pub fn larger_drafts(edit search: Search, tree: PrefixTree, own: Draft, max_step
   }
 
   Larger { are_ruled_out: outcome is :exhausted and drafts.is_empty(), drafts }
-}
-
-// The search finds only states that the examples reach, but an unseen event can reach a new one. So
-// this widens its drafts, and puts the machine's own before them, with a spare state.
-pub fn with_unseen(larger: [Draft], own: Draft, columns: Columns) -> List<Draft> {
-  [own.with_spare_row()] + larger.first_items(enough_drafts - 1).map(draft => columns.widen(draft))
 }

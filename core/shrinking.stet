@@ -3,7 +3,7 @@
 import ./automaton { Machine }
 import ./drafts { Draft }
 import ./prefix_tree { PrefixTree }
-import ./search { Outcome, Plan, Search }
+import ./search { Plan, Search }
 
 // This many drafts of one size are enough to choose a suggestion from.
 pub const enough_drafts = 16
@@ -14,7 +14,7 @@ pub type Findings {
   // Every smaller size is below the lower bound, or was searched to the end.
   pub readonly fewest_possible: Size,
   // Whether the drafts' own size was searched to the end too.
-  has_every_draft: Bool = false,
+  pub readonly has_every_draft: Bool = false,
 }
   claim every draft in @drafts { draft.rows.size == @drafts[0].rows.size }
 
@@ -57,60 +57,6 @@ pub fn shrink(edit search: Search, take first: Draft, lower_bound: Size, effort:
   findings.search_each_size(edit search, start + effort / 2)
   findings.search_with_detours(edit search, start + effort)
   findings
-}
-
-pub data WithDeadEnd {
-  // Drafts of one size, of which the first has a dead end.
-  drafts: List<Draft>,
-  // Whether they have an extra state because the smallest size can't have a dead end, and not just
-  // because the effort ran out.
-  needs_extra_state: Bool = false,
-}
-
-// The drafts get one more state than those that were found, unless that size can have a dead end
-// and the effort is enough to find it.
-pub fn Findings.with_dead_end_first(self, tree: PrefixTree, effort: Int) -> WithDeadEnd {
-  claim every draft in result.drafts { draft.rows.size == result.drafts[0].rows.size }
-  claim result.drafts.size == @drafts.size
-  claim every draft in result.drafts { draft.rows.size >= @drafts[0].rows.size }
-  claim if result.needs_extra_state { result.drafts[0].rows.size == @fewest_possible + 1 }
-
-  var drafts = @drafts
-  if drafts.find_where(draft => draft.dead_end() is not none) is some(at) {
-    drafts.swap(0, at)
-    return WithDeadEnd { drafts }
-  }
-
-  // With fewer, `shrink` either found every draft of their size or ran out of effort.
-  var is_ruled_out = @has_every_draft
-  if drafts.size == enough_drafts {
-    match search_for_dead_end(tree, @size(), effort) {
-      :found(draft) => {
-        drafts[0] = draft
-        return WithDeadEnd { drafts }
-      }
-      :exhausted => is_ruled_out = true
-      :out_of_effort => {}
-    }
-  }
-
-  WithDeadEnd {
-    drafts: drafts.map(draft => draft.with_spare_row()),
-    needs_extra_state: is_ruled_out and @size() == @fewest_possible,
-  }
-}
-
-fn search_for_dead_end(tree: PrefixTree, size: Size, effort: Int) -> Outcome {
-  claim if result is :found(draft) { draft.rows.size == size }
-
-  if effort <= 0 { return :out_of_effort }
-  var search = Search.new(tree.with_dead_end())
-  outcome = search.first(Plan { strategy: :exhaustive, max_states: size, max_steps: effort })
-  if outcome is :found(draft) and draft.rows.size != size {
-    panic("effort is only left once the smaller sizes are ruled out")
-  }
-
-  outcome
 }
 
 fn Findings.search_each_size(edit self, edit search: Search, max_steps: Int) {
@@ -170,7 +116,7 @@ fn Findings.search_with_detours(edit self, edit search: Search, max_steps: Int) 
   }
 }
 
-fn Findings.size(self) -> Size { @drafts[0].rows.size }
+pub fn Findings.size(self) -> Size { @drafts[0].rows.size }
 
 // The most states that another draft can have and still be of use.
 fn Findings.wanted_size(self) -> Size {
