@@ -207,6 +207,7 @@ A machine **fits** if it accepts every good example, and rejects every bad one a
 | core/unseen.stet | The columns and the dead end for unseen events, which are added after the search |
 | core/lower_bound.stet | Prefixes that can never merge |
 | core/shrinking.stet, growing.stet, suggesting.stet | How the effort is spent on smaller machines and then on larger rivals, and which example is suggested |
+| core/choosing.stet | From the drafts to the learned machine and its rival |
 | core/solutions.stet | What the claims mean by smallest, and by the only fit |
 | core/dead_ends.stet | Why the search needs only one dead end |
 | core/*_proof.stet | The lemmas. search_proof.stet begins with why no machine is missed |

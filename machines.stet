@@ -4,22 +4,19 @@ pub module
 
 import ./core/automaton
 import ./core/beginnings { begins_with_any }
+import ./core/choosing { Rival }
 import ./core/compare
 import ./core/conflicts
-import ./core/drafts { lone_states_agree }
-import ./core/examples { Examples, are_seen, are_the_events, is_fit, is_seen, occurs_in }
+import ./core/examples { Examples, are_seen, are_the_events, is_fit, occurs_in }
 import ./core/first_pass
-import ./core/growing
 import ./core/lower_bound
 import ./core/prefix_tree { PrefixTree }
 import ./core/search { Search }
 import ./core/shrinking
 import ./core/solutions {
-  accepts_only_seen, fit_rejects_all_doomed, has_no_rival, is_lower_bound, is_only_solution,
-  is_solution, rejects_all_doomed, stays_on_table,
+  has_no_rival, is_lower_bound, is_only_solution, is_solution, rejects_all_doomed,
 }
 import ./core/suggesting
-import ./core/unseen { Columns, Smallest }
 
 pub type Sequence = automaton.Sequence
 pub type Machine = automaton.Machine
@@ -83,14 +80,17 @@ pub fn learn(
 ) -> Learned fails LabeledBothWays {
   spec given = Examples { good, bad, doomed }
 
+  // A sequence that's labeled both ways is reported, and nothing is built.
   claim fails == good.any(sequence => bad.has(sequence) or begins_with_any(sequence, doomed))
   claim if fails LabeledBothWays(report) { conflicts.are_the_conflicts(report.conflicts, given) }
-
   claim if fails LabeledBothWays(report) { conflicts.are_in_order(report.conflicts, given) }
   claim if fails LabeledBothWays(report) {
     conflicts.are_the_doomed_conflicts(report.doomed_conflicts, given)
   }
 
+  // The machine fits.
+  claim if succeeds { is_solution(result.machine, given) }
+  claim if succeeds { rejects_all_doomed(result.machine, given) }
   claim if succeeds {
     every sequence in good { result.machine.accepts(sequence) }
   }
@@ -99,22 +99,24 @@ pub fn learn(
     every sequence in bad { not result.machine.accepts(sequence) }
   }
 
-  claim if succeeds { rejects_all_doomed(result.machine, given) }
+  // Each event has a column, no unseen one is accepted, and those in no good example are given.
   claim if succeeds { are_the_events(result.machine.events, given, events) }
-
   claim if succeeds {
     every sequence: Sequence {
       if result.machine.accepts(sequence) { are_seen(sequence, given) }
     }
   }
 
-  claim if succeeds { is_solution(result.machine, given) }
-  claim if succeeds { lower_bound.are_separate(result.separate_prefixes, given) }
+  claim if succeeds {
+    result.events_without_good_example
+      == result.machine.events.filter(event => not occurs_in(event, good))
+  }
 
+  // No machine that fits is below the bounds, or smaller than one that's called smallest.
+  claim if succeeds { lower_bound.are_separate(result.separate_prefixes, given) }
   claim if succeeds { is_lower_bound(result.lower_bound(), given) }
   claim if succeeds { is_lower_bound(result.fewest_possible, given) }
   claim if succeeds and result.is_smallest() { is_lower_bound(result.machine.states.size, given) }
-
   claim if succeeds {
     (result.minimality is :meets_bound) == (result.machine.states.size == result.lower_bound())
   }
@@ -123,27 +125,17 @@ pub fn learn(
     result.is_smallest() == (result.machine.states.size == result.fewest_possible)
   }
 
-  claim if succeeds and result.advice is :only_fit {
-    result.is_smallest() and is_only_solution(result.machine, given)
-  }
-
-  claim if succeeds and result.advice is :only_fit and not result.more_effort_could_help {
-    has_no_rival(result.machine, result.machine.states.size + 1, given)
-  }
-
-  // There's nothing left to find, unless it took an extra state to reject the unseen events.
-  claim if succeeds and not result.more_effort_could_help {
-    result.advice is not :none_found
-      and (result.is_smallest()
-        or (result.machine.states.size == result.fewest_possible + 1
-          and not are_seen(events, given)))
-  }
-
+  // A suggestion is a shortest sequence that tells the machine from a rival that fits too.
   claim if succeeds and result.advice is :ask(suggestion) {
     is_fit(suggestion.rival, given)
       and compare.is_shortest_disagreement(suggestion.sequence, result.machine, suggestion.rival)
   }
 
+  claim if succeeds and result.advice is :ask(suggestion) {
+    rejects_all_doomed(suggestion.rival, given)
+  }
+
+  // The rival has the machine's columns, and one more state only if no other of its size fits.
   claim if succeeds and result.advice is :ask(suggestion) {
     suggestion.rival.events == result.machine.events
   }
@@ -155,8 +147,16 @@ pub fn learn(
         and is_only_solution(result.machine, given))
   }
 
+  // Nobody is asked to label a sequence again.
   claim if succeeds and result.advice is :ask(suggestion) {
-    rejects_all_doomed(suggestion.rival, given)
+    not good.has(suggestion.sequence)
+      and not bad.has(suggestion.sequence)
+      and not begins_with_any(suggestion.sequence, doomed)
+  }
+
+  // The only fit is the smallest, and no other of its size fits.
+  claim if succeeds and result.advice is :only_fit {
+    result.is_smallest() and is_only_solution(result.machine, given)
   }
 
   // Once anything is known to be valid, the questions can't end without covering each listed event.
@@ -164,16 +164,17 @@ pub fn learn(
     are_seen(events, given)
   }
 
-  claim if succeeds {
-    result.events_without_good_example
-      == result.machine.events.filter(event => not occurs_in(event, good))
+  // If more effort can't help, the only fit has no rival with one more state. And there's nothing
+  // left to find, unless it took an extra state to reject the unseen events.
+  claim if succeeds and result.advice is :only_fit and not result.more_effort_could_help {
+    has_no_rival(result.machine, result.machine.states.size + 1, given)
   }
 
-  // Nobody is asked to label a sequence again.
-  claim if succeeds and result.advice is :ask(suggestion) {
-    not good.has(suggestion.sequence)
-      and not bad.has(suggestion.sequence)
-      and not begins_with_any(suggestion.sequence, doomed)
+  claim if succeeds and not result.more_effort_could_help {
+    result.advice is not :none_found
+      and (result.is_smallest()
+        or (result.machine.states.size == result.fewest_possible + 1
+          and not are_seen(events, given)))
   }
 
   examples = Examples { good, bad, doomed }
@@ -184,87 +185,29 @@ pub fn learn(
   // The bound is seldom tight unless it's found quickly, so it gets a small share.
   bound_effort = effort / 10
   prefixes = lower_bound.separate_prefixes(tree, examples, first.rows.size, bound_effort)
+
+  // Each of these gets the steps that those before it have left over.
   max_steps = effort - bound_effort
   var search = Search.new(tree)
   findings = shrinking.shrink(edit search, first, prefixes.size, max_steps)
-  fewest_possible = findings.fewest_possible
+  chosen = choosing.choose_machine(findings, tree, examples, events, max_steps - search.steps())
+  rival = chosen.find_rival(edit search, tree, examples, max_steps)
 
-  columns = Columns.new(tree.events, events)
-  Smallest { drafts, is_only_fit, needs_extra_state } =
-    columns.widen_smallest(findings, tree, max_steps - search.steps())
-  machine = drafts[0].complete(columns.events)
-  if not examples.are_fit_by(machine) { panic("the machine doesn't fit the examples") }
-  columns.check_unseen_are_fatal(machine)
-
-  prove every sequence in bad { machine.walk(0, sequence) is not none } by {
-    stays_on_table(machine, sequence)
-  }
-
-  prove every sequence in doomed { machine.walk(0, sequence) is not none } by {
-    stays_on_table(machine, sequence)
-  }
-
-  proof fit_rejects_all_doomed(machine, examples)
-  proof accepts_only_seen(machine, examples)
-
-  // With an unseen event, the only fit is a lone dead end.
-  proof if is_only_fit and not columns.unseen.is_empty() {
-    automaton.fatal_event_dooms(machine, [columns.unseen[0]], 0)
-    prove not machine.is_accepting(0)
-    prove every sequence in good { not machine.accepts(sequence) }
-    prove good.is_empty()
-    prove every other: Machine {
-      if is_solution(other, examples) and other.states.size == 1 {
-        solutions.agrees_with(other, machine)
-      }
-    } by {
-      lone_states_agree(findings.drafts[0], tree.events, machine, other)
-    }
-  }
-
-  prove if columns.unseen.is_empty() { are_seen(events, examples) }
-
-  var suggestion = suggesting.suggest(machine, drafts, examples)
-  var are_rivals_ruled_out = false
-  if is_only_fit {
-    found = growing.larger_drafts(edit search, tree, findings.drafts[0], max_steps)
-    larger = columns.widen_larger(found, drafts[0], examples)
-    suggestion = suggesting.suggest(machine, larger.drafts, examples)
-    are_rivals_ruled_out = larger.are_ruled_out
-  }
-
-  prove every other: Machine {
-    if are_rivals_ruled_out
-        and is_solution(other, examples)
-        and other.states.size <= machine.states.size + 1 {
-      solutions.agrees_with(other, machine)
-    }
-  } by {
-    solutions.knows_the_events(other, tree.events, examples)
-    if not columns.unseen.is_empty() {
-      prove other.accepts([]) == machine.accepts([])
-      solutions.accepts_nothing(other, doomed[0])
-      solutions.accepts_nothing(machine, doomed[0])
-    }
-  }
-
-  proof if suggestion is some(found) { fit_rejects_all_doomed(found.rival, examples) }
-
-  advice: Advice = match suggestion {
-    some(found) => :ask(found)
-    none => if is_only_fit { :only_fit } else { :none_found }
-  }
-
-  is_size_settled = machine.states.size == fewest_possible or needs_extra_state
-  is_advice_settled = advice is :ask(_) or are_rivals_ruled_out
   Learned {
-    more_effort_could_help: not (is_size_settled and is_advice_settled),
-    advice,
-    minimality: minimality_of(machine.states.size, prefixes.size, fewest_possible),
-    events_without_good_example: examples.without_good_example(machine.events),
-    machine,
+    minimality: minimality_of(chosen.machine.states.size, prefixes.size, findings.fewest_possible),
+    more_effort_could_help: not chosen.is_size_settled or rival is :not_found,
+    advice: advice_from(rival, is_only_fit: chosen.only_fit is not none),
+    events_without_good_example: examples.without_good_example(chosen.machine.events),
+    machine: take chosen.machine,
     separate_prefixes: prefixes,
-    fewest_possible,
+    fewest_possible: findings.fewest_possible,
+  }
+}
+
+fn advice_from(take rival: Rival, is_only_fit: Bool) -> Advice {
+  match take rival {
+    :found(suggestion) => :ask(suggestion)
+    :ruled_out | :not_found => if is_only_fit { :only_fit } else { :none_found }
   }
 }
 

@@ -85,14 +85,18 @@ pub spec fn gives_label(machine: Machine, state: Size?, label: Label) -> Bool {
     and (label != :doomed or state == dead_end_of(machine))
 }
 
+// Whether it has just the examples' events, and each of their solutions solves it.
+pub spec fn PrefixTree.is_tree_of(self, examples: Examples) -> Bool {
+  are_the_events(@events, examples, []) and every machine: Machine {
+    if is_solution(machine, examples) { @is_solved_by(machine) }
+  }
+}
+
 data Example { events: List<u32>, label: Label, index: u32 }
 
 // No sequence may be labeled both ways.
 pub fn PrefixTree.new(examples: Examples) -> PrefixTree {
-  claim are_the_events(result.events, examples, [])
-  claim every machine: Machine {
-    if is_solution(machine, examples) { result.is_solved_by(machine) }
-  }
+  claim result.is_tree_of(examples)
 
   events = examples.sorted_events()
   var numbers = Map<Text, u32>()

@@ -51,6 +51,19 @@ pub proof fn stays_on_table(machine: Machine, sequence: [Text]) {
   if sequence.size > 0 { stays_on_table(machine, sequence[..sequence.size - 1]) }
 }
 
+pub proof fn fit_is_solution(machine: Machine, examples: Examples, listed: [Text]) {
+  require is_fit(machine, examples), are_the_events(machine.events, examples, listed)
+  claim is_solution(machine, examples)
+
+  prove every sequence in examples.bad { machine.walk(0, sequence) is not none } by {
+    stays_on_table(machine, sequence)
+  }
+
+  prove every sequence in examples.doomed { machine.walk(0, sequence) is not none } by {
+    stays_on_table(machine, sequence)
+  }
+}
+
 pub proof fn fit_rejects_all_doomed(machine: Machine, examples: Examples) {
   require is_fit(machine, examples)
   claim rejects_all_doomed(machine, examples)

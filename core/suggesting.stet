@@ -5,6 +5,7 @@ import ./compare { is_shortest_disagreement, shortest_disagreement }
 import ./drafts { Draft }
 import ./examples { Examples, is_fit }
 import ./shrinking { enough_drafts }
+import ./solutions { fit_rejects_all_doomed, rejects_all_doomed }
 
 // How many ways to try of filling in each draft's blanks.
 const variant_count = 8
@@ -26,13 +27,16 @@ pub data Suggestion {
 // and include its own, or are all larger.
 pub fn suggest(machine: Machine, drafts: [Draft], examples: Examples) -> Suggestion? {
   claim if result is some(found) {
-    is_fit(found.rival, examples) and is_shortest_disagreement(found.sequence, machine, found.rival)
+    is_fit(found.rival, examples)
+      and rejects_all_doomed(found.rival, examples)
+      and is_shortest_disagreement(found.sequence, machine, found.rival)
   }
 
   claim if result is some(found) { has_shape_of(found.rival, drafts, machine.events) }
 
   suggestion = try best_split(machine, candidates_from(drafts, machine))
   if not examples.are_fit_by(suggestion.rival) { panic("the rival doesn't fit the examples") }
+  proof fit_rejects_all_doomed(suggestion.rival, examples)
   suggestion
 }
 
