@@ -22,7 +22,17 @@ pub fn Examples.sorted_events(self) -> List<Text> {
   add_events(edit events, @good)
   add_events(edit events, @bad)
   add_events(edit events, @doomed)
-  events.keys().sorted()
+  sorted = events.keys().sorted()
+  prove every event in events { sorted.has(event) }
+  prove every sequence in @good {
+    every event in sequence { events.has(event) }
+  }
+
+  prove every sequence in @bad {
+    every event in sequence { events.has(event) }
+  }
+
+  sorted
 }
 
 // Those of the events that no good example has.
