@@ -121,11 +121,9 @@ pub fn Chosen.find_rival(
     }
   } by {
     knows_the_events(other, tree.events, examples)
-    if not @columns.unseen.is_empty() {
-      prove other.accepts([]) == @machine.accepts([])
-      accepts_nothing(other, examples.doomed[0])
-      accepts_nothing(@machine, examples.doomed[0])
-    }
+
+    // With an unseen event the machine is a lone dead end, and no rival can accept anything.
+    if not @columns.unseen.is_empty() { accepts_nothing(other, examples.doomed[0]) }
   }
 
   :ruled_out

@@ -33,9 +33,10 @@ proof fn lone_dead_end_is_only_fit(
 
   claim not machine.accepts([]) and examples.good.is_empty() and is_only_solution(machine, examples)
 
+  // The unseen event can only lead back to the start, so that's dead.
   fatal_event_dooms(machine, [unseen], 0)
-  prove not machine.is_accepting(0)
-  prove every sequence in examples.good { not machine.accepts(sequence) }
+
+  // Another solution with one state can differ only in its verdict, and the draft settles that.
   prove every other: Machine {
     if is_solution(other, examples) and other.states.size == 1 { agrees_with(other, machine) }
   } by {

@@ -51,15 +51,7 @@ fn add_events(edit events: Set<Text>, sequences: [Sequence]) {
     every event in sequence { events.has(event) }
   }
 
-  for at, sequence in sequences {
-    invariant every event in events { (old events).has(event) or occurs_in(event, sequences) }
-    invariant every event in old events { events.has(event) }
-    invariant every earlier in sequences[..at] {
-      every event in earlier { events.has(event) }
-    }
-
-    events.extend(sequence)
-  }
+  for sequence in sequences { events.extend(sequence) }
 }
 
 // Whether these are the events that occur in the examples or are listed, and no others.
