@@ -358,7 +358,7 @@ inline fn Merger.hand_over_edges(edit self, first_edge: u32, into: u32, log_size
 
     moved = @nodes[edge]
     match @find_edge(into, moved.event) {
-      :found(own) => @pending.push((moved.target, @nodes[own].target))
+      :leads_to(target) => @pending.push((moved.target, target))
       :missing(last_near) => {
         // The new edge goes in front, which makes the last near one far.
         if last_near is some(pushed_out) {
@@ -381,9 +381,9 @@ inline fn Merger.hand_over_edges(edit self, first_edge: u32, into: u32, log_size
 
 // If the edge is missing from a list that has no room for another near one, `missing` holds the
 // last of those.
-type Lookup = found(u32) | missing(u32?)
+type Lookup = leads_to(u32) | missing(u32?)
 
-// Finds a node's edge for the event.
+// Says where a node's edge for the event leads, if it has one.
 inline fn Merger.find_edge(edit self, from: u32, event: u32) -> Lookup {
   claim every machine: Machine {
     if @is_on_course(machine) { result.is_right(from, event, @tree, machine) }
@@ -397,9 +397,10 @@ inline fn Merger.find_edge(edit self, from: u32, event: u32) -> Lookup {
 
     @steps += 1
     passed += 1
-    if @nodes[edge].event == event { return :found(edge) }
+    if @nodes[edge].event == event { return :leads_to(@nodes[edge].target) }
     if passed == near_edge_count {
-      return if @far_edges.get((from, event)) is some(far) { :found(far) } else { :missing(edge) }
+      far = @far_edges.get((from, event)) else return :missing(edge)
+      return :leads_to(@nodes[far].target)
     }
 
     edge = @nodes[edge].next_edge

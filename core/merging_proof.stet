@@ -100,8 +100,7 @@ spec fn are_filed_right(
 
 spec fn Lookup.is_right(self, from: u32, event: u32, tree: PrefixTree, machine: Machine) -> Bool {
   match self {
-    :found(edge) =>
-      edge != 0 and leaves(edge, from, tree, machine) and tree.arrives_by(machine, edge, event)
+    :leads_to(target) => leads(from, event, target, tree, machine)
     :missing(some(edge)) => edge != 0 and leaves(edge, from, tree, machine)
     :missing(none) => true
   }
