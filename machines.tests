@@ -474,7 +474,7 @@ test "it asks about a transition that no example takes" {
   expect unsure.advice is :ask(suggestion) and suggestion.sequence == ["close", "open"]
 }
 
-test "a rival of the machine's own size comes first, as in README.md" {
+test "a rival of the machine's own size comes first" {
   learned = learn(
     [[], ["open", "close"], ["open", "read", "close"]],
     [["open"], ["read"], ["open", "open", "close"], ["read", "close"]],
