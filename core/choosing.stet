@@ -5,7 +5,7 @@ part choosing_proof
 import ./automaton { Machine, Sequence, fatal_event_dooms, is_fatal }
 import ./compare { is_shortest_disagreement }
 import ./drafts { Draft, lone_states_agree }
-import ./examples { Examples, are_seen, are_the_events, is_fit, is_made_of, is_seen }
+import ./examples { Examples, are_seen, are_the_events, is_fit }
 import ./growing
 import ./prefix_tree { PrefixTree }
 import ./search { Search }
